@@ -1,0 +1,1 @@
+// Merges overlapping requests for resized photographs into shared jobs.
