@@ -1,0 +1,24 @@
+// A map from each key to a set of members, in which adding or removing one takes constant time.
+
+pub type MultiMap<K: Key + Plain, M: Key + Plain> { sets: Map<K, Set<M>> = Map() }
+
+pub fn MultiMap.new() -> MultiMap<K, M> { MultiMap {} }
+
+pub fn MultiMap.has(self, key: K, member: M) -> Bool {
+  @sets.get(key) is some(members) and members.has(member)
+}
+
+// Returns whether the key has any members.
+pub fn MultiMap.has_key(self, key: K) -> Bool { @sets.has(key) }
+
+pub fn MultiMap.add(edit self, key: K, member: M) { @sets.get_or_insert(key, Set()).add(member) }
+
+// A key is forgotten with its last member, so the map doesn't grow with keys that have gone.
+pub fn MultiMap.remove(edit self, key: K, member: M) {
+  edit members = @sets.get(key) else return
+  members.swap_remove(member)
+  if members.is_empty() { @sets.swap_remove(key) }
+}
+
+// Removes the key, and returns the members that it had.
+pub fn MultiMap.remove_key(edit self, key: K) -> Set<M> { @sets.swap_remove(key) else Set() }
