@@ -1,0 +1,62 @@
+import ./picture { Photo }
+import ./samples { cropped, heron, marked, whole }
+
+const ann = Ticket { visitor: 1, request: 1 }
+const bo = Ticket { visitor: 2, request: 1 }
+const large = whole(3000, 2000)
+
+fn decode(id: JobId, rendition: Rendition) -> Instruction { :render(Job { id, rendition }) }
+
+fn reply(ticket: Ticket, answer: Answer) -> Instruction { :reply(Reply { ticket, answer }) }
+
+fn Sharer.is_idle(self) -> Bool { @running_jobs() == 0 and @waiting_requests() == 0 }
+
+test "identical requests share a job, and each gets a reply" {
+  var sharer = Sharer.new()
+  expect sharer.request(ann, large) == [decode(1, large)]
+  expect sharer.request(bo, large) == []
+  expect sharer.running_jobs() == 1 and sharer.waiting_requests() == 2
+  expect sharer.finish(1, :rendered) == [reply(ann, :picture(1)), reply(bo, :picture(1))]
+  expect sharer.is_idle()
+}
+
+test "requests for another photo or another watermark don't join" {
+  other = each(Rendition { ..large, photo: Photo { ..heron, id: 2 } }, marked(large))
+  var sharer = Sharer.new()
+  _ = sharer.request(ann, large)
+  _ = sharer.request(bo, other)
+  expect sharer.finish(1, :rendered).count(it => it is :reply(_)) == 1
+  expect sharer.waiting_requests() == 1
+}
+
+test "everyone hears of a failed job, and a later request tries again" {
+  var sharer = Sharer.new()
+  _ = sharer.request(ann, large)
+  _ = sharer.request(bo, large)
+  expect sharer.finish(1, :failed) == [reply(ann, :render_failed), reply(bo, :render_failed)]
+  expect sharer.request(ann, large) == [decode(2, large)]
+}
+
+test "a job that's reported twice, or was never started, is ignored" {
+  var sharer = Sharer.new()
+  _ = sharer.request(ann, large)
+  _ = sharer.finish(1, :rendered)
+  _ = sharer.request(ann, large)
+  expect sharer.finish(each(1, 0, -1, 3), each(Outcome.all)) == []
+  expect sharer.finish(2, :rendered) == [reply(ann, :picture(2))]
+}
+
+test "a picture that can't exist is refused at once" {
+  var sharer = Sharer.new()
+  expect sharer.request(ann, whole(0, 0)) == [reply(ann, :refused(:no_pixels))]
+  too_wide = cropped(0, 0, 6001, 4000, 60, 40)
+  expect sharer.request(ann, too_wide) == [reply(ann, :refused(:crop_outside_photo))]
+  expect sharer.is_idle()
+}
+
+test "a ticket can't be used again while its request waits" {
+  var sharer = Sharer.new()
+  _ = sharer.request(ann, large)
+  expect sharer.request(ann, each(large, marked(large), whole(0, 0))) fails :ticket_in_use
+  expect sharer.finish(1, :rendered) == [reply(ann, :picture(1))]
+}
