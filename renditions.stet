@@ -21,7 +21,8 @@ pub type Answer =
 pub data Reply { ticket: Ticket, answer: Answer }
 
 pub type Instruction =
-  | render(Job)  // Start this job, and call `finish` when it ends.
+  | render(Job)    // Start this job, and call `finish` when it ends.
+  | cancel(JobId)  // Stop this job, and throw away whatever it makes.
   | reply(Reply)
 
 pub type Outcome = failed | rendered
@@ -38,6 +39,7 @@ pub type Sharer {
   job_making: Map<Rendition, JobId> = Map(),
   waiters: Map<Ticket, Waiter> = Map(),
   tickets_by_job: MultiMap<JobId, Ticket> = MultiMap.new(),
+  tickets_by_visitor: MultiMap<u64, Ticket> = MultiMap.new(),
 }
 
 export fn Sharer.new() -> Sharer { Sharer {} }
@@ -64,15 +66,32 @@ export fn Sharer.request(edit self, ticket: Ticket, wanted: Rendition) -> List<I
   [:render(job)]
 }
 
-// Reports that a job has ended. A job that isn't running is ignored.
+// Reports that a visitor has gone. Its requests get no replies, and its number can be used again.
+export fn Sharer.disconnect(edit self, visitor: u64) -> List<Instruction> {
+  var instructions = List<Instruction>()
+  for ticket in @tickets_by_visitor.remove_key(visitor) {
+    waiter = @waiters.swap_remove(ticket) else panic("a visitor's tickets are all waiting")
+    @tickets_by_job.remove(waiter.job, ticket)
+    if not @tickets_by_job.has_key(waiter.job) {
+      @forget(waiter.job)
+      instructions.push(:cancel(waiter.job))
+    }
+  }
+
+  instructions
+}
+
+// Reports that a job has ended. A job that isn't running is ignored, so it's safe to report one
+// that ended just as it was canceled.
 export fn Sharer.finish(edit self, job: JobId, outcome: Outcome) -> List<Instruction> {
-  made = @jobs.swap_remove(job) else return []
-  @job_making.swap_remove(made)
+  if not @jobs.has(job) { return [] }
+  @forget(job)
 
   answer: Answer = if outcome is :rendered { :picture(job) } else { :render_failed }
   var instructions = List<Instruction>()
   for ticket in @tickets_by_job.remove_key(job) {
     @waiters.swap_remove(ticket)
+    @tickets_by_visitor.remove(ticket.visitor, ticket)
     instructions.push(:reply(Reply { ticket, answer }))
   }
 
@@ -87,7 +106,13 @@ fn Sharer.start(edit self, rendition: Rendition) -> Job {
   job
 }
 
+fn Sharer.forget(edit self, job: JobId) {
+  rendition = @jobs.swap_remove(job) else panic("only a running job is forgotten")
+  @job_making.swap_remove(rendition)
+}
+
 fn Sharer.wait(edit self, ticket: Ticket, wanted: Rendition, job: JobId) {
   @waiters[ticket] = Waiter { wanted, job }
   @tickets_by_job.add(job, ticket)
+  @tickets_by_visitor.add(ticket.visitor, ticket)
 }

@@ -60,3 +60,34 @@ test "a ticket can't be used again while its request waits" {
   expect sharer.request(ann, each(large, marked(large), whole(0, 0))) fails :ticket_in_use
   expect sharer.finish(1, :rendered) == [reply(ann, :picture(1))]
 }
+
+test "a shared job goes on when the visitor who started it leaves" {
+  var sharer = Sharer.new()
+  _ = sharer.request(ann, large)
+  _ = sharer.request(bo, large)
+  expect sharer.disconnect(ann.visitor) == []
+  expect sharer.finish(1, :rendered) == [reply(bo, :picture(1))]
+}
+
+test "each of a visitor's jobs is canceled once, if nobody else needs it" {
+  var sharer = Sharer.new()
+  tiles = [0, 100, 200].map(x => cropped(u32(x), 0, 100, 100, 100, 100))
+  for request, tile in [tiles[0], tiles[0], tiles[1], tiles[2]] {
+    _ = sharer.request(Ticket { visitor: ann.visitor, request: u64(request) }, tile)
+  }
+
+  _ = sharer.request(bo, tiles[1])
+  expect sharer.disconnect(ann.visitor) == [:cancel(1), :cancel(3)]
+  expect sharer.disconnect(ann.visitor) == []
+  expect sharer.disconnect(bo.visitor) == [:cancel(2)]
+  expect sharer.is_idle()
+}
+
+test "a canceled job that ends anyway doesn't answer the next visitor with that number" {
+  var sharer = Sharer.new()
+  _ = sharer.request(ann, large)
+  expect sharer.disconnect(ann.visitor) == [:cancel(1)]
+  expect sharer.request(ann, large) == [decode(2, large)]
+  expect sharer.finish(1, each(Outcome.all)) == []
+  expect sharer.finish(2, :rendered) == [reply(ann, :picture(2))]
+}
