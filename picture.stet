@@ -1,4 +1,4 @@
-// Describes the pictures that visitors ask for.
+// Describes the pictures that visitors ask for, and decides when one can be made from another.
 
 // An original. Give it a new id whenever its pixels change.
 pub data Photo { id: u64, width: u32, height: u32 }
@@ -21,6 +21,44 @@ pub fn Rendition.flaw(self) -> Flaw? {
 
   whole = Crop { x: 0, y: 0, width: @photo.width, height: @photo.height }
   if whole.contains(@crop) { none } else { :crop_outside_photo }
+}
+
+// Returns whether `wanted` can be made from this picture in place of the original.
+pub fn Rendition.can_make(self, wanted: Rendition) -> Bool {
+  @is_source()
+    and @photo == wanted.photo
+    and @crop.contains(wanted.crop)
+    and u64(@width) * wanted.crop.width >= u64(wanted.width) * @crop.width
+    and u64(@height) * wanted.crop.height >= u64(wanted.height) * @crop.height
+}
+
+// Returns whether other pictures may be made from this one. A watermark could be cropped off or
+// shrunk away. An enlargement has no more detail than the original and is slower to make, so
+// anyone could hold up a gallery by asking for a huge one.
+pub fn Rendition.is_source(self) -> Bool {
+  @watermark is :unmarked and @width <= @crop.width and @height <= @crop.height
+}
+
+// A rectangle in a source's pixels. An edge may fall partway through a pixel.
+pub data Region { left: F64, top: F64, right: F64, bottom: F64 }
+
+// Returns where `crop`, which has to be inside this picture's own crop, lies in this picture.
+pub fn Rendition.region_of(self, crop: Crop) -> Region {
+  left = crop.x - @crop.x
+  top = crop.y - @crop.y
+  Region {
+    left: scale(left, @width, @crop.width),
+    top: scale(top, @height, @crop.height),
+    right: scale(left + crop.width, @width, @crop.width),
+    bottom: scale(top + crop.height, @height, @crop.height),
+  }
+}
+
+// The whole part is worked out in integers, so an edge that's between two pixels is exact, and
+// rounding never takes one outside the source.
+fn scale(offset: u32, pixels: u32, span: u32) -> F64 {
+  product = u64(offset) * pixels
+  F64(product / span) + F64(product % span) / F64(span)
 }
 
 fn Crop.contains(self, inner: Crop) -> Bool {
