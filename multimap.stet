@@ -11,6 +11,9 @@ pub fn MultiMap.has(self, key: K, member: M) -> Bool {
 // Returns whether the key has any members.
 pub fn MultiMap.has_key(self, key: K) -> Bool { @sets.has(key) }
 
+// Returns the key's members, in no particular order, or none if it has no members.
+pub fn MultiMap.get(self, key: K) -> read Set<M>? { @sets.get(key) }
+
 pub fn MultiMap.add(edit self, key: K, member: M) { @sets.get_or_insert(key, Set()).add(member) }
 
 // A key is forgotten with its last member, so the map doesn't grow with keys that have gone.

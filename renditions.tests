@@ -1,11 +1,22 @@
-import ./picture { Photo }
 import ./samples { cropped, heron, marked, whole }
 
 const ann = Ticket { visitor: 1, request: 1 }
 const bo = Ticket { visitor: 2, request: 1 }
+const cy = Ticket { visitor: 3, request: 1 }
 const large = whole(3000, 2000)
+const medium = whole(1200, 800)
+const small = whole(300, 200)
 
-fn decode(id: JobId, rendition: Rendition) -> Instruction { :render(Job { id, rendition }) }
+fn decode(id: JobId, rendition: Rendition) -> Instruction {
+  :render(Render { job: Job { id, rendition }, source: :original })
+}
+
+// The instruction to make a picture from the whole of a finished one.
+fn derive(id: JobId, rendition: Rendition, source_id: JobId, source: Rendition) -> Instruction {
+  region = Region { left: 0.0, top: 0.0, right: F64(source.width), bottom: F64(source.height) }
+  cutout = Cutout { job: Job { id: source_id, rendition: source }, region }
+  :render(Render { job: Job { id, rendition }, source: :picture(cutout) })
+}
 
 fn reply(ticket: Ticket, answer: Answer) -> Instruction { :reply(Reply { ticket, answer }) }
 
@@ -90,4 +101,78 @@ test "a canceled job that ends anyway doesn't answer the next visitor with that 
   expect sharer.request(ann, large) == [decode(2, large)]
   expect sharer.finish(1, each(Outcome.all)) == []
   expect sharer.finish(2, :rendered) == [reply(ann, :picture(2))]
+}
+
+test "identical small pictures are made once, from a larger one that's underway" {
+  var sharer = Sharer.new()
+  _ = sharer.request(ann, large)
+  expect sharer.request(bo, small) == [] and sharer.request(cy, small) == []
+  expect sharer.finish(1, :rendered) == [reply(ann, :picture(1)), derive(2, small, 1, large)]
+  expect sharer.finish(2, :rendered) == [reply(bo, :picture(2)), reply(cy, :picture(2))]
+  expect sharer.is_idle()
+}
+
+test "a chained crop is told where it lies in its source" {
+  var sharer = Sharer.new()
+  _ = sharer.request(ann, large)
+  _ = sharer.request(bo, cropped(1000, 2000, 1001, 500, 100, 50))
+  expect sharer.finish(1, :rendered)[1] is :render(Render { source: :picture(cutout), .. })
+    and cutout.region == Region { left: 500.0, top: 1000.0, right: 1000.5, bottom: 1250.0 }
+}
+
+test "a request joins its own picture's job before it chains onto an older one" {
+  var sharer = Sharer.new()
+  _ = sharer.request(ann, large)
+  _ = sharer.request(bo, medium)
+  _ = sharer.request(cy, small)
+  _ = sharer.finish(1, :rendered)
+  expect sharer.request(ann, small) == []
+  expect sharer.finish(3, :rendered) == [reply(cy, :picture(3)), reply(ann, :picture(3))]
+}
+
+test "of two sources, the older is used" {
+  var sharer = Sharer.new()
+  _ = sharer.request(ann, medium)
+  expect sharer.request(bo, large) == [decode(2, large)]
+  _ = sharer.request(cy, small)
+  expect sharer.finish(2, :rendered) == [reply(bo, :picture(2))]
+  expect sharer.finish(1, :rendered) == [reply(ann, :picture(1)), derive(3, small, 1, medium)]
+}
+
+test "a derived picture can be a source in its turn" {
+  var sharer = Sharer.new()
+  _ = sharer.request(ann, large)
+  _ = sharer.request(bo, medium)
+  _ = sharer.finish(1, :rendered)
+  expect sharer.request(cy, small) == []
+  expect sharer.finish(2, :rendered) == [reply(bo, :picture(2)), derive(3, small, 2, medium)]
+}
+
+test "a source outlives its own requester while a picture is chained onto it" {
+  var sharer = Sharer.new()
+  _ = sharer.request(ann, large)
+  _ = sharer.request(bo, small)
+  expect sharer.disconnect(ann.visitor) == []
+  if each(true, false) {
+    expect sharer.finish(1, :rendered) == [derive(2, small, 1, large)]
+  } else {
+    expect sharer.disconnect(bo.visitor) == [:cancel(1)]
+    expect sharer.request(cy, small) == [decode(2, small)]
+  }
+}
+
+test "a chained picture that nobody wants any more is never started" {
+  var sharer = Sharer.new()
+  _ = sharer.request(ann, large)
+  _ = sharer.request(bo, small)
+  expect sharer.disconnect(bo.visitor) == []
+  expect sharer.finish(1, :rendered) == [reply(ann, :picture(1))]
+}
+
+test "a picture whose source fails is made from the original" {
+  var sharer = Sharer.new()
+  _ = sharer.request(ann, large)
+  _ = sharer.request(bo, small)
+  expect sharer.finish(1, :failed) == [reply(ann, :render_failed), decode(2, small)]
+  expect sharer.finish(2, :rendered) == [reply(bo, :picture(2))]
 }
