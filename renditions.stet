@@ -74,7 +74,7 @@ export fn Sharer.request(edit self, ticket: Ticket, wanted: Rendition) -> List<I
     return []
   }
 
-  job = @start(wanted)
+  job = @start(first_step(wanted))
   @wait(ticket, wanted, job.id)
   [:render(Render { job, source: :original })]
 }
@@ -121,6 +121,13 @@ export fn Sharer.finish(edit self, job: JobId, outcome: Outcome) -> List<Instruc
   }
 
   instructions
+}
+
+// Returns what to make from the original for `wanted`. Nothing can be chained onto a marked
+// picture, so its unmarked twin is made first, and the marked one is chained onto that.
+fn first_step(wanted: Rendition) -> Rendition {
+  unmarked = Rendition { ..wanted, watermark: :unmarked }
+  if unmarked.is_source() { unmarked } else { wanted }
 }
 
 // A picture whose source has failed goes back to the original. Chaining it again could keep it

@@ -176,3 +176,50 @@ test "a picture whose source fails is made from the original" {
   expect sharer.finish(1, :failed) == [reply(ann, :render_failed), decode(2, small)]
   expect sharer.finish(2, :rendered) == [reply(bo, :picture(2))]
 }
+
+test "a gallery in which everything is marked decodes its original once" {
+  var sharer = Sharer.new()
+  expect sharer.request(ann, marked(large)) == [decode(1, large)]
+  expect sharer.request(bo, marked(small, 8)) == []
+  expect sharer.finish(1, :rendered)
+    == [derive(2, marked(large), 1, large), derive(3, marked(small, 8), 1, large)]
+  expect sharer.finish(2, :rendered) == [reply(ann, :picture(2))]
+  expect sharer.finish(3, :rendered) == [reply(bo, :picture(3))]
+}
+
+test "the unmarked twin goes only to a request that needs no watermark" {
+  var sharer = Sharer.new()
+  _ = sharer.request(ann, marked(large))
+  expect sharer.request(bo, large) == []
+  expect sharer.finish(1, :rendered) == [derive(2, marked(large), 1, large), reply(bo, :picture(1))]
+}
+
+test "nothing is chained onto a marked picture, but an identical request joins it" {
+  var sharer = Sharer.new()
+  _ = sharer.request(ann, marked(large))
+  _ = sharer.finish(1, :rendered)
+  expect sharer.request(bo, each(small, marked(small))) == [decode(3, small)]
+  expect sharer.request(cy, marked(large)) == []
+  expect sharer.finish(2, :rendered) == [reply(ann, :picture(2)), reply(cy, :picture(2))]
+}
+
+test "if drawing the mark fails, the unmarked twin isn't sent in its place" {
+  var sharer = Sharer.new()
+  _ = sharer.request(ann, marked(large))
+  _ = sharer.finish(1, :rendered)
+  expect sharer.finish(2, :failed) == [reply(ann, :render_failed)]
+}
+
+test "a marked picture of a broken original fails after two jobs" {
+  var sharer = Sharer.new()
+  _ = sharer.request(ann, marked(large))
+  expect sharer.finish(1, :failed) == [decode(2, marked(large))]
+  expect sharer.finish(2, :failed) == [reply(ann, :render_failed)]
+  expect sharer.is_idle()
+}
+
+test "a marked enlargement is made in one job, since its twin would be no source" {
+  var sharer = Sharer.new()
+  poster = marked(whole(12_000, 8000))
+  expect sharer.request(ann, poster) == [decode(1, poster)]
+}
