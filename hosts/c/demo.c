@@ -1,0 +1,47 @@
+// Five visitors open a new gallery, and two of them leave before it has loaded.
+#include <stdio.h>
+#include "server.h"
+
+static const char *const names[] = {"Ann", "Bo", "Cy", "Di", "Ed"};
+enum { ANN, BO, CY, DI, ED };
+
+static void print_reply(const renditions_Reply *reply, const Picture *picture) {
+  const char *name = names[reply->ticket.visitor];
+  if (!picture) {
+    printf("%s gets an error\n", name);
+    return;
+  }
+  printf("%s gets %ux%u, %s, from job %d\n", name, picture->width, picture->height,
+         picture->watermark.kind == renditions_Watermark_mark ? "marked" : "unmarked",
+         (int)reply->answer.picture);
+}
+
+int main(void) {
+  renditions_Photo heron = {.id = 1, .width = 6000, .height = 4000};
+  renditions_Photo otter = {.id = 2, .width = 6000, .height = 4000};
+  renditions_Crop whole = {.x = 0, .y = 0, .width = 6000, .height = 4000};
+  renditions_Crop square = {.x = 1000, .y = 0, .width = 4000, .height = 4000};
+  renditions_Watermark signature = {.kind = renditions_Watermark_mark, .mark = 1};
+  renditions_Watermark unmarked = {.kind = renditions_Watermark_unmarked};
+
+  renditions_Rendition large = {heron, whole, 1500, 1000, signature};
+  renditions_Rendition medium = {heron, whole, 600, 400, signature};
+  renditions_Rendition thumbnail = {heron, square, 150, 150, unmarked};
+  renditions_Rendition other = {otter, whole, 1500, 1000, signature};
+
+  Server server;
+  server_open(&server, print_reply);
+  server_request(&server, (renditions_Ticket){ANN, 1}, large);
+  server_request(&server, (renditions_Ticket){BO, 1}, large);
+  server_request(&server, (renditions_Ticket){BO, 2}, thumbnail);
+  server_request(&server, (renditions_Ticket){CY, 1}, medium);
+  server_request(&server, (renditions_Ticket){DI, 1}, thumbnail);
+  server_request(&server, (renditions_Ticket){ED, 1}, other);
+
+  server_disconnect(&server, ANN);  // The others still need her job.
+  server_disconnect(&server, ED);   // Nobody else needs his.
+  while (server_work(&server)) {}
+
+  printf("Jobs: %d from originals, %d derived, %d canceled\n", server.decoded, server.derived, server.canceled);
+  server_close(&server);
+}

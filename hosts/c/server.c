@@ -1,0 +1,141 @@
+#include "server.h"
+#include <stdlib.h>
+
+struct Task {
+  renditions_Render render;
+  Picture *source;  // This is NULL for the original.
+  Task *next;
+};
+
+static void release(Picture *picture) {
+  if (picture && --picture->users == 0) free(picture);
+}
+
+// Interpolates between the centers of the pixels around a point.
+static Pixel sample(const Picture *picture, double x, double y) {
+  size_t column = (size_t)(x - 0.5), row = (size_t)(y - 0.5);
+  const Pixel *here = &picture->pixels[row * picture->width + column];
+  const Pixel *right = column + 1 < picture->width ? here + 1 : here;
+  const Pixel *below = row + 1 < picture->height ? here + picture->width : here;
+  return (Pixel){here->x + (right->x - here->x) * (x - 0.5 - column),
+                 here->y + (below->y - here->y) * (y - 0.5 - row)};
+}
+
+// Returns NULL if the picture is too large to make.
+static Picture *draw(const Task *task) {
+  const renditions_Rendition *wanted = &task->render.job.rendition;
+  uint64_t area = (uint64_t)wanted->width * wanted->height;
+  Picture *picture = area <= 4000000 ? malloc(sizeof *picture + area * sizeof(Pixel)) : NULL;
+  if (!picture) return NULL;
+  *picture = (Picture){wanted->width, wanted->height, wanted->watermark, .users = 1};
+
+  renditions_Crop crop = wanted->crop;
+  renditions_Region from = {crop.x, crop.y, crop.x + crop.width, crop.y + crop.height};
+  if (task->source) from = task->render.source.picture.region;
+
+  Pixel *pixel = picture->pixels;
+  for (uint32_t row = 0; row < wanted->height; row++) {
+    for (uint32_t column = 0; column < wanted->width; column++) {
+      double x = from.left + (from.right - from.left) * (column + 0.5) / wanted->width;
+      double y = from.top + (from.bottom - from.top) * (row + 0.5) / wanted->height;
+      *pixel++ = task->source ? sample(task->source, x, y) : (Pixel){x, y};
+    }
+  }
+  return picture;
+}
+
+static void enqueue(Server *server, const renditions_Render *render, Picture *finished) {
+  Task *task = calloc(1, sizeof *task);
+  if (!task) abort();
+  task->render = *render;
+  if (render->source.kind == renditions_Source_picture) {
+    task->source = finished;
+    finished->users++;
+    server->derived++;
+  } else {
+    server->decoded++;
+  }
+
+  Task **end = &server->queue;
+  while (*end) end = &(*end)->next;
+  *end = task;
+}
+
+// A job that a thread has already begun is left to end, since the library ignores its result.
+static void cancel(Server *server, int64_t job) {
+  server->canceled++;
+  for (Task **link = &server->queue; *link; link = &(*link)->next) {
+    Task *task = *link;
+    if (task->render.job.id != job) continue;
+    *link = task->next;
+    release(task->source);
+    free(task);
+    return;
+  }
+}
+
+// `finished` is the result of the job that has just ended, which is the only picture that
+// instructions ever name. The lock is still held, so they're carried out in the order they're given.
+static void carry_out(Server *server, renditions_InstructionList list, Picture *finished) {
+  for (size_t i = 0; i < list.size; i++) {
+    const renditions_Instruction *next = &list.data[i];
+    switch (next->kind) {
+    case renditions_Instruction_render:
+      enqueue(server, &next->render, finished);
+      break;
+    case renditions_Instruction_cancel:
+      cancel(server, next->cancel);
+      break;
+    case renditions_Instruction_reply:
+      server->send(&next->reply, next->reply.answer.kind == renditions_Answer_picture ? finished : NULL);
+      break;
+    }
+  }
+  renditions_drop_InstructionList(&list);
+}
+
+void server_open(Server *server, Send *send) {
+  *server = (Server){.send = send};
+  pthread_mutex_init(&server->lock, NULL);
+  renditions_Sharer_new(&server->sharer);
+}
+
+void server_close(Server *server) {
+  while (server->queue) cancel(server, server->queue->render.job.id);
+  renditions_drop_Sharer(&server->sharer);
+  pthread_mutex_destroy(&server->lock);
+}
+
+bool server_request(Server *server, renditions_Ticket ticket, renditions_Rendition wanted) {
+  pthread_mutex_lock(&server->lock);
+  renditions_InstructionListOrMisuse result = renditions_Sharer_request(&server->sharer, &ticket, &wanted);
+  bool is_accepted = result.kind == renditions_InstructionListOrMisuse_ok;
+  if (is_accepted) carry_out(server, result.ok, NULL);
+  pthread_mutex_unlock(&server->lock);
+  return is_accepted;
+}
+
+void server_disconnect(Server *server, uint64_t visitor) {
+  pthread_mutex_lock(&server->lock);
+  carry_out(server, renditions_Sharer_disconnect(&server->sharer, visitor), NULL);
+  pthread_mutex_unlock(&server->lock);
+}
+
+bool server_work(Server *server) {
+  pthread_mutex_lock(&server->lock);
+  Task *task = server->queue;
+  if (task) server->queue = task->next;
+  pthread_mutex_unlock(&server->lock);
+  if (!task) return false;
+
+  Picture *picture = draw(task);
+  renditions_Outcome outcome = picture ? renditions_Outcome_rendered : renditions_Outcome_failed;
+
+  pthread_mutex_lock(&server->lock);
+  carry_out(server, renditions_Sharer_finish(&server->sharer, task->render.job.id, outcome), picture);
+  release(picture);
+  release(task->source);
+  pthread_mutex_unlock(&server->lock);
+  free(task);
+  return true;
+}

@@ -1,0 +1,42 @@
+// A toy image server. It keeps the pixels and the lock, and does what the library tells it.
+#ifndef SERVER_H
+#define SERVER_H
+
+#include <pthread.h>
+#include "renditions.h"
+
+// Every original is a gradient, in which a pixel's color is its position. So a picture shows which
+// part of the photo it came from.
+typedef struct { double x, y; } Pixel;
+
+typedef struct {
+  uint32_t width, height;
+  renditions_Watermark watermark;  // This stands in for a mark that's drawn over the pixels.
+  int users;
+  Pixel pixels[];
+} Picture;
+
+typedef struct Task Task;
+
+// Sends a reply. `picture` is NULL for an error. It's called with the server's lock held.
+typedef void Send(const renditions_Reply *reply, const Picture *picture);
+
+typedef struct {
+  pthread_mutex_t lock;
+  renditions_Sharer sharer;
+  Task *queue;
+  Send *send;
+  int decoded, derived, canceled;
+} Server;
+
+void server_open(Server *server, Send *send);
+void server_close(Server *server);
+
+// Returns false if the ticket is already waiting for a reply.
+bool server_request(Server *server, renditions_Ticket ticket, renditions_Rendition wanted);
+void server_disconnect(Server *server, uint64_t visitor);
+
+// Runs the next job, and returns false if there's none. Any number of threads may call this.
+bool server_work(Server *server);
+
+#endif

@@ -1,0 +1,16 @@
+#!/bin/sh
+# Builds the library for C, and runs the demo and the C tests. It runs in the package's folder.
+set -eu
+
+stet build --lib c renditions.stet -o dist/c
+
+compile() {
+  name=$1
+  shift
+  cc -O2 -Wall -Wextra -Werror -iquote dist/c "hosts/c/$name.c" "$@" dist/c/librenditions.a \
+    -pthread -lm -o "dist/$name"
+}
+
+compile demo hosts/c/server.c
+dist/demo > dist/demo.out
+diff hosts/c/demo.expected dist/demo.out
