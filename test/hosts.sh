@@ -14,3 +14,7 @@ compile() {
 compile demo hosts/c/server.c
 dist/demo > dist/demo.out
 diff hosts/c/demo.expected dist/demo.out
+
+# A lost reply would leave a visitor waiting forever.
+compile test_server hosts/c/server.c
+timeout 120 dist/test_server

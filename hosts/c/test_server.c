@@ -1,0 +1,152 @@
+// Drives the toy server, from several threads at once, and checks the pixels of every reply.
+#include <math.h>
+#include <sched.h>
+#include <stdatomic.h>
+#include "expect.h"
+#include "server.h"
+
+enum { VISITORS = 4, WORKERS = 3, REQUESTS = 5000 };
+
+typedef struct {
+  renditions_Rendition wanted;
+  atomic_int replies;
+  bool was_abandoned;
+} Request;
+
+static Server server;
+static Request requests[VISITORS][REQUESTS];
+static atomic_bool visitors_are_done;
+
+static const renditions_Rendition thumbnail = {
+  .photo = {1, 120, 80}, .crop = {0, 0, 120, 80}, .width = 12, .height = 8,
+  .watermark = {.kind = renditions_Watermark_unmarked},
+};
+
+// However a picture was made, it has to be the same as one that's made straight from the original.
+static void check_reply(const renditions_Reply *reply, const Picture *picture) {
+  Request *request = &requests[reply->ticket.visitor][reply->ticket.request];
+  const renditions_Rendition *wanted = &request->wanted;
+  EXPECT(!request->was_abandoned && ++request->replies == 1);
+  EXPECT(picture && picture->width == wanted->width && picture->height == wanted->height);
+  EXPECT(picture->watermark.kind == wanted->watermark.kind);
+  if (wanted->watermark.kind == renditions_Watermark_mark) EXPECT(picture->watermark.mark == wanted->watermark.mark);
+
+  for (uint32_t row = 0; row < wanted->height; row++) {
+    for (uint32_t column = 0; column < wanted->width; column++) {
+      Pixel pixel = picture->pixels[row * wanted->width + column];
+      EXPECT(fabs(wanted->crop.x + (column + 0.5) * wanted->crop.width / wanted->width - pixel.x) < 1e-9);
+      EXPECT(fabs(wanted->crop.y + (row + 0.5) * wanted->crop.height / wanted->height - pixel.y) < 1e-9);
+    }
+  }
+}
+
+static renditions_Rendition random_rendition(unsigned *seed) {
+  static const renditions_Crop crops[] = {{0, 0, 120, 80}, {19, 1, 79, 79}, {31, 17, 41, 23}};
+  static const uint32_t sizes[] = {5, 13, 37, 78, 130};
+  renditions_Rendition wanted = thumbnail;
+  wanted.photo.id = rand_r(seed) % 3;
+  wanted.crop = crops[rand_r(seed) % 3];
+  wanted.width = sizes[rand_r(seed) % 5];
+  wanted.height = wanted.width * 2 / 3;
+  if (rand_r(seed) % 2) wanted.watermark = (renditions_Watermark){renditions_Watermark_mark, .mark = rand_r(seed) % 2};
+  return wanted;
+}
+
+// Asks for 10 pictures at a time, and then either waits for them or leaves and comes back.
+static void *visit(void *argument) {
+  uint64_t visitor = (uintptr_t)argument;
+  unsigned seed = visitor;
+  Request *mine = requests[visitor];
+  for (int first = 0; first < REQUESTS; first += 10) {
+    for (int i = first; i < first + 10; i++) {
+      mine[i].wanted = random_rendition(&seed);
+      EXPECT(server_request(&server, (renditions_Ticket){visitor, i}, mine[i].wanted));
+    }
+
+    bool leaves = rand_r(&seed) % 3 == 0;
+    if (leaves) server_disconnect(&server, visitor);
+    for (int i = first; i < first + 10; i++) {
+      if (leaves) mine[i].was_abandoned = true;
+      else while (mine[i].replies == 0) sched_yield();
+    }
+  }
+  return NULL;
+}
+
+static void *work(void *unused) {
+  while (!visitors_are_done) if (!server_work(&server)) sched_yield();
+  return unused;
+}
+
+static void test_visitors_and_workers_at_once(void) {
+  pthread_t visitors[VISITORS], workers[WORKERS];
+  server_open(&server, check_reply);
+  for (int i = 0; i < WORKERS; i++) EXPECT(pthread_create(&workers[i], NULL, work, NULL) == 0);
+  for (uintptr_t i = 0; i < VISITORS; i++) EXPECT(pthread_create(&visitors[i], NULL, visit, (void *)i) == 0);
+  for (int i = 0; i < VISITORS; i++) pthread_join(visitors[i], NULL);
+  visitors_are_done = true;
+  for (int i = 0; i < WORKERS; i++) pthread_join(workers[i], NULL);
+
+  EXPECT(renditions_Sharer_waiting_requests(&server.sharer) == 0);
+  EXPECT(renditions_Sharer_running_jobs(&server.sharer) == 0 && !server.queue);
+  EXPECT(server.derived > 0 && server.canceled > 0);
+  server_close(&server);
+}
+
+static renditions_Answer last_answer;
+static renditions_Watermark last_watermark;
+
+static void keep_reply(const renditions_Reply *reply, const Picture *picture) {
+  last_answer = reply->answer;
+  if (picture) last_watermark = picture->watermark;
+}
+
+static void test_a_forgotten_watermark_is_mark_zero(void) {
+  renditions_Rendition wanted = {.photo = thumbnail.photo, .crop = thumbnail.crop, .width = 12, .height = 8};
+  last_watermark = thumbnail.watermark;
+  server_open(&server, keep_reply);
+  EXPECT(server_request(&server, (renditions_Ticket){1, 1}, wanted));
+  while (server_work(&server)) {}
+  EXPECT(last_watermark.kind == renditions_Watermark_mark && last_watermark.mark == 0);
+  server_close(&server);
+}
+
+static void test_an_unused_mark_does_not_keep_requests_apart(void) {
+  renditions_Rendition wanted = thumbnail;
+  server_open(&server, keep_reply);
+  for (uint64_t visitor = 0; visitor < 100; visitor++) {
+    wanted.watermark.mark = visitor;
+    EXPECT(server_request(&server, (renditions_Ticket){visitor, 1}, wanted));
+  }
+  while (server_work(&server)) {}
+  EXPECT(server.decoded == 1 && server.derived == 0);
+  server_close(&server);
+}
+
+static void test_bad_requests_get_answers(void) {
+  renditions_Ticket ticket = {1, 1};
+  renditions_Rendition wanted = thumbnail;
+  server_open(&server, keep_reply);
+
+  EXPECT(server_request(&server, ticket, (renditions_Rendition){0}));
+  EXPECT(last_answer.kind == renditions_Answer_refused && last_answer.refused == renditions_Flaw_no_pixels);
+
+  wanted.crop.x = UINT32_MAX;
+  EXPECT(server_request(&server, ticket, wanted));
+  EXPECT(last_answer.kind == renditions_Answer_refused && last_answer.refused == renditions_Flaw_crop_outside_photo);
+
+  wanted = thumbnail;
+  wanted.width = wanted.height = UINT32_MAX;
+  EXPECT(server_request(&server, ticket, wanted));
+  EXPECT(!server_request(&server, ticket, thumbnail));
+  while (server_work(&server)) {}
+  EXPECT(last_answer.kind == renditions_Answer_render_failed);
+  server_close(&server);
+}
+
+int main(void) {
+  test_a_forgotten_watermark_is_mark_zero();
+  test_an_unused_mark_does_not_keep_requests_apart();
+  test_bad_requests_get_answers();
+  test_visitors_and_workers_at_once();
+}
