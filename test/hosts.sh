@@ -18,3 +18,6 @@ diff hosts/c/demo.expected dist/demo.out
 # A lost reply would leave a visitor waiting forever.
 compile test_server hosts/c/server.c
 timeout 120 dist/test_server
+
+compile test_load
+timeout 120 dist/test_load

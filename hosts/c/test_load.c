@@ -1,0 +1,67 @@
+// Runs large crowds through the library alone, and prints how long each takes.
+#include <time.h>
+#include "expect.h"
+#include "renditions.h"
+
+enum { CROWD = 500000, TILES = 10000 };
+
+static renditions_Sharer sharer;
+static long renders, cancels, replies;
+
+static void count(renditions_InstructionList list) {
+  for (size_t i = 0; i < list.size; i++) {
+    renders += list.data[i].kind == renditions_Instruction_render;
+    cancels += list.data[i].kind == renditions_Instruction_cancel;
+    replies += list.data[i].kind == renditions_Instruction_reply;
+  }
+  renditions_drop_InstructionList(&list);
+}
+
+static void request(uint64_t visitor, uint64_t number, uint64_t photo, renditions_Crop crop, uint32_t size) {
+  renditions_Ticket ticket = {visitor, number};
+  renditions_Rendition wanted = {{photo, 1000000, 1000000}, crop, size, size, {.kind = renditions_Watermark_unmarked}};
+  renditions_InstructionListOrMisuse result = renditions_Sharer_request(&sharer, &ticket, &wanted);
+  EXPECT(result.kind == renditions_InstructionListOrMisuse_ok);
+  count(result.ok);
+}
+
+static const renditions_Crop whole = {0, 0, 1000000, 1000000};
+
+static void one_picture(void) {
+  for (int i = 0; i < CROWD; i++) request(i, 0, 1, whole, 100);
+  for (int i = 0; i < CROWD; i += 2) count(renditions_Sharer_disconnect(&sharer, i));
+}
+
+static void one_source(void) {
+  for (int i = 0; i < CROWD; i++) request(1, i, 1, whole, CROWD - i);
+}
+
+static void many_photos(void) {
+  for (int i = 0; i < CROWD; i++) request(i % 2, i, i, whole, 100);
+  count(renditions_Sharer_disconnect(&sharer, 0));
+}
+
+// This is the slowest case, since each tile is compared with all the others that are running.
+static void tiles(void) {
+  for (int i = 0; i < TILES; i++) request(1, i, 1, (renditions_Crop){i % 100 * 256, i / 100 * 256, 256, 256}, 256);
+}
+
+static void run(const char *name, void (*arrive)(void), long want_renders, long want_cancels, long want_replies) {
+  clock_t start = clock();
+  renders = cancels = replies = 0;
+  renditions_Sharer_new(&sharer);
+  arrive();
+  for (long job = 1; job <= renders; job++) count(renditions_Sharer_finish(&sharer, job, renditions_Outcome_rendered));
+
+  EXPECT(renders == want_renders && cancels == want_cancels && replies == want_replies);
+  EXPECT(renditions_Sharer_running_jobs(&sharer) == 0 && renditions_Sharer_waiting_requests(&sharer) == 0);
+  renditions_drop_Sharer(&sharer);
+  printf("%s: %.2f s\n", name, (double)(clock() - start) / CLOCKS_PER_SEC);
+}
+
+int main(void) {
+  run("500,000 visitors want one picture", one_picture, 1, 0, CROWD / 2);
+  run("500,000 sizes are chained onto one", one_source, CROWD, 0, CROWD);
+  run("500,000 photos render at once", many_photos, CROWD, CROWD / 2, CROWD / 2);
+  run("10,000 tiles of one photo render at once", tiles, TILES, 0, TILES);
+}
