@@ -17,6 +17,8 @@ pub data Rendition { photo: Photo, crop: Crop, width: u32, height: u32, watermar
 pub type Flaw = no_pixels | crop_outside_photo
 
 pub fn Rendition.flaw(self) -> Flaw? {
+  claim (result is none) == is_possible(self)
+
   if @width == 0 or @height == 0 or @crop.width == 0 or @crop.height == 0 { return :no_pixels }
 
   whole = Crop { x: 0, y: 0, width: @photo.width, height: @photo.height }
@@ -25,6 +27,8 @@ pub fn Rendition.flaw(self) -> Flaw? {
 
 // Returns whether `wanted` can be made from this picture in place of the original.
 pub fn Rendition.can_make(self, wanted: Rendition) -> Bool {
+  claim result == suits(self, wanted)
+
   @is_source()
     and @photo == wanted.photo
     and @crop.contains(wanted.crop)
@@ -66,4 +70,39 @@ fn Crop.contains(self, inner: Crop) -> Bool {
     and @y <= inner.y
     and Int(inner.x) + inner.width <= Int(@x) + @width
     and Int(inner.y) + inner.height <= Int(@y) + @height
+}
+
+// The terms below state the rules for claims, and share no code with the functions above.
+
+pub spec fn is_possible(picture: Rendition) -> Bool {
+  picture.width > 0
+    and picture.height > 0
+    and 0 < picture.crop.width <= picture.photo.width - picture.crop.x
+    and 0 < picture.crop.height <= picture.photo.height - picture.crop.y
+}
+
+// **Rule 1.** The source is an unmarked picture of the same photo, and isn't enlarged. It has the
+// whole crop, with at least as many pixels for each of the original's, both across and down.
+pub spec fn suits(source: Rendition, wanted: Rendition) -> Bool {
+  (has, needs) = (source.crop, wanted.crop)
+  source.photo == wanted.photo
+    and source.watermark == :unmarked
+    and source.width <= has.width
+    and source.height <= has.height
+    and 0 <= needs.x - has.x <= has.width - needs.width
+    and 0 <= needs.y - has.y <= has.height - needs.height
+    and wanted.width * has.width <= source.width * needs.width
+    and wanted.height * has.height <= source.height * needs.height
+}
+
+spec fn shows(picture: Rendition, x: Int, y: Int) -> Bool {
+  0 <= x - picture.crop.x < picture.crop.width and 0 <= y - picture.crop.y < picture.crop.height
+}
+
+// The harm that rule 1 is there to stop: a picture with a part missing, or one that's blown up.
+pub proof fn nothing_is_lost(source: Rendition, wanted: Rendition, x: Int, y: Int) {
+  require is_possible(wanted), suits(source, wanted)
+
+  claim if shows(wanted, x, y) { shows(source, x, y) }
+  claim wanted.width <= source.width and wanted.height <= source.height
 }
