@@ -14,6 +14,9 @@ pub fn MultiMap.has_key(self, key: K) -> Bool { @sets.has(key) }
 // Returns the key's members, in no particular order, or none if it has no members.
 pub fn MultiMap.get(self, key: K) -> read Set<M>? { @sets.get(key) }
 
+// Returns a copy of the key's members, for a loop that changes the map.
+pub fn MultiMap.members(self, key: K) -> List<M> { @sets.get(key)?.keys() else [] }
+
 pub fn MultiMap.add(edit self, key: K, member: M) { @sets.get_or_insert(key, Set()).add(member) }
 
 // A key is forgotten with its last member, so the map doesn't grow with keys that have gone.
@@ -22,6 +25,3 @@ pub fn MultiMap.remove(edit self, key: K, member: M) {
   members.swap_remove(member)
   if members.is_empty() { @sets.swap_remove(key) }
 }
-
-// Removes the key, and returns the members that it had.
-pub fn MultiMap.remove_key(edit self, key: K) -> Set<M> { @sets.swap_remove(key) else Set() }

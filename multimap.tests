@@ -1,5 +1,5 @@
 type Small = Int where 0 <= it <= 2
-type Step = add(Small, Small) | remove(Small, Small) | remove_key(Small)
+type Step = add(Small, Small) | remove(Small, Small)
 
 test "a MultiMap agrees with a list of pairs" (steps: List<Step>) {
   var map = MultiMap<Int, Int>.new(), pairs = List<(Int, Int)>()
@@ -13,15 +13,11 @@ test "a MultiMap agrees with a list of pairs" (steps: List<Step>) {
         map.remove(key, member)
         pairs.retain(pair => pair != (key, member))
       }
-      :remove_key(key) => {
-        expect map.remove_key(key)
-          == Set.of(pairs.filter(pair => pair.0 == key).map(pair => pair.1))
-        pairs.retain(pair => pair.0 != key)
-      }
     }
 
     for key in 0..=2 {
       expect map.has_key(key) == pairs.any(pair => pair.0 == key)
+      expect map.members(key).sorted() == pairs.filter(it => it.0 == key).map(it => it.1).sorted()
       for member in 0..=2 { expect map.has(key, member) == pairs.has((key, member)) }
     }
   }

@@ -1,3 +1,4 @@
+import ./picture { Photo }
 import ./samples { cropped, heron, marked, whole }
 
 const ann = Ticket { visitor: 1, request: 1 }

@@ -1,8 +1,10 @@
 // Runs random traffic through a Sharer and through a slow model, which calls none of its code.
 
 import random
+import ../jobs { Job, JobId }
 import ../picture { Crop, Photo, Rendition, Watermark }
-import ../renditions { Answer, Instruction, Job, JobId, Outcome, Sharer, Ticket }
+import ../renditions { Answer, Instruction, Outcome, Sharer }
+import ../waiters { Ticket }
 
 data Pending { ticket: Ticket, wanted: Rendition, awaits: Rendition }
 
