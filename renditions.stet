@@ -2,8 +2,8 @@
 // happens, and carries out the instructions that each call returns, in order.
 
 import ./jobs { Job, JobId, Jobs }
-import ./picture { Flaw, Region, Rendition }
-import ./waiters { Ticket, Waiter, Waiters }
+import ./picture { Flaw, Region, Rendition, is_possible, suits }
+import ./waiters { Ticket, Waiter, Waiters, waits_for }
 
 // The part of a finished job's picture that shows a crop.
 pub data Cutout { job: Job, region: Region }
@@ -33,6 +33,24 @@ pub type Outcome = failed | rendered
 pub type Misuse = ticket_in_use
 
 pub type Sharer { jobs: Jobs = Jobs.new(), waiters: Waiters = Waiters.new() }
+  // **Rules 1 to 3.** Every waiting request has a running job that serves it.
+  claim every _, waiter in @waiters.all { is_served(waiter, @jobs.running) }
+
+  // **Rule 6.** Every running job has a request that's waiting for it.
+  claim every job, _ in @jobs.running { is_needed(job, @waiters.all) }
+
+spec fn is_served(waiter: Waiter, running: Map<JobId, Rendition>) -> Bool {
+  running.get(waiter.job) is some(made) and serves(made, waiter.wanted)
+}
+
+spec fn serves(made: Rendition, wanted: Rendition) -> Bool {
+  opaque
+  is_possible(wanted) and (made == wanted or suits(made, wanted))
+}
+
+spec fn is_needed(job: JobId, all: Map<Ticket, Waiter>) -> Bool {
+  any ticket: Ticket { waits_for(all, ticket, job) }
+}
 
 export fn Sharer.new() -> Sharer { Sharer {} }
 
@@ -61,7 +79,12 @@ export fn Sharer.request(edit self, ticket: Ticket, wanted: Rendition) -> List<I
 // Reports that a visitor has gone. Its requests get no replies, and its number can be used again.
 export fn Sharer.disconnect(edit self, visitor: u64) -> List<Instruction> {
   var instructions = List<Instruction>()
-  for ticket in @waiters.of_visitor(visitor) {
+  tickets = @waiters.of_visitor(visitor)
+  for at, ticket in tickets {
+    invariant every i in at..tickets.size { @waiters.all.has(tickets[i]) }
+    invariant every _, waiter in @waiters.all { is_served(waiter, @jobs.running) }
+    invariant every id, _ in @jobs.running { is_needed(id, @waiters.all) }
+
     job = @waiters.remove(ticket).job
     if not @waiters.need(job) {
       @jobs.remove(job)
@@ -80,18 +103,53 @@ export fn Sharer.finish(edit self, job: JobId, outcome: Outcome) -> List<Instruc
 
   answer: Answer = if outcome is :rendered { :picture(job) } else { :render_failed }
   var instructions = List<Instruction>()
-  for ticket in @waiters.of_job(job) {
+  tickets = @waiters.of_job(job)
+  for at, ticket in tickets {
+    invariant job < @jobs.next_id and not @jobs.running.has(job)
+    invariant every i in at..tickets.size { waits_for(@waiters.all, tickets[i], job) }
+    invariant every other, waiter in @waiters.all {
+      if waiter.job == job {
+        any i in at..tickets.size { tickets[i] == other }
+      }
+    }
+
+    invariant every _, waiter in @waiters.all {
+      if waiter.job == job {
+        serves(ended.rendition, waiter.wanted)
+      } else {
+        is_served(waiter, @jobs.running)
+      }
+    }
+
+    invariant every id, _ in @jobs.running { is_needed(id, @waiters.all) }
+
+    spec before = @waiters.all
+    spec was_running = @jobs.running
     wanted = @waiters.remove(ticket).wanted
+    prove serves(ended.rendition, wanted)
+    prove every id, _ in @jobs.running { is_needed(id, @waiters.all) }
     if wanted == ended.rendition {
       instructions.push(:reply(Reply { ticket, answer }))
-    } else if @jobs.making(wanted) is some(own_job) {
-      @waiters.add(ticket, Waiter { wanted, job: own_job })
-    } else {
-      own_job = @jobs.start(wanted)
-      @waiters.add(ticket, Waiter { wanted, job: own_job.id })
-      source = source_after(ended, outcome, wanted)
-      instructions.push(:render(Render { job: own_job, source }))
+      continue
     }
+
+    next = @jobs.making(wanted) else {
+      started = @jobs.start(wanted)
+      source = source_after(ended, outcome, wanted)
+      instructions.push(:render(Render { job: started, source }))
+      started.id
+    }
+
+    prove @jobs.running.get(next) == wanted
+    prove every id, made in was_running { @jobs.running.get(id) == made }
+    prove every id, _ in @jobs.running { id == next or is_needed(id, @waiters.all) }
+    prove every _, waiter in @waiters.all { waiter.job == job or is_served(waiter, @jobs.running) }
+    prove serves(wanted, wanted)
+    prove is_served(Waiter { wanted, job: next }, @jobs.running)
+    spec rest = @waiters.all
+    @waiters.add(ticket, Waiter { wanted, job: next })
+    prove waits_for(@waiters.all, ticket, next)
+    prove every other, waiter in rest { waits_for(@waiters.all, other, waiter.job) }
   }
 
   instructions
