@@ -63,6 +63,36 @@ export fn Sharer.waiting_requests(self) -> Int { @waiters.all.size }
 // Reports a request. One for a picture that can't exist gets its reply at once.
 export fn Sharer.request(edit self, ticket: Ticket, wanted: Rendition) -> List<Instruction>
     fails Misuse {
+  spec was_running = old @jobs.running
+
+  claim fails == (old @waiters.all).has(ticket)
+  claim if fails or not is_possible(wanted) { identical(self, old self) }
+
+  // **Rule 2.** The request is either answered or kept, and no other is touched.
+  claim if succeeds and not is_possible(wanted) {
+    result is [:reply(reply)] and reply.ticket == ticket and reply.answer is :refused(_)
+  }
+
+  claim if succeeds and is_possible(wanted) { @waiters.all.get(ticket)?.wanted == wanted }
+  claim every other: Ticket {
+    other == ticket or @waiters.all.get(other) == (old @waiters.all).get(other)
+  }
+
+  // **Rule 5.** The original is decoded only if no running job will do.
+  claim if succeeds and is_possible(wanted) {
+    if any _, made in was_running { serves(made, wanted) } {
+      result.is_empty() and identical(@jobs, old @jobs)
+    } else {
+      result is [:render(render)]
+        and render.source is :original
+        and old @jobs.next_id <= render.job.id < @jobs.next_id
+        and @jobs.running.get(render.job.id) == render.job.rendition
+        and every id: JobId {
+          id == render.job.id or @jobs.running.get(id) == was_running.get(id)
+        }
+    }
+  }
+
   if @waiters.all.has(ticket) { fail :ticket_in_use }
   if wanted.flaw() is some(flaw) { return [:reply(Reply { ticket, answer: :refused(flaw) })] }
 
@@ -78,9 +108,36 @@ export fn Sharer.request(edit self, ticket: Ticket, wanted: Rendition) -> List<I
 
 // Reports that a visitor has gone. Its requests get no replies, and its number can be used again.
 export fn Sharer.disconnect(edit self, visitor: u64) -> List<Instruction> {
+  spec was_waiting = old @waiters.all
+  spec was_running = old @jobs.running
+
+  // **Rule 2.** Only this visitor's requests are dropped.
+  claim every ticket: Ticket {
+    @waiters.all.get(ticket)
+      == if ticket.visitor == visitor { none } else { was_waiting.get(ticket) }
+  }
+
+  // **Rule 3.** No job that another visitor waits for is canceled.
+  claim every ticket, waiter in was_waiting {
+    if ticket.visitor != visitor { not result.has(:cancel(waiter.job)) }
+  }
+
+  // **Rule 6.** The server is told to cancel exactly the jobs that are dropped.
+  claim cancels_the_difference(result, was_running, @jobs.running)
+  claim @jobs.next_id == old @jobs.next_id
+
   var instructions = List<Instruction>()
   tickets = @waiters.of_visitor(visitor)
   for at, ticket in tickets {
+    invariant @jobs.next_id == old @jobs.next_id
+    invariant cancels_the_difference(instructions, was_running, @jobs.running)
+    invariant every i in 0..at { not @waiters.all.has(tickets[i]) }
+    invariant every other: Ticket {
+      if other.visitor != visitor or @waiters.all.has(other) {
+        @waiters.all.get(other) == was_waiting.get(other)
+      }
+    }
+
     invariant every i in at..tickets.size { @waiters.all.has(tickets[i]) }
     invariant every _, waiter in @waiters.all { is_served(waiter, @jobs.running) }
     invariant every id, _ in @jobs.running { is_needed(id, @waiters.all) }
@@ -93,6 +150,17 @@ export fn Sharer.disconnect(edit self, visitor: u64) -> List<Instruction> {
   }
 
   instructions
+}
+
+spec fn cancels_the_difference(
+  instructions: [Instruction],
+  before: Map<JobId, Rendition>,
+  after: Map<JobId, Rendition>,
+) -> Bool {
+  every instruction in instructions { instruction is :cancel(id) and before.has(id) }
+    and every id: JobId {
+      after.get(id) == if instructions.has(:cancel(id)) { none } else { before.get(id) }
+    }
 }
 
 // Reports that a job has ended. A job that isn't running is ignored, so it's safe to report one
