@@ -166,6 +166,38 @@ spec fn cancels_the_difference(
 // Reports that a job has ended. A job that isn't running is ignored, so it's safe to report one
 // that ended just as it was canceled. Only this call's instructions ever name the job's result.
 export fn Sharer.finish(edit self, job: JobId, outcome: Outcome) -> List<Instruction> {
+  spec was_waiting = old @waiters.all
+  spec was_running = old @jobs.running
+
+  claim if not was_running.has(job) { result.is_empty() and identical(self, old self) }
+
+  // **Rules 2 and 4.** Each request for this job's very picture gets one reply, and no other does.
+  claim every ticket: Ticket {
+    replies_to(ticket, result) == if is_due(ticket, job, old self) { 1 } else { 0 }
+  }
+
+  // **Rule 2.** Those requests are over, and the chained ones now wait for jobs of their own.
+  claim every ticket: Ticket {
+    if is_due(ticket, job, old self) {
+      not @waiters.all.has(ticket)
+    } else if waits_for(was_waiting, ticket, job) {
+      has_own_job(ticket, was_waiting[ticket].wanted, @waiters.all, @jobs.running)
+    } else {
+      @waiters.all.get(ticket) == was_waiting.get(ticket)
+    }
+  }
+
+  // **Rules 1 and 4.** A picture is only sent or derived from if this job has made it.
+  claim every instruction in result {
+    follows_from(instruction, Job { id: job, rendition: was_running[job] }, outcome)
+  }
+
+  // The server is told to start exactly the jobs that are added, and they have new ids.
+  claim not @jobs.running.has(job) and @jobs.next_id >= old @jobs.next_id
+  claim every id, made in was_running { id == job or @jobs.running.get(id) == made }
+  claim renders_the_new_jobs(result, old @jobs.next_id, @jobs.running)
+  claim every id, _ in @jobs.running { was_running.has(id) or id >= old @jobs.next_id }
+
   ended = Job { id: job, rendition: @jobs.running.get(job) else return [] }
   @jobs.remove(job)
 
@@ -173,7 +205,28 @@ export fn Sharer.finish(edit self, job: JobId, outcome: Outcome) -> List<Instruc
   var instructions = List<Instruction>()
   tickets = @waiters.of_job(job)
   for at, ticket in tickets {
-    invariant job < @jobs.next_id and not @jobs.running.has(job)
+    invariant job < old @jobs.next_id <= @jobs.next_id and not @jobs.running.has(job)
+    invariant every id, made in was_running { id == job or @jobs.running.get(id) == made }
+    invariant every id, _ in @jobs.running { was_running.has(id) or id >= old @jobs.next_id }
+    invariant renders_the_new_jobs(instructions, old @jobs.next_id, @jobs.running)
+    invariant every instruction in instructions { follows_from(instruction, ended, outcome) }
+    invariant every other: Ticket {
+      replies_to(other, instructions)
+        == if is_due(other, job, old self) and not @waiters.all.has(other) { 1 } else { 0 }
+    }
+
+    invariant every other: Ticket {
+      if waits_for(was_waiting, other, job) and not waits_for(@waiters.all, other, job) {
+        if is_due(other, job, old self) {
+          not @waiters.all.has(other)
+        } else {
+          has_own_job(other, was_waiting[other].wanted, @waiters.all, @jobs.running)
+        }
+      } else {
+        @waiters.all.get(other) == was_waiting.get(other)
+      }
+    }
+
     invariant every i in at..tickets.size { waits_for(@waiters.all, tickets[i], job) }
     invariant every other, waiter in @waiters.all {
       if waiter.job == job {
@@ -191,8 +244,7 @@ export fn Sharer.finish(edit self, job: JobId, outcome: Outcome) -> List<Instruc
 
     invariant every id, _ in @jobs.running { is_needed(id, @waiters.all) }
 
-    spec before = @waiters.all
-    spec was_running = @jobs.running
+    spec before = @jobs.running
     wanted = @waiters.remove(ticket).wanted
     prove serves(ended.rendition, wanted)
     prove every id, _ in @jobs.running { is_needed(id, @waiters.all) }
@@ -209,7 +261,7 @@ export fn Sharer.finish(edit self, job: JobId, outcome: Outcome) -> List<Instruc
     }
 
     prove @jobs.running.get(next) == wanted
-    prove every id, made in was_running { @jobs.running.get(id) == made }
+    prove every id, made in before { @jobs.running.get(id) == made }
     prove every id, _ in @jobs.running { id == next or is_needed(id, @waiters.all) }
     prove every _, waiter in @waiters.all { waiter.job == job or is_served(waiter, @jobs.running) }
     prove serves(wanted, wanted)
@@ -221,6 +273,58 @@ export fn Sharer.finish(edit self, job: JobId, outcome: Outcome) -> List<Instruc
   }
 
   instructions
+}
+
+spec fn is_due(ticket: Ticket, job: JobId, sharer: Sharer) -> Bool {
+  sharer.waiters.all.get(ticket) is some(waiter)
+    and waiter.job == job
+    and sharer.jobs.running.get(job) == waiter.wanted
+}
+
+spec fn replies_to(ticket: Ticket, instructions: [Instruction]) -> Int {
+  instructions.count(it => it is :reply(reply) and reply.ticket == ticket)
+}
+
+spec fn has_own_job(
+  ticket: Ticket,
+  wanted: Rendition,
+  all: Map<Ticket, Waiter>,
+  running: Map<JobId, Rendition>,
+) -> Bool {
+  all.get(ticket) is some(waiter) and waiter.wanted == wanted and running.get(waiter.job) == wanted
+}
+
+spec fn follows_from(instruction: Instruction, ended: Job, outcome: Outcome) -> Bool {
+  match instruction {
+    :reply(reply) => if outcome is :rendered {
+      reply.answer == :picture(ended.id)
+    } else {
+      reply.answer is :render_failed
+    }
+    :render(render) => match render.source {
+      :picture(cutout) => outcome is :rendered
+        and cutout.job == ended
+        and suits(ended.rendition, render.job.rendition)
+      :original => outcome is :failed
+    }
+    :cancel(_) => false
+  }
+}
+
+spec fn renders_the_new_jobs(
+  instructions: [Instruction],
+  first_id: JobId,
+  running: Map<JobId, Rendition>,
+) -> Bool {
+  every instruction in instructions {
+    if instruction is :render(render) {
+      render.job.id >= first_id and running.get(render.job.id) == render.job.rendition
+    }
+  }
+    and every id: JobId {
+      instructions.count(it => it is :render(render) and render.job.id == id)
+        == if id >= first_id and running.has(id) { 1 } else { 0 }
+    }
 }
 
 // Returns what to make from the original for `wanted`. Nothing can be chained onto a marked
