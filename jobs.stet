@@ -76,12 +76,15 @@ pub fn Jobs.start(edit self, rendition: Rendition) -> Job {
   }
 
   job = Job { id: @next_id, rendition }
-  @next_id += 1
+  @next_id = @next_id.checked_add(1) else out_of_ids()
   @running[job.id] = rendition
   @by_rendition[rendition] = job.id
   if rendition.is_source() { @sources_by_photo.add(rendition.photo, job) }
   job
 }
+
+// At a million jobs a second, this takes 290,000 years.
+pub fn out_of_ids() -> never { panic("every job id has been used") }
 
 pub fn Jobs.remove(edit self, id: JobId) {
   proved require @running.has(id)

@@ -46,8 +46,10 @@ pub fn Rendition.is_source(self) -> Bool {
 // A rectangle in a source's pixels. An edge may fall partway through a pixel.
 pub data Region { left: F64, top: F64, right: F64, bottom: F64 }
 
-// Returns where `crop`, which has to be inside this picture's own crop, lies in this picture.
+// Returns where `crop` lies in this picture.
 pub fn Rendition.region_of(self, crop: Crop) -> Region {
+  require @crop.width > 0, @crop.height > 0, @crop.contains(crop)
+
   left = crop.x - @crop.x
   top = crop.y - @crop.y
   Region {
@@ -61,6 +63,8 @@ pub fn Rendition.region_of(self, crop: Crop) -> Region {
 // The whole part is worked out in integers, so an edge that's between two pixels is exact, and
 // rounding never takes one outside the source.
 fn scale(offset: u32, pixels: u32, span: u32) -> F64 {
+  require span > 0
+
   product = u64(offset) * pixels
   F64(product / span) + F64(product % span) / F64(span)
 }

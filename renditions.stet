@@ -1,7 +1,10 @@
 // Merges overlapping requests for resized photographs into shared jobs. The server reports what
 // happens, and carries out the instructions that each call returns, in order.
 
-import ./jobs { Job, JobId, Jobs }
+// A panic would take the whole C server down with it.
+must only panic explicitly
+
+import ./jobs { Job, JobId, Jobs, out_of_ids }
 import ./picture { Flaw, Region, Rendition, is_possible, suits }
 import ./waiters { Ticket, Waiter, Waiters, waits_for }
 
@@ -65,6 +68,7 @@ export fn Sharer.request(edit self, ticket: Ticket, wanted: Rendition) -> List<I
     fails Misuse {
   spec was_running = old @jobs.running
 
+  claim never panics except [out_of_ids]
   claim fails == (old @waiters.all).has(ticket)
   claim if fails or not is_possible(wanted) { identical(self, old self) }
 
@@ -110,6 +114,8 @@ export fn Sharer.request(edit self, ticket: Ticket, wanted: Rendition) -> List<I
 export fn Sharer.disconnect(edit self, visitor: u64) -> List<Instruction> {
   spec was_waiting = old @waiters.all
   spec was_running = old @jobs.running
+
+  claim never panics
 
   // **Rule 2.** Only this visitor's requests are dropped.
   claim every ticket: Ticket {
@@ -169,6 +175,7 @@ export fn Sharer.finish(edit self, job: JobId, outcome: Outcome) -> List<Instruc
   spec was_waiting = old @waiters.all
   spec was_running = old @jobs.running
 
+  claim never panics except [out_of_ids]
   claim if not was_running.has(job) { result.is_empty() and identical(self, old self) }
 
   // **Rules 2 and 4.** Each request for this job's very picture gets one reply, and no other does.
@@ -337,6 +344,8 @@ fn first_step(wanted: Rendition) -> Rendition {
 // A picture whose source has failed goes back to the original. Chaining it again could keep it
 // waiting behind one failure after another.
 fn source_after(ended: Job, outcome: Outcome, wanted: Rendition) -> Source {
+  proved require is_possible(wanted), suits(ended.rendition, wanted)
+
   match outcome {
     :rendered => :picture(Cutout { job: ended, region: ended.rendition.region_of(wanted.crop) })
     :failed => :original
