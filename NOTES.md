@@ -13,3 +13,13 @@
 4. I get the very picture that I asked for. If it needs a watermark, it's never an unmarked one.
 5. The server never renders the same picture twice at once, or decodes an original for a new request that a running job could serve.
 6. Work that nobody needs any more is stopped at once.
+
+## Other rules
+- Two photos are the same only if their id, width and height all match.
+- Sizes are taken as given, so a picture whose shape differs from its crop's is stretched.
+- An enlargement is allowed, but is never a source. A marked one is made in a single job.
+- A marked picture whose unmarked twin fails is tried once more, from the original, in a single job.
+- A failed job isn't tried again for the requests that wanted its own picture. A later request starts afresh.
+- A small picture that's already running isn't moved onto a larger one that starts later.
+- Replies to the same job come in no promised order.
+- Nothing limits how many requests wait or how large a picture is. That's up to the server.
