@@ -128,7 +128,7 @@ export fn Sharer.disconnect(edit self, visitor: u64) -> List<Instruction> {
     if ticket.visitor != visitor { not result.has(:cancel(waiter.job)) }
   }
 
-  // **Rule 6.** The server is told to cancel exactly the jobs that are dropped.
+  // **Rule 6.** The server is told to cancel exactly the jobs that are dropped, each of them once.
   claim cancels_the_difference(result, was_running, @jobs.running)
   claim @jobs.next_id == old @jobs.next_id
 
@@ -164,6 +164,7 @@ spec fn cancels_the_difference(
   after: Map<JobId, Rendition>,
 ) -> Bool {
   every instruction in instructions { instruction is :cancel(id) and before.has(id) }
+    and every i in 0..instructions.size, j in 0..i { instructions[i] != instructions[j] }
     and every id: JobId {
       after.get(id) == if instructions.has(:cancel(id)) { none } else { before.get(id) }
     }
