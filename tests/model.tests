@@ -2,7 +2,7 @@
 
 import random
 import ../jobs { Job, JobId }
-import ../picture { Crop, Photo, Rendition, Watermark }
+import ../picture { Crop, Photo, Region, Rendition, Watermark }
 import ../renditions { Answer, Instruction, Outcome, Sharer }
 import ../waiters { Ticket }
 
@@ -11,8 +11,9 @@ data Pending { ticket: Ticket, wanted: Rendition, awaits: Rendition }
 // The model learns each job's id from the instruction that starts it.
 type Model { running: List<Job> = [], pending: List<Pending> = [], used_ids: List<JobId> = [] }
 
-// An instruction without what the spec leaves open, which is a new job's id.
-type Expected = decode(Rendition) | derive(Rendition, JobId) | cancel(JobId) | reply(Ticket, Answer)
+// An instruction without a new job's id, which the spec leaves open, and without its region, which
+// is rounded and so is compared by itself.
+type Expected = decode(Rendition) | derive(Rendition, Job) | cancel(JobId) | reply(Ticket, Answer)
 
 fn pixels(crop: Crop) -> List<(u32, u32)> {
   var all = List<(u32, u32)>()
@@ -32,6 +33,20 @@ fn suits(source: Rendition, wanted: Rendition) -> Bool {
     and pixels(wanted.crop).all(pixel => covered.has(pixel))
     and zoom(wanted.width, wanted.crop.width) <= zoom(source.width, source.crop.width) <= 1.0
     and zoom(wanted.height, wanted.crop.height) <= zoom(source.height, source.crop.height) <= 1.0
+}
+
+// The model rounds at other steps than the code does, so the last few bits may differ.
+fn expect_region(actual: Region, source: Rendition, crop: Crop) {
+  across = zoom(source.width, source.crop.width)
+  down = zoom(source.height, source.crop.height)
+  edges = [
+    (actual.left, (F64(crop.x) - F64(source.crop.x)) * across),
+    (actual.top, (F64(crop.y) - F64(source.crop.y)) * down),
+    (actual.right, (F64(crop.x) + F64(crop.width) - F64(source.crop.x)) * across),
+    (actual.bottom, (F64(crop.y) + F64(crop.height) - F64(source.crop.y)) * down),
+  ]
+
+  for (edge, expected) in edges { expect (edge - expected).abs() <= expected * 1e-15 }
 }
 
 fn Model.request(edit self, ticket: Ticket, wanted: Rendition) -> List<Expected> {
@@ -66,7 +81,11 @@ fn Model.finish(edit self, id: JobId, outcome: Outcome) -> List<Expected> {
     if it.awaits != made { continue }
     it.awaits = it.wanted
     expected.push_unique(
-      if outcome == :rendered { :derive(it.wanted, id) } else { :decode(it.wanted) }
+      if outcome == :rendered {
+        :derive(it.wanted, Job { id, rendition: made })
+      } else {
+        :decode(it.wanted)
+      }
     )
   }
 
@@ -78,7 +97,7 @@ fn Model.compare(edit self, actual: [Instruction], expected: [Expected]) {
   seen = actual.map(instruction => match instruction {
     :render(render) => match render.source {
       :original => Expected.decode(render.job.rendition)
-      :picture(cutout) => Expected.derive(render.job.rendition, cutout.job.id)
+      :picture(cutout) => Expected.derive(render.job.rendition, cutout.job)
     }
     :cancel(id) => Expected.cancel(id)
     :reply(reply) => Expected.reply(reply.ticket, reply.answer)
@@ -89,6 +108,10 @@ fn Model.compare(edit self, actual: [Instruction], expected: [Expected]) {
     :render(render) = instruction else continue
     expect not @used_ids.has(render.job.id)
     expect not @running.any(job => job.rendition == render.job.rendition)
+    if render.source is :picture(cutout) {
+      expect_region(cutout.region, cutout.job.rendition, render.job.rendition.crop)
+    }
+
     @used_ids.push(render.job.id)
     @running.push(render.job)
   }
