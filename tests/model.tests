@@ -2,38 +2,50 @@
 
 import random
 import ../jobs { Job, JobId }
-import ../picture { Crop, Photo, Region, Rendition, Watermark }
-import ../renditions { Answer, Instruction, Outcome, Sharer }
+import ../picture { Crop, Flaw, Region, Rendition }
+import ../renditions { Answer, Instruction, Outcome, Render, Sharer }
 import ../waiters { Ticket }
+import ./galleries { Gallery }
 
 data Pending { ticket: Ticket, wanted: Rendition, awaits: Rendition }
 
 // The model learns each job's id from the instruction that starts it.
-type Model { running: List<Job> = [], pending: List<Pending> = [], used_ids: List<JobId> = [] }
+type Model {
+  running: List<Job> = [],
+  pending: List<Pending> = [],
+  used_ids: List<JobId> = [],
+  history: List<Instruction> = [],
+}
 
 // An instruction without a new job's id, which the spec leaves open, and without its region, which
 // is rounded and so is compared by itself.
 type Expected = decode(Rendition) | derive(Rendition, Job) | cancel(JobId) | reply(Ticket, Answer)
 
-fn pixels(crop: Crop) -> List<(u32, u32)> {
-  var all = List<(u32, u32)>()
-  for x in crop.x..crop.x + crop.width {
-    for y in crop.y..crop.y + crop.height { all.push((x, y)) }
-  }
+// The first and last pixels of a crop. A rectangle that has those has all the rest.
+fn corners(crop: Crop) -> [(Int, Int); 2] {
+  (x, y) = (Int(crop.x), Int(crop.y))
+  [(x, y), (x + crop.width - 1, y + crop.height - 1)]
+}
 
-  all
+fn covers(outer: Crop, inner: Crop) -> Bool {
+  corners(inner).all(((x, y)) => 0 <= x - outer.x < outer.width and 0 <= y - outer.y < outer.height)
+}
+
+// How many whole pixels are left for `part` of the original, once `span` is scaled to `size`.
+fn pixels_for(part: u32, size: u32, span: u32) -> i128 { i128(part) * size / span }
+
+fn suits(source: Rendition, wanted: Rendition) -> Bool {
+  (has, needs) = (source.crop, wanted.crop)
+  source.photo == wanted.photo
+    and source.watermark == :unmarked
+    and covers(has, needs)
+    and zoom(source.width, has.width) <= 1.0
+    and zoom(source.height, has.height) <= 1.0
+    and pixels_for(needs.width, source.width, has.width) >= wanted.width
+    and pixels_for(needs.height, source.height, has.height) >= wanted.height
 }
 
 fn zoom(size: u32, span: u32) -> F64 { F64(size) / F64(span) }
-
-fn suits(source: Rendition, wanted: Rendition) -> Bool {
-  covered = pixels(source.crop)
-  source.photo == wanted.photo
-    and source.watermark == :unmarked
-    and pixels(wanted.crop).all(pixel => covered.has(pixel))
-    and zoom(wanted.width, wanted.crop.width) <= zoom(source.width, source.crop.width) <= 1.0
-    and zoom(wanted.height, wanted.crop.height) <= zoom(source.height, source.crop.height) <= 1.0
-}
 
 // The model rounds at other steps than the code does, so the last few bits may differ.
 fn expect_region(actual: Region, source: Rendition, crop: Crop) {
@@ -50,10 +62,12 @@ fn expect_region(actual: Region, source: Rendition, crop: Crop) {
 }
 
 fn Model.request(edit self, ticket: Ticket, wanted: Rendition) -> List<Expected> {
-  if wanted.width == 0 { return [:reply(ticket, :refused(:no_pixels))] }
-  if pixels(wanted.crop).any(((x, y)) => x >= wanted.photo.width or y >= wanted.photo.height) {
-    return [:reply(ticket, :refused(:crop_outside_photo))]
+  if [wanted.width, wanted.height, wanted.crop.width, wanted.crop.height].has(0) {
+    return [:reply(ticket, :refused(:no_pixels))]
   }
+
+  photo = Crop { x: 0, y: 0, width: wanted.photo.width, height: wanted.photo.height }
+  if not covers(photo, wanted.crop) { return [:reply(ticket, :refused(:crop_outside_photo))] }
 
   underway = @running.map(job => job.rendition)
   options = underway.filter(it => it == wanted) + underway.filter(it => suits(it, wanted))
@@ -104,6 +118,7 @@ fn Model.compare(edit self, actual: [Instruction], expected: [Expected]) {
   })
 
   expect seen.size == expected.size and Set.of(seen) == Set.of(expected)
+  @history.extend(actual)
   for instruction in actual {
     :render(render) = instruction else continue
     expect not @used_ids.has(render.job.id)
@@ -117,29 +132,10 @@ fn Model.compare(edit self, actual: [Instruction], expected: [Expected]) {
   }
 }
 
-// Photos are 4 pixels square, so that crops often contain each other.
-fn random_rendition(edit rng: random.Rng) -> Rendition {
-  (x, y) = (rng.below(4) / 3, rng.below(4) / 3)
-  crop = Crop {
-    x: u32(x),
-    y: u32(y),
-    width: u32(4 - rng.below(3)),
-    height: u32(4 - y - rng.below(2)),
-  }
-
-  watermarks: [Watermark; 4] = [:unmarked, :unmarked, :mark(0), :mark(1)]
-  Rendition {
-    photo: Photo { id: u64(rng.below(5) / 4), width: 4, height: 4 },
-    crop,
-    width: u32(rng.below(5)),
-    height: u32(1 + rng.below(4)),
-    watermark: watermarks[rng.below(4)],
-  }
-}
-
-test "a Sharer agrees with the model, and ends with nobody waiting" (seed: u64) {
+// Expects the same instructions for each call, and nobody waiting at the end. Returns the model.
+fn run_traffic(seed: u64, kind: Gallery) -> Model {
   var rng = random.new(seed), sharer = Sharer.new(), model = Model {}
-  gallery = List.filled_by(2 + rng.below(20), _ => random_rendition(edit rng))
+  gallery = kind.pictures(edit rng)
 
   for _ in 0..150 {
     ticket = Ticket { visitor: u64(rng.below(5)), request: u64(rng.below(6)) }
@@ -174,4 +170,34 @@ test "a Sharer agrees with the model, and ends with nobody waiting" (seed: u64) 
   }
 
   expect sharer.waiting_requests() == 0 and sharer.running_jobs() == 0
+  model
+}
+
+test "a Sharer agrees with the model, and ends with nobody waiting" (seed: u64) {
+  _ = run_traffic(seed, each(Gallery.all))
+}
+
+// A generator that stopped making these would leave the test above passing, but about less.
+test "varied traffic has every kind of empty picture, and derives from huge and odd crops" {
+  var rng = random.new(1)
+  pictures = List.filled_by(100, _ => Gallery.varied.pictures(edit rng)).flat_map(it => it)
+  for zero_at in 0..4 {
+    expect pictures.any(it => {
+      sizes = [it.width, it.height, it.crop.width, it.crop.height]
+      sizes[zero_at] == 0 and sizes.count(size => size == 0) == 1
+    })
+  }
+
+  history = List.filled_by(20, seed => run_traffic(u64(seed), :varied)).flat_map(it => it.history)
+  cutouts = history.filter_map(it => match it {
+    :render(Render { source: :picture(cutout), .. }) => cutout
+    else => none
+  })
+
+  expect cutouts.any(it => it.job.rendition.crop.x > 0 and it.region.left != it.region.left.floor())
+  expect cutouts.any(it => it.job.rendition.crop.y > 0 and it.region.top != it.region.top.floor())
+  expect cutouts.any(it => it.region.right > 4e9) and cutouts.any(it => it.region.bottom > 4e9)
+  for flaw in Flaw.all {
+    expect history.any(it => it is :reply(reply) and reply.answer == :refused(flaw))
+  }
 }
