@@ -128,7 +128,7 @@ bool server_work(Server *server) {
   pthread_mutex_unlock(&server->lock);
   if (!task) return false;
 
-  Picture *picture = draw(task);
+  Picture *picture = server->should_fail && server->should_fail(&task->render) ? NULL : draw(task);
   renditions_Outcome outcome = picture ? renditions_Outcome_rendered : renditions_Outcome_failed;
 
   pthread_mutex_lock(&server->lock);

@@ -26,6 +26,7 @@ typedef struct {
   renditions_Sharer sharer;
   Task *queue;
   Send *send;
+  bool (*should_fail)(const renditions_Render *render);  // A test may set this, to break jobs.
   int decoded, derived, canceled;
 } Server;
 

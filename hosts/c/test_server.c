@@ -2,6 +2,7 @@
 #include <math.h>
 #include <sched.h>
 #include <stdatomic.h>
+#include <string.h>
 #include "expect.h"
 #include "server.h"
 
@@ -22,14 +23,43 @@ static const renditions_Rendition thumbnail = {
   .watermark = {.kind = renditions_Watermark_unmarked},
 };
 
+// A job's replies are sent by the thread that ran it, so each thread notes its latest job.
+static _Thread_local struct { renditions_Job job; bool has_failed; } latest;
+static int64_t fail_every;  // If this is 0, no job fails.
+static atomic_int failed_decodes, failed_derivations, error_replies;
+
+static bool fail_some_jobs(const renditions_Render *render) {
+  latest.job = render->job;
+  latest.has_failed = fail_every && (render->job.id - 1) % fail_every == 0;
+  if (latest.has_failed) ++*(render->source.kind == renditions_Source_original ? &failed_decodes : &failed_derivations);
+  return latest.has_failed;
+}
+
+static bool same_watermark(renditions_Watermark a, renditions_Watermark b) {
+  return a.kind == b.kind && (a.kind == renditions_Watermark_unmarked || a.mark == b.mark);
+}
+
+static bool same_rendition(const renditions_Rendition *a, const renditions_Rendition *b) {
+  return a->photo.id == b->photo.id && memcmp(&a->crop, &b->crop, sizeof a->crop) == 0 &&
+         a->width == b->width && a->height == b->height && same_watermark(a->watermark, b->watermark);
+}
+
+// A request gets an error only if the job for its very picture fails, and not if a source does.
 // However a picture was made, it has to be the same as one that's made straight from the original.
 static void check_reply(const renditions_Reply *reply, const Picture *picture) {
   Request *request = &requests[reply->ticket.visitor][reply->ticket.request];
   const renditions_Rendition *wanted = &request->wanted;
   EXPECT(!request->was_abandoned && ++request->replies == 1);
+  EXPECT(same_rendition(&latest.job.rendition, wanted));
+  if (latest.has_failed) {
+    EXPECT(reply->answer.kind == renditions_Answer_render_failed && !picture);
+    error_replies++;
+    return;
+  }
+
+  EXPECT(reply->answer.kind == renditions_Answer_picture && reply->answer.picture == latest.job.id);
   EXPECT(picture && picture->width == wanted->width && picture->height == wanted->height);
-  EXPECT(picture->watermark.kind == wanted->watermark.kind);
-  if (wanted->watermark.kind == renditions_Watermark_mark) EXPECT(picture->watermark.mark == wanted->watermark.mark);
+  EXPECT(same_watermark(picture->watermark, wanted->watermark));
 
   for (uint32_t row = 0; row < wanted->height; row++) {
     for (uint32_t column = 0; column < wanted->width; column++) {
@@ -78,9 +108,18 @@ static void *work(void *unused) {
   return unused;
 }
 
-static void test_visitors_and_workers_at_once(void) {
-  pthread_t visitors[VISITORS], workers[WORKERS];
+static void open_checked_server(int64_t one_failure_in) {
+  memset(requests, 0, sizeof requests);
+  visitors_are_done = false;
+  fail_every = one_failure_in;
+  failed_decodes = failed_derivations = error_replies = 0;
   server_open(&server, check_reply);
+  server.should_fail = fail_some_jobs;
+}
+
+static void test_visitors_and_workers_at_once(int64_t one_failure_in) {
+  pthread_t visitors[VISITORS], workers[WORKERS];
+  open_checked_server(one_failure_in);
   for (int i = 0; i < WORKERS; i++) EXPECT(pthread_create(&workers[i], NULL, work, NULL) == 0);
   for (uintptr_t i = 0; i < VISITORS; i++) EXPECT(pthread_create(&visitors[i], NULL, visit, (void *)i) == 0);
   for (int i = 0; i < VISITORS; i++) pthread_join(visitors[i], NULL);
@@ -90,6 +129,23 @@ static void test_visitors_and_workers_at_once(void) {
   EXPECT(renditions_Sharer_waiting_requests(&server.sharer) == 0);
   EXPECT(renditions_Sharer_running_jobs(&server.sharer) == 0 && !server.queue);
   EXPECT(server.derived > 0 && server.canceled > 0);
+  if (one_failure_in) EXPECT(failed_decodes > 0 && failed_derivations > 0 && error_replies > 0);
+  server_close(&server);
+}
+
+static void test_a_picture_outlives_its_failed_source(void) {
+  Request *large = &requests[0][0], *small = &requests[1][0];
+  open_checked_server(2);  // Job 1 fails, and job 2 doesn't.
+  large->wanted = small->wanted = thumbnail;
+  small->wanted.width = 6;
+  small->wanted.watermark = (renditions_Watermark){renditions_Watermark_mark, .mark = 7};
+  EXPECT(server_request(&server, (renditions_Ticket){0, 0}, large->wanted));
+  EXPECT(server_request(&server, (renditions_Ticket){1, 0}, small->wanted));
+  EXPECT(server.decoded == 1);
+
+  while (server_work(&server)) {}
+  EXPECT(large->replies == 1 && small->replies == 1 && error_replies == 1);
+  EXPECT(server.decoded == 2 && server.derived == 0);
   server_close(&server);
 }
 
@@ -148,5 +204,7 @@ int main(void) {
   test_a_forgotten_watermark_is_mark_zero();
   test_an_unused_mark_does_not_keep_requests_apart();
   test_bad_requests_get_answers();
-  test_visitors_and_workers_at_once();
+  test_a_picture_outlives_its_failed_source();
+  test_visitors_and_workers_at_once(0);
+  test_visitors_and_workers_at_once(4);
 }
