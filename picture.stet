@@ -49,6 +49,7 @@ pub data Region { left: F64, top: F64, right: F64, bottom: F64 }
 // Returns where `crop` lies in this picture.
 pub fn Rendition.region_of(self, crop: Crop) -> Region {
   require @crop.width > 0, @crop.height > 0, @crop.contains(crop)
+  claim locates(result, self, crop)
 
   left = crop.x - @crop.x
   top = crop.y - @crop.y
@@ -63,10 +64,26 @@ pub fn Rendition.region_of(self, crop: Crop) -> Region {
 // The whole part is worked out in integers, so an edge that's between two pixels is exact, and
 // rounding never takes one outside the source.
 fn scale(offset: u32, pixels: u32, span: u32) -> F64 {
-  require span > 0
+  require span > 0, offset <= span
+  claim is_edge(result, offset, pixels, span)
 
   product = u64(offset) * pixels
-  F64(product / span) + F64(product % span) / F64(span)
+  (whole, rest) = (product / span, product % span)
+  prove whole <= pixels
+  prove if whole == pixels { rest == 0 }
+  prove if rest == 0 { F64(whole) + F64(rest) / F64(span) == F64(whole) }
+  prove 0.0 <= F64(rest) / F64(span) <= 1.0
+  prove if whole < pixels { F64(whole) + 1.0 <= F64(pixels) }
+  prove 0.0 <= F64(whole) + F64(rest) / F64(span) <= F64(pixels)
+  proof rounds_little(offset, pixels, span, u32(whole), u32(rest))
+  F64(whole) + F64(rest) / F64(span)
+}
+
+// This is a lemma so that the prover sees only numbers that an F64 holds exactly.
+proof fn rounds_little(offset: u32, pixels: u32, span: u32, whole: u32, rest: u32) {
+  require rest < span, offset <= span, offset * pixels == whole * span + rest
+
+  claim (F64(whole) + F64(rest) / F64(span) - place(offset, pixels, span)).abs() <= 1e-5
 }
 
 fn Crop.contains(self, inner: Crop) -> Bool {
@@ -99,6 +116,30 @@ pub spec fn suits(source: Rendition, wanted: Rendition) -> Bool {
     and wanted.height * has.height <= source.height * needs.height
 }
 
+// **Rule 4.** Each edge of the region is where that edge of the crop lies in the source.
+pub spec fn locates(region: Region, source: Rendition, crop: Crop) -> Bool {
+  opaque
+  has = source.crop
+  is_edge(region.left, crop.x - has.x, source.width, has.width)
+    and is_edge(region.top, crop.y - has.y, source.height, has.height)
+    and is_edge(region.right, crop.x + crop.width - has.x, source.width, has.width)
+    and is_edge(region.bottom, crop.y + crop.height - has.y, source.height, has.height)
+}
+
+// The edge is inside the source, and within a 100,000th of a pixel of its true place. It's exact if
+// that falls between two pixels.
+spec fn is_edge(edge: F64, offset: Int, pixels: u32, span: u32) -> Bool {
+  opaque
+  span > 0
+    and 0 <= offset <= span
+    and 0.0 <= edge <= F64(pixels)
+    and (edge - place(offset, pixels, span)).abs() <= 1e-5
+    and if offset * pixels % span == 0 { edge == F64(offset * pixels / span) }
+}
+
+// Where `offset` ends up when `span` is scaled to `pixels`.
+spec fn place(offset: Int, pixels: u32, span: u32) -> F64 { F64(offset) * F64(pixels) / F64(span) }
+
 spec fn shows(picture: Rendition, x: Int, y: Int) -> Bool {
   0 <= x - picture.crop.x < picture.crop.width and 0 <= y - picture.crop.y < picture.crop.height
 }
@@ -109,4 +150,34 @@ pub proof fn nothing_is_lost(source: Rendition, wanted: Rendition, x: Int, y: In
 
   claim if shows(wanted, x, y) { shows(source, x, y) }
   claim wanted.width <= source.width and wanted.height <= source.height
+}
+
+// The harm that a wrong region would do: the server reads outside the source, or blows up a part of
+// it that's too small.
+pub proof fn region_is_enough(source: Rendition, wanted: Rendition, region: Region) {
+  require is_possible(wanted), suits(source, wanted), locates(region, source, wanted.crop)
+
+  claim 0.0 <= region.left < region.right <= F64(source.width)
+  claim 0.0 <= region.top < region.bottom <= F64(source.height)
+  claim region.right - region.left >= F64(wanted.width) - 1e-4
+  claim region.bottom - region.top >= F64(wanted.height) - 1e-4
+
+  (has, needs) = (source.crop, wanted.crop)
+  (x, y) = (u32(needs.x - has.x), u32(needs.y - has.y))
+  lie_apart(region.left, region.right, x, needs.width, source.width, has.width, wanted.width)
+  lie_apart(region.top, region.bottom, y, needs.height, source.height, has.height, wanted.height)
+}
+
+proof fn lie_apart(near: F64, far: F64, at: u32, length: u32, pixels: u32, span: u32, size: u32) {
+  require is_edge(near, at, pixels, span), is_edge(far, at + length, pixels, span)
+  require 0 < size, size * span <= pixels * length
+
+  claim 0.0 <= near < far <= F64(pixels) and far - near >= F64(size) - 1e-4
+
+  (whole, rest) = (u32(length * pixels / span), u32(length * pixels % span))
+  prove length * pixels == whole * span + rest
+  prove place(at + length, pixels, span) - place(at, pixels, span) >= F64(whole) - 1e-5
+  prove far - near >= F64(whole) - 5e-5
+  prove whole >= size
+  prove F64(whole) >= F64(size)
 }

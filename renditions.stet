@@ -5,7 +5,7 @@
 must only panic explicitly
 
 import ./jobs { Job, JobId, Jobs, out_of_ids }
-import ./picture { Flaw, Region, Rendition, is_possible, suits }
+import ./picture { Flaw, Region, Rendition, is_possible, locates, suits }
 import ./waiters { Ticket, Waiter, Waiters, waits_for }
 
 // The part of a finished job's picture that shows a crop.
@@ -195,7 +195,8 @@ export fn Sharer.finish(edit self, job: JobId, outcome: Outcome) -> List<Instruc
     }
   }
 
-  // **Rules 1 and 4.** A picture is only sent or derived from if this job has made it.
+  // **Rules 1 and 4.** A picture is only sent or derived from if this job has made it, and a
+  // derived one is taken from the part that shows its crop.
   claim every instruction in result {
     follows_from(instruction, Job { id: job, rendition: was_running[job] }, outcome)
   }
@@ -313,6 +314,7 @@ spec fn follows_from(instruction: Instruction, ended: Job, outcome: Outcome) -> 
       :picture(cutout) => outcome is :rendered
         and cutout.job == ended
         and suits(ended.rendition, render.job.rendition)
+        and locates(cutout.region, ended.rendition, render.job.rendition.crop)
       :original => outcome is :failed
     }
     :cancel(_) => false
