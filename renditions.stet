@@ -39,6 +39,9 @@ pub type Sharer { jobs: Jobs = Jobs.new(), waiters: Waiters = Waiters.new() }
   // **Rules 1 to 3.** Every waiting request has a running job that serves it.
   claim every _, waiter in @waiters.all { is_served(waiter, @jobs.running) }
 
+  // **Rule 5.** Which job that is depends only on the picture that it wants.
+  claim every _, waiter in @waiters.all { has_first_choice(waiter, @jobs.running) }
+
   // **Rule 6.** Every running job has a request that's waiting for it.
   claim every job, _ in @jobs.running { is_needed(job, @waiters.all) }
 
@@ -49,6 +52,27 @@ spec fn is_served(waiter: Waiter, running: Map<JobId, Rendition>) -> Bool {
 spec fn serves(made: Rendition, wanted: Rendition) -> Bool {
   opaque
   is_possible(wanted) and (made == wanted or suits(made, wanted))
+}
+
+// A job for the very picture comes first, and then the oldest source.
+spec fn has_first_choice(waiter: Waiter, running: Map<JobId, Rendition>) -> Bool {
+  running.get(waiter.job) == waiter.wanted or every id, made in running {
+    made != waiter.wanted and if suits(made, waiter.wanted) { waiter.job <= id }
+  }
+}
+
+// **Rule 5.** Identical requests wait for the same job. If they were chained onto different
+// sources, their picture could be made once for each.
+pub proof fn identical_requests_share_a_job(sharer: Sharer) {
+  claim shares_jobs(sharer.waiters.all)
+}
+
+spec fn shares_jobs(all: Map<Ticket, Waiter>) -> Bool {
+  every _, a in all {
+    every _, b in all {
+      if a.wanted == b.wanted { a.job == b.job }
+    }
+  }
 }
 
 spec fn is_needed(job: JobId, all: Map<Ticket, Waiter>) -> Bool {
@@ -105,6 +129,11 @@ export fn Sharer.request(edit self, ticket: Ticket, wanted: Rendition) -> List<I
     return []
   }
 
+  // Whatever served the first step would have served this request, so nobody is waiting for it.
+  prove every _, made in was_running { not serves(made, wanted) }
+  prove every _, made in was_running { not serves(made, first_step(wanted)) }
+  prove every _, waiter in @waiters.all { waiter.wanted != first_step(wanted) }
+
   job = @jobs.start(first_step(wanted))
   @waiters.add(ticket, Waiter { wanted, job: job.id })
   [:render(Render { job, source: :original })]
@@ -146,6 +175,7 @@ export fn Sharer.disconnect(edit self, visitor: u64) -> List<Instruction> {
 
     invariant every i in at..tickets.size { @waiters.all.has(tickets[i]) }
     invariant every _, waiter in @waiters.all { is_served(waiter, @jobs.running) }
+    invariant every _, waiter in @waiters.all { has_first_choice(waiter, @jobs.running) }
     invariant every id, _ in @jobs.running { is_needed(id, @waiters.all) }
 
     job = @waiters.remove(ticket).job
@@ -207,6 +237,7 @@ export fn Sharer.finish(edit self, job: JobId, outcome: Outcome) -> List<Instruc
   claim renders_the_new_jobs(result, old @jobs.next_id, @jobs.running)
   claim every id, _ in @jobs.running { was_running.has(id) or id >= old @jobs.next_id }
 
+  proof identical_requests_share_a_job(self)
   ended = Job { id: job, rendition: @jobs.running.get(job) else return [] }
   @jobs.remove(job)
 
@@ -279,6 +310,17 @@ export fn Sharer.finish(edit self, job: JobId, outcome: Outcome) -> List<Instruc
     @waiters.add(ticket, Waiter { wanted, job: next })
     prove waits_for(@waiters.all, ticket, next)
     prove every other, waiter in rest { waits_for(@waiters.all, other, waiter.job) }
+  }
+
+  // A new job makes a picture that was chained onto this one, so no other request prefers it.
+  prove every id, made in @jobs.running {
+    was_running.get(id) == made or any other: Ticket {
+      waits_for(was_waiting, other, job) and was_waiting[other].wanted == made
+    }
+  }
+
+  prove every _, waiter in was_waiting {
+    if waiter.job != job { has_first_choice(waiter, @jobs.running) }
   }
 
   instructions
