@@ -18,6 +18,7 @@ pub type Flaw = no_pixels | crop_outside_photo
 
 pub fn Rendition.flaw(self) -> Flaw? {
   claim (result is none) == is_possible(self)
+  claim (result == :no_pixels) == is_empty(self)
 
   if @width == 0 or @height == 0 or @crop.width == 0 or @crop.height == 0 { return :no_pixels }
 
@@ -40,6 +41,8 @@ pub fn Rendition.can_make(self, wanted: Rendition) -> Bool {
 // shrunk away. An enlargement has no more detail than the original and is slower to make, so
 // anyone could hold up a gallery by asking for a huge one.
 pub fn Rendition.is_source(self) -> Bool {
+  claim result == suits(self, self)
+
   @watermark is :unmarked and @width <= @crop.width and @height <= @crop.height
 }
 
@@ -100,6 +103,10 @@ pub spec fn is_possible(picture: Rendition) -> Bool {
     and picture.height > 0
     and 0 < picture.crop.width <= picture.photo.width - picture.crop.x
     and 0 < picture.crop.height <= picture.photo.height - picture.crop.y
+}
+
+pub spec fn is_empty(picture: Rendition) -> Bool {
+  picture.width * picture.height == 0 or picture.crop.width * picture.crop.height == 0
 }
 
 // **Rule 1.** The source is an unmarked picture of the same photo, and isn't enlarged. It has the

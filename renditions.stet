@@ -5,7 +5,7 @@
 must only panic explicitly
 
 import ./jobs { Job, JobId, Jobs, out_of_ids }
-import ./picture { Flaw, Region, Rendition, is_possible, locates, suits }
+import ./picture { Flaw, Region, Rendition, is_empty, is_possible, locates, suits }
 import ./waiters { Ticket, Waiter, Waiters, waits_for }
 
 // The part of a finished job's picture that shows a crop.
@@ -93,12 +93,15 @@ export fn Sharer.request(edit self, ticket: Ticket, wanted: Rendition) -> List<I
   spec was_running = old @jobs.running
 
   claim never panics except [out_of_ids]
+  claim terminates
   claim fails == (old @waiters.all).has(ticket)
   claim if fails or not is_possible(wanted) { identical(self, old self) }
 
   // **Rule 2.** The request is either answered or kept, and no other is touched.
   claim if succeeds and not is_possible(wanted) {
-    result is [:reply(reply)] and reply.ticket == ticket and reply.answer is :refused(_)
+    result is [:reply(reply)]
+      and reply.ticket == ticket
+      and reply.answer == :refused(if is_empty(wanted) { :no_pixels } else { :crop_outside_photo })
   }
 
   claim if succeeds and is_possible(wanted) { @waiters.all.get(ticket)?.wanted == wanted }
@@ -119,6 +122,12 @@ export fn Sharer.request(edit self, ticket: Ticket, wanted: Rendition) -> List<I
           id == render.job.id or @jobs.running.get(id) == was_running.get(id)
         }
     }
+  }
+
+  // What's decoded is the unmarked twin, which others can share, unless that would be no source.
+  spec twin = Rendition { ..wanted, watermark: :unmarked }
+  claim if succeeds and result is [:render(render)] {
+    render.job.rendition == if suits(twin, wanted) { twin } else { wanted }
   }
 
   if @waiters.all.has(ticket) { fail :ticket_in_use }
@@ -145,6 +154,7 @@ export fn Sharer.disconnect(edit self, visitor: u64) -> List<Instruction> {
   spec was_running = old @jobs.running
 
   claim never panics
+  claim terminates
 
   // **Rule 2.** Only this visitor's requests are dropped.
   claim every ticket: Ticket {
@@ -207,6 +217,7 @@ export fn Sharer.finish(edit self, job: JobId, outcome: Outcome) -> List<Instruc
   spec was_running = old @jobs.running
 
   claim never panics except [out_of_ids]
+  claim terminates
   claim if not was_running.has(job) { result.is_empty() and identical(self, old self) }
 
   // **Rules 2 and 4.** Each request for this job's very picture gets one reply, and no other does.
