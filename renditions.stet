@@ -35,7 +35,10 @@ pub type Outcome = failed | rendered
 // The ticket belongs to a request that's still waiting, so their replies couldn't be told apart.
 pub type Misuse = ticket_in_use
 
-pub type Sharer { jobs: Jobs = Jobs.new(), waiters: Waiters = Waiters.new() }
+pub type Sharer {
+  pub readonly jobs: Jobs = Jobs.new(),
+  pub readonly waiters: Waiters = Waiters.new(),
+}
   // **Rules 1 to 3.** Every waiting request has a running job that serves it.
   claim every _, waiter in @waiters.all { is_served(waiter, @jobs.running) }
 
@@ -343,7 +346,7 @@ spec fn is_due(ticket: Ticket, job: JobId, sharer: Sharer) -> Bool {
     and sharer.jobs.running.get(job) == waiter.wanted
 }
 
-spec fn replies_to(ticket: Ticket, instructions: [Instruction]) -> Int {
+pub spec fn replies_to(ticket: Ticket, instructions: [Instruction]) -> Int {
   instructions.count(it => it is :reply(reply) and reply.ticket == ticket)
 }
 
