@@ -4,9 +4,9 @@
 // instructions that it got back, and never of what's inside a Sharer.
 
 import ./jobs { Job, JobId }
-import ./picture { Rendition, is_possible }
+import ./picture { Rendition, is_possible, suits }
 import ./renditions { Answer, Instruction, Outcome, Sharer, replies_to }
-import ./waiters { Ticket }
+import ./waiters { Ticket, waits_for }
 
 pub type Call = request(Ticket, Rendition) | disconnect(u64) | finish(JobId, Outcome)
 
@@ -20,14 +20,19 @@ pub fn run(calls: [Call]) -> List<Step> {
   // picture but its own.
   claim every n, step in result { replies_rightly(result[..n], step) }
 
+  // **Rules 2 and 3.** Until its reply, a request always waits for a running job, and it outlasts
+  // at most one. So the end of its second job brings the reply, whoever else comes and goes.
+  claim every n in 0..=result.size { nobody_is_stranded(result[..n]) }
+
   // A job's id is never used again, so a job that ends late can't be taken for another.
   claim every id: JobId { times_started(result, id) <= 1 }
 
   var sharer = Sharer.new(), log = List<Step>()
   for at, call in calls {
     invariant log.size == at and every n, step in log { step.call == calls[n] }
-    invariant agrees(sharer, log)
+    invariant agrees(sharer, log) and second_jobs_are_last(sharer, log)
     invariant every n, step in log { replies_rightly(log[..n], step) }
+    invariant every n in 0..=log.size { nobody_is_stranded(log[..n]) }
 
     step = make(edit sharer, call, proof_only(log))
     log.push(step)
@@ -89,6 +94,36 @@ spec fn is_right_answer(answer: Answer, wanted: Rendition, past: [Step], call: C
     and answer == if outcome is :rendered { :picture(id) } else { :render_failed }
 }
 
+spec fn nobody_is_stranded(log: [Step]) -> Bool {
+  every ticket: Ticket {
+    if owed(log, ticket) is not none {
+      any job: Job { awaits(log, ticket, job) } and jobs_outlasted(log, ticket) <= 1
+    }
+  }
+}
+
+// A request waits for the job that makes its very picture, or else for the oldest source of it.
+spec fn awaits(log: [Step], ticket: Ticket, job: Job) -> Bool {
+  wanted = owed(log, ticket) else return false
+  if not is_running(log, job) { return false }
+  if job.rendition == wanted { return true }
+
+  suits(job.rendition, wanted) and every other: Job {
+    if is_running(log, other) {
+      other.rendition != wanted and if suits(other.rendition, wanted) { job.id <= other.id }
+    }
+  }
+}
+
+// Counts the times that the ticket's present request has had to go on to another job.
+spec fn jobs_outlasted(log: [Step], ticket: Ticket) -> Int {
+  if log.is_empty() or owed(log, ticket) is none { return 0 }
+
+  past = log[..log.size - 1]
+  has_moved = any job: Job { awaits(past, ticket, job) and not awaits(log, ticket, job) }
+  jobs_outlasted(past, ticket) + if has_moved { 1 } else { 0 }
+}
+
 // The rest is the proof. It shows that a Sharer always knows just what the log says.
 
 spec fn agrees(sharer: Sharer, log: [Step]) -> Bool {
@@ -101,17 +136,66 @@ spec fn agrees(sharer: Sharer, log: [Step]) -> Bool {
     }
 }
 
+// A request that has already outlasted a job now has one for its very picture.
+spec fn second_jobs_are_last(sharer: Sharer, log: [Step]) -> Bool {
+  every ticket: Ticket {
+    jobs_outlasted(log, ticket)
+      <= if sharer.waiters.all.get(ticket) is some(waiter)
+          and sharer.jobs.running.get(waiter.job) == waiter.wanted {
+            1
+          } else {
+            0
+          }
+  }
+}
+
+spec fn knows_who_awaits(sharer: Sharer, log: [Step]) -> Bool {
+  every ticket: Ticket, job: Job {
+    awaits(log, ticket, job)
+      == (waits_for(sharer.waiters.all, ticket, job.id)
+        and sharer.jobs.running.get(job.id) == job.rendition)
+  }
+}
+
+proof fn awaits_its_job(sharer: Sharer, log: [Step]) {
+  require agrees(sharer, log)
+
+  claim knows_who_awaits(sharer, log)
+
+  prove every id, rendition in sharer.jobs.running { is_running(log, Job { id, rendition }) }
+}
+
+proof fn is_not_stranded(sharer: Sharer, log: [Step]) {
+  require agrees(sharer, log), second_jobs_are_last(sharer, log)
+
+  claim nobody_is_stranded(log)
+
+  awaits_its_job(sharer, log)
+  prove every ticket, waiter in sharer.waiters.all {
+    awaits(log, ticket, Job { id: waiter.job, rendition: sharer.jobs.running[waiter.job] })
+  }
+}
+
 fn make(edit sharer: Sharer, call: Call, past: ProofOnly<List<Step>>) -> Step {
-  proved require agrees(sharer, past)
+  proved require agrees(sharer, past), second_jobs_are_last(sharer, past)
   claim result.call == call
   claim agrees(sharer, past + [result])
+  claim second_jobs_are_last(sharer, past + [result])
   claim replies_rightly(past, result)
+  claim nobody_is_stranded(past + [result])
 
+  proof awaits_its_job(sharer, past)
   instructions = match call {
     :request(ticket, wanted) => sharer.request(ticket, wanted) catch :ticket_in_use { [] }
     :disconnect(visitor) => sharer.disconnect(visitor)
     :finish(job, outcome) => sharer.finish(job, outcome)
   }
 
-  Step { call, instructions }
+  step = Step { call, instructions }
+  spec log = past + [step]
+  prove agrees(sharer, log)
+  proof awaits_its_job(sharer, log)
+  prove second_jobs_are_last(sharer, log)
+  proof is_not_stranded(sharer, log)
+  step
 }
