@@ -4,8 +4,8 @@
 // instructions that it got back, and never of what's inside a Sharer.
 
 import ./jobs { Job, JobId }
-import ./picture { Rendition, is_possible, suits }
-import ./renditions { Answer, Instruction, Outcome, Sharer, replies_to }
+import ./picture { Rendition, is_possible, locates, suits }
+import ./renditions { Answer, Instruction, Outcome, Render, Sharer, replies_to }
 import ./waiters { Ticket, waits_for }
 
 pub type Call = request(Ticket, Rendition) | disconnect(u64) | finish(JobId, Outcome)
@@ -24,6 +24,13 @@ pub fn run(calls: [Call]) -> List<Step> {
   // at most one. So the end of its second job brings the reply, whoever else comes and goes.
   claim every n in 0..=result.size { nobody_is_stranded(result[..n]) }
 
+  // **Rules 1 and 3.** A source is a suitable job that has just rendered, and a job is canceled
+  // only when all who waited for it have left.
+  claim every n, step in result { directs_rightly(result[..n], step) }
+
+  // **Rules 5 and 6.** Each running job has a request waiting for it, and no two make one picture.
+  claim every n in 0..=result.size { nothing_is_wasted(result[..n]) }
+
   // A job's id is never used again, so a job that ends late can't be taken for another.
   claim every id: JobId { times_started(result, id) <= 1 }
 
@@ -33,6 +40,8 @@ pub fn run(calls: [Call]) -> List<Step> {
     invariant agrees(sharer, log) and second_jobs_are_last(sharer, log)
     invariant every n, step in log { replies_rightly(log[..n], step) }
     invariant every n in 0..=log.size { nobody_is_stranded(log[..n]) }
+    invariant every n, step in log { directs_rightly(log[..n], step) }
+    invariant every n in 0..=log.size { nothing_is_wasted(log[..n]) }
 
     step = make(edit sharer, call, proof_only(log))
     log.push(step)
@@ -124,6 +133,42 @@ spec fn jobs_outlasted(log: [Step], ticket: Ticket) -> Int {
   jobs_outlasted(past, ticket) + if has_moved { 1 } else { 0 }
 }
 
+spec fn directs_rightly(past: [Step], step: Step) -> Bool {
+  every instruction in step.instructions {
+    match instruction {
+      :render(render) => has_right_source(render, past, step.call)
+      :cancel(id) => is_abandoned(id, past, step.call)
+      :reply(_) => true
+    }
+  }
+}
+
+spec fn has_right_source(render: Render, past: [Step], call: Call) -> Bool {
+  :picture(cutout) = render.source else return true
+  call == :finish(cutout.job.id, :rendered)
+    and is_running(past, cutout.job)
+    and suits(cutout.job.rendition, render.job.rendition)
+    and locates(cutout.region, cutout.job.rendition, render.job.rendition.crop)
+}
+
+spec fn is_abandoned(id: JobId, past: [Step], call: Call) -> Bool {
+  :disconnect(visitor) = call else return false
+  any rendition: Rendition { is_running(past, Job { id, rendition }) }
+    and every ticket: Ticket, job: Job {
+      if job.id == id and awaits(past, ticket, job) { ticket.visitor == visitor }
+    }
+}
+
+spec fn nothing_is_wasted(log: [Step]) -> Bool {
+  every job: Job {
+    if is_running(log, job) {
+      any ticket: Ticket { awaits(log, ticket, job) } and every id: JobId {
+        if is_running(log, Job { ..job, id }) { id == job.id }
+      }
+    }
+  }
+}
+
 // The rest is the proof. It shows that a Sharer always knows just what the log says.
 
 spec fn agrees(sharer: Sharer, log: [Step]) -> Bool {
@@ -165,10 +210,11 @@ proof fn awaits_its_job(sharer: Sharer, log: [Step]) {
   prove every id, rendition in sharer.jobs.running { is_running(log, Job { id, rendition }) }
 }
 
-proof fn is_not_stranded(sharer: Sharer, log: [Step]) {
+proof fn pairs_requests_and_jobs(sharer: Sharer, log: [Step]) {
   require agrees(sharer, log), second_jobs_are_last(sharer, log)
 
   claim nobody_is_stranded(log)
+  claim nothing_is_wasted(log)
 
   awaits_its_job(sharer, log)
   prove every ticket, waiter in sharer.waiters.all {
@@ -183,8 +229,11 @@ fn make(edit sharer: Sharer, call: Call, past: ProofOnly<List<Step>>) -> Step {
   claim second_jobs_are_last(sharer, past + [result])
   claim replies_rightly(past, result)
   claim nobody_is_stranded(past + [result])
+  claim directs_rightly(past, result)
+  claim nothing_is_wasted(past + [result])
 
   proof awaits_its_job(sharer, past)
+  prove every id, rendition in sharer.jobs.running { is_running(past, Job { id, rendition }) }
   instructions = match call {
     :request(ticket, wanted) => sharer.request(ticket, wanted) catch :ticket_in_use { [] }
     :disconnect(visitor) => sharer.disconnect(visitor)
@@ -196,6 +245,6 @@ fn make(edit sharer: Sharer, call: Call, past: ProofOnly<List<Step>>) -> Step {
   prove agrees(sharer, log)
   proof awaits_its_job(sharer, log)
   prove second_jobs_are_last(sharer, log)
-  proof is_not_stranded(sharer, log)
+  proof pairs_requests_and_jobs(sharer, log)
   step
 }
