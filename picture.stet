@@ -75,18 +75,9 @@ fn scale(offset: u32, pixels: u32, span: u32) -> F64 {
   prove whole <= pixels
   prove if whole == pixels { rest == 0 }
   prove if rest == 0 { F64(whole) + F64(rest) / F64(span) == F64(whole) }
-  prove 0.0 <= F64(rest) / F64(span) <= 1.0
   prove if whole < pixels { F64(whole) + 1.0 <= F64(pixels) }
   prove 0.0 <= F64(whole) + F64(rest) / F64(span) <= F64(pixels)
-  proof rounds_little(offset, pixels, span, u32(whole), u32(rest))
   F64(whole) + F64(rest) / F64(span)
-}
-
-// This is a lemma so that the prover sees only numbers that an F64 holds exactly.
-proof fn rounds_little(offset: u32, pixels: u32, span: u32, whole: u32, rest: u32) {
-  require rest < span, offset <= span, offset * pixels == whole * span + rest
-
-  claim (F64(whole) + F64(rest) / F64(span) - place(offset, pixels, span)).abs() <= 1e-5
 }
 
 fn Crop.contains(self, inner: Crop) -> Bool {

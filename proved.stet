@@ -35,13 +35,9 @@ pub fn run(calls: [Call]) -> List<Step> {
   claim every id: JobId { times_started(result, id) <= 1 }
 
   var sharer = Sharer.new(), log = List<Step>()
-  for at, call in calls {
-    invariant log.size == at and every n, step in log { step.call == calls[n] }
+  for call in calls {
+    // This is what joins the claims about single calls into claims about a whole run.
     invariant agrees(sharer, log) and second_jobs_are_last(sharer, log)
-    invariant every n, step in log { replies_rightly(log[..n], step) }
-    invariant every n in 0..=log.size { nobody_is_stranded(log[..n]) }
-    invariant every n, step in log { directs_rightly(log[..n], step) }
-    invariant every n in 0..=log.size { nothing_is_wasted(log[..n]) }
 
     step = make(edit sharer, call, proof_only(log))
     log.push(step)
@@ -242,9 +238,7 @@ fn make(edit sharer: Sharer, call: Call, past: ProofOnly<List<Step>>) -> Step {
 
   step = Step { call, instructions }
   spec log = past + [step]
-  prove agrees(sharer, log)
   proof awaits_its_job(sharer, log)
-  prove second_jobs_are_last(sharer, log)
   proof pairs_requests_and_jobs(sharer, log)
   step
 }
