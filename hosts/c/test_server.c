@@ -1,8 +1,12 @@
 // Drives the toy server, from several threads at once, and checks the pixels of every reply.
 #include <math.h>
 #include <sched.h>
+#include <signal.h>
 #include <stdatomic.h>
 #include <string.h>
+#include <sys/resource.h>
+#include <sys/wait.h>
+#include <unistd.h>
 #include "expect.h"
 #include "server.h"
 
@@ -200,7 +204,37 @@ static void test_bad_requests_get_answers(void) {
   server_close(&server);
 }
 
+// The proofs only cover cases that exist. Any other number mustn't pass as unmarked or as rendered.
+static void ask_for_an_unknown_watermark(void) {
+  renditions_Rendition wanted = thumbnail;
+  wanted.watermark.kind = 2;
+  server_request(&server, (renditions_Ticket){1, 1}, wanted);
+}
+
+static void report_an_unknown_outcome(void) {
+  server_request(&server, (renditions_Ticket){1, 1}, thumbnail);
+  renditions_InstructionList list = renditions_Sharer_finish(&server.sharer, 1, 2);
+  renditions_drop_InstructionList(&list);
+}
+
+static void test_it_aborts(void (*misuse)(void)) {
+  pid_t child = fork();
+  EXPECT(child >= 0);
+  if (child == 0) {
+    setrlimit(RLIMIT_CORE, &(struct rlimit){0, 0});
+    close(STDERR_FILENO);
+    server_open(&server, keep_reply);
+    misuse();
+    _exit(0);
+  }
+
+  int status;
+  EXPECT(waitpid(child, &status, 0) == child && WIFSIGNALED(status) && WTERMSIG(status) == SIGABRT);
+}
+
 int main(void) {
+  test_it_aborts(ask_for_an_unknown_watermark);
+  test_it_aborts(report_an_unknown_outcome);
   test_a_forgotten_watermark_is_mark_zero();
   test_an_unused_mark_does_not_keep_requests_apart();
   test_bad_requests_get_answers();
