@@ -73,17 +73,27 @@ A request joins the job that makes its very picture, or else waits for the oldes
 A call takes about a microsecond for each request that it touches, with 500,000 waiting. A new request is also compared with each running source of the same photo, so 10,000 tiles of one photo at once take 0.15 s in all.
 
 ## What's proved
-For any order of calls:
+Of any list of calls on a new sharer, going only by the calls and their instructions (`run` in [proved.stet](proved.stet)):
+- A request gets at most one reply, and none after its visitor disconnects. Until then it always waits for a running job, and it waits for at most two in all. So if the visitor stays, the end of the second brings the reply.
+- A reply's picture, or its `render_failed`, comes from a job for exactly what was requested, including the watermark. Only a picture that can't exist is refused.
 - A picture is derived only from a job that has just rendered an unmarked picture of the same photo, with the whole crop and enough resolution across and down.
-- A request gets at most one reply, and none after its visitor disconnects. Until then it waits for a running job, and it gets its reply by the time the server has finished that job and at most one more.
-- A reply's picture comes from a job for exactly what was requested, including the watermark.
-- A disconnect cancels no job that another visitor is waiting for, and does cancel each job that nobody is waiting for.
-- No two running jobs make the same picture, and a new request starts no job if a running one can serve it.
-- No call panics, unless 2^63 job ids run out.
+- A derived picture's `region` lies inside its source. Each edge is within a 100,000th of a pixel of the crop's, and is exact if it falls between two pixels.
+- A job is canceled only while it's running, and only when the last visitor who waited for it leaves. No job runs on with nobody waiting for it.
+- No two running jobs make the same picture, and no job's id is used twice.
 
-These are about the instructions. The server has to follow them, and to report every job's end. Running out of memory, or passing a `kind` or an outcome that doesn't exist, aborts the process.
+Of each call, whatever came before it ([renditions.stet](renditions.stet)):
+- Identical requests wait for the same job: the one for their very picture, or else the oldest source.
+- A new request starts no job if a running one can serve it. Otherwise it starts one, for its unmarked twin unless it's an enlargement. A chained picture goes back to the original only if its source fails.
+- A disconnect cancels each job once.
+- A picture that can't exist is refused at once, with the right reason. `request` fails only if its ticket is still waiting, and then changes nothing.
+- The call ends, and doesn't panic unless memory or 2^63 job ids run out.
+
+The proofs stop at the instructions. The server has to follow them, draw the marks, report every job's end, and make one call at a time. A job stops counting as running once it's canceled, so if the server lets it go on, a later request may have the same picture rendered beside it.
+
+## What's checked at run time
+Passing a `kind` or an outcome that doesn't exist aborts the process, as does running out of memory.
 
 ## What's only tested
-- The `region` that says where a crop lies in its source. The C tests check each reply's pixels against the original, with visitors and workers on several threads.
-- That identical chained requests wait for the same source, that a marked picture starts with an unmarked twin, and which reason a refusal gives. Random traffic is compared with a slow model.
-- The C interface, the toy server and the speed.
+- The C interface and the toy server. Visitors and workers run on several threads, once with every job succeeding and once with a quarter of them failing. Each reply's pixels are checked against the original, and each error against the job that failed.
+- The counts from `running_jobs` and `waiting_requests`. Random traffic is compared with a slow model, which checks those and every instruction, on photos from a few pixels to 2^32 - 1 a side.
+- The speed, and only loosely: the large crowds have to finish within two minutes.
