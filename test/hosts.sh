@@ -21,3 +21,6 @@ timeout 120 dist/test_server
 
 compile test_load
 timeout 120 dist/test_load
+
+compile test_server_load hosts/c/server.c
+timeout 120 dist/test_server_load
