@@ -1,11 +1,17 @@
 #include "server.h"
+#include <search.h>
 #include <stdlib.h>
 
 struct Task {
   renditions_Render render;
   Picture *source;  // This is NULL for the original.
-  Task *next;
+  TAILQ_ENTRY(Task) link;
 };
+
+static int compare_ids(const void *a, const void *b) {
+  int64_t first = ((const Task *)a)->render.job.id, second = ((const Task *)b)->render.job.id;
+  return (first > second) - (first < second);
+}
 
 static void release(Picture *picture) {
   if (picture && --picture->users == 0) free(picture);
@@ -56,22 +62,25 @@ static void enqueue(Server *server, const renditions_Render *render, Picture *fi
     server->decoded++;
   }
 
-  Task **end = &server->queue;
-  while (*end) end = &(*end)->next;
-  *end = task;
+  if (!tsearch(task, &server->tasks, compare_ids)) abort();
+  TAILQ_INSERT_TAIL(&server->queue, task, link);
+}
+
+static void dequeue(Server *server, Task *task) {
+  TAILQ_REMOVE(&server->queue, task, link);
+  tdelete(task, &server->tasks, compare_ids);
 }
 
 // A job that a thread has already begun is left to end, since the library ignores its result.
 static void cancel(Server *server, int64_t job) {
   server->canceled++;
-  for (Task **link = &server->queue; *link; link = &(*link)->next) {
-    Task *task = *link;
-    if (task->render.job.id != job) continue;
-    *link = task->next;
-    release(task->source);
-    free(task);
-    return;
-  }
+  Task **found = tfind(&(Task){.render.job.id = job}, &server->tasks, compare_ids);
+  if (!found) return;
+
+  Task *task = *found;
+  dequeue(server, task);
+  release(task->source);
+  free(task);
 }
 
 // `finished` is the result of the job that has just ended, which is the only picture that
@@ -97,11 +106,12 @@ static void carry_out(Server *server, renditions_InstructionList list, Picture *
 void server_open(Server *server, Send *send) {
   *server = (Server){.send = send};
   pthread_mutex_init(&server->lock, NULL);
+  TAILQ_INIT(&server->queue);
   renditions_Sharer_new(&server->sharer);
 }
 
 void server_close(Server *server) {
-  while (server->queue) cancel(server, server->queue->render.job.id);
+  while (!TAILQ_EMPTY(&server->queue)) cancel(server, TAILQ_FIRST(&server->queue)->render.job.id);
   renditions_drop_Sharer(&server->sharer);
   pthread_mutex_destroy(&server->lock);
 }
@@ -123,8 +133,8 @@ void server_disconnect(Server *server, uint64_t visitor) {
 
 bool server_work(Server *server) {
   pthread_mutex_lock(&server->lock);
-  Task *task = server->queue;
-  if (task) server->queue = task->next;
+  Task *task = TAILQ_FIRST(&server->queue);
+  if (task) dequeue(server, task);
   pthread_mutex_unlock(&server->lock);
   if (!task) return false;
 

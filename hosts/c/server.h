@@ -3,6 +3,7 @@
 #define SERVER_H
 
 #include <pthread.h>
+#include <sys/queue.h>
 #include "renditions.h"
 
 // Every original is a gradient, in which a pixel's color is its position. So a picture shows which
@@ -24,7 +25,8 @@ typedef void Send(const renditions_Reply *reply, const Picture *picture);
 typedef struct {
   pthread_mutex_t lock;
   renditions_Sharer sharer;
-  Task *queue;
+  TAILQ_HEAD(, Task) queue;
+  void *tasks;  // A tree for tsearch, which finds a queued task by its job's id.
   Send *send;
   bool (*should_fail)(const renditions_Render *render);  // A test may set this, to break jobs.
   int decoded, derived, canceled;

@@ -131,7 +131,7 @@ static void test_visitors_and_workers_at_once(int64_t one_failure_in) {
   for (int i = 0; i < WORKERS; i++) pthread_join(workers[i], NULL);
 
   EXPECT(renditions_Sharer_waiting_requests(&server.sharer) == 0);
-  EXPECT(renditions_Sharer_running_jobs(&server.sharer) == 0 && !server.queue);
+  EXPECT(renditions_Sharer_running_jobs(&server.sharer) == 0 && TAILQ_EMPTY(&server.queue) && !server.tasks);
   EXPECT(server.derived > 0 && server.canceled > 0);
   if (one_failure_in) EXPECT(failed_decodes > 0 && failed_derivations > 0 && error_replies > 0);
   server_close(&server);
