@@ -28,7 +28,7 @@ static Pixel sample(const Picture *picture, double x, double y) {
 }
 
 // Returns NULL if the picture is too large to make.
-static Picture *draw(const Task *task) {
+static Picture *draw(const Server *server, const Task *task) {
   const renditions_Rendition *wanted = &task->render.job.rendition;
   uint64_t area = (uint64_t)wanted->width * wanted->height;
   Picture *picture = area <= 4000000 ? malloc(sizeof *picture + area * sizeof(Pixel)) : NULL;
@@ -41,6 +41,7 @@ static Picture *draw(const Task *task) {
 
   Pixel *pixel = picture->pixels;
   for (uint32_t row = 0; row < wanted->height; row++) {
+    if (server->before_row) server->before_row(&task->render);
     for (uint32_t column = 0; column < wanted->width; column++) {
       double x = from.left + (from.right - from.left) * (column + 0.5) / wanted->width;
       double y = from.top + (from.bottom - from.top) * (row + 0.5) / wanted->height;
@@ -138,7 +139,7 @@ bool server_work(Server *server) {
   pthread_mutex_unlock(&server->lock);
   if (!task) return false;
 
-  Picture *picture = server->should_fail && server->should_fail(&task->render) ? NULL : draw(task);
+  Picture *picture = server->should_fail && server->should_fail(&task->render) ? NULL : draw(server, task);
   renditions_Outcome outcome = picture ? renditions_Outcome_rendered : renditions_Outcome_failed;
 
   pthread_mutex_lock(&server->lock);

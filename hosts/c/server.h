@@ -29,6 +29,7 @@ typedef struct {
   void *tasks;  // A tree for tsearch, which finds a queued task by its job's id.
   Send *send;
   bool (*should_fail)(const renditions_Render *render);  // A test may set this, to break jobs.
+  void (*before_row)(const renditions_Render *render);   // And this, to act partway through one.
   int decoded, derived, canceled;
 } Server;
 

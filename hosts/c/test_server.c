@@ -153,6 +153,25 @@ static void test_a_picture_outlives_its_failed_source(void) {
   server_close(&server);
 }
 
+static int rows;
+
+static void reload_during_the_third_row(const renditions_Render *render) {
+  if (render->job.id != 1 || ++rows != 3) return;
+  server_disconnect(&server, 0);
+  requests[0][0].was_abandoned = true;
+  EXPECT(server_request(&server, (renditions_Ticket){0, 1}, thumbnail));
+}
+
+static void test_a_canceled_job_stops_partway(void) {
+  open_checked_server(0);
+  server.before_row = reload_during_the_third_row;
+  requests[0][0].wanted = requests[0][1].wanted = thumbnail;
+  EXPECT(server_request(&server, (renditions_Ticket){0, 0}, thumbnail));
+  while (server_work(&server)) {}
+  EXPECT(rows == 3 && requests[0][1].replies == 1);
+  server_close(&server);
+}
+
 static renditions_Answer last_answer;
 static renditions_Watermark last_watermark;
 
@@ -239,6 +258,7 @@ int main(void) {
   test_an_unused_mark_does_not_keep_requests_apart();
   test_bad_requests_get_answers();
   test_a_picture_outlives_its_failed_source();
+  test_a_canceled_job_stops_partway();
   test_visitors_and_workers_at_once(0);
   test_visitors_and_workers_at_once(4);
 }
