@@ -172,6 +172,66 @@ static void test_a_canceled_job_stops_partway(void) {
   server_close(&server);
 }
 
+// Here each visitor has one request at a time, and comes and goes while jobs are being drawn.
+static struct {
+  unsigned seed;
+  int asked[VISITORS];
+  int abandoned_decodes, abandoned_derivations;
+} traffic;
+
+static Request *waiting_request(int visitor) {
+  if (traffic.asked[visitor] == 0) return NULL;
+  Request *request = &requests[visitor][traffic.asked[visitor] - 1];
+  return request->was_abandoned || request->replies ? NULL : request;
+}
+
+// A job is only of use to someone who waits for its very picture, or a smaller one of its photo.
+static bool may_be_needed(const renditions_Rendition *made) {
+  for (int visitor = 0; visitor < VISITORS; visitor++) {
+    const Request *request = waiting_request(visitor);
+    if (!request) continue;
+    if (same_rendition(made, &request->wanted)) return true;
+    if (made->watermark.kind == renditions_Watermark_unmarked && made->photo.id == request->wanted.photo.id &&
+        made->width >= request->wanted.width) return true;
+  }
+  return false;
+}
+
+static void come_or_go(void) {
+  int visitor = rand_r(&traffic.seed) % VISITORS;
+  Request *request = waiting_request(visitor);
+  if (request) {
+    server_disconnect(&server, visitor);
+    request->was_abandoned = true;
+  } else if (traffic.asked[visitor] < REQUESTS) {
+    int number = traffic.asked[visitor]++;
+    requests[visitor][number].wanted = random_rendition(&traffic.seed);
+    EXPECT(server_request(&server, (renditions_Ticket){visitor, number}, requests[visitor][number].wanted));
+  }
+}
+
+static void check_row(const renditions_Render *render) {
+  EXPECT(may_be_needed(&render->job.rendition));
+  if (rand_r(&traffic.seed) % 20 == 0) come_or_go();
+  if (may_be_needed(&render->job.rendition)) return;
+  ++*(render->source.kind == renditions_Source_original ? &traffic.abandoned_decodes : &traffic.abandoned_derivations);
+}
+
+static void test_no_row_is_drawn_for_nobody(int64_t one_failure_in) {
+  memset(&traffic, 0, sizeof traffic);
+  open_checked_server(one_failure_in);
+  server.before_row = check_row;
+  for (int i = 0; i < REQUESTS; i++) {
+    come_or_go();
+    if (rand_r(&traffic.seed) % 2) server_work(&server);
+  }
+  while (server_work(&server)) {}
+
+  for (int visitor = 0; visitor < VISITORS; visitor++) EXPECT(!waiting_request(visitor));
+  EXPECT(traffic.abandoned_decodes > 0 && traffic.abandoned_derivations > 0);
+  server_close(&server);
+}
+
 static renditions_Answer last_answer;
 static renditions_Watermark last_watermark;
 
@@ -258,6 +318,8 @@ int main(void) {
   test_an_unused_mark_does_not_keep_requests_apart();
   test_bad_requests_get_answers();
   test_a_picture_outlives_its_failed_source();
+  test_no_row_is_drawn_for_nobody(0);
+  test_no_row_is_drawn_for_nobody(4);
   test_a_canceled_job_stops_partway();
   test_visitors_and_workers_at_once(0);
   test_visitors_and_workers_at_once(4);
