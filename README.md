@@ -88,12 +88,12 @@ Of each call, whatever came before it ([renditions.stet](renditions.stet)):
 - A picture that can't exist is refused at once, with the right reason. `request` fails only if its ticket is still waiting, and then changes nothing.
 - The call ends, and doesn't panic unless memory or 2^63 job ids run out.
 
-The proofs stop at the instructions. The server has to follow them, draw the marks, report every job's end, and make one call at a time. A job stops counting as running once it's canceled, so if the server lets it go on, a later request may have the same picture rendered beside it.
+The proofs stop at the instructions. The server has to follow them, draw the marks, report every job's end, and make one call at a time. A job stops counting as running once it's canceled, so until the server has stopped it, a later request may have the same picture rendered beside it.
 
 ## What's checked at run time
 Passing a `kind` or an outcome that doesn't exist aborts the process, as does running out of memory.
 
 ## What's only tested
-- The C interface and the toy server. Visitors and workers run on several threads, once with every job succeeding and once with a quarter of them failing. Each reply's pixels are checked against the original, and each error against the job that failed.
+- The C interface and the toy server. Visitors and workers run on several threads, once with every job succeeding and once with a quarter of them failing. Each reply's pixels are checked against the original, and each error against the job that failed. A canceled job stops before its next row.
 - The counts from `running_jobs` and `waiting_requests`. Random traffic is compared with a slow model, which checks those and every instruction, on photos from a few pixels to 2^32 - 1 a side.
-- The speed, and only loosely: the large crowds have to finish within two minutes.
+- The speed, and only loosely: the library's large crowds have to finish within two minutes, and each of the toy server's within 15 s.

@@ -1,10 +1,13 @@
 #include "server.h"
 #include <search.h>
+#include <stdatomic.h>
 #include <stdlib.h>
 
 struct Task {
   renditions_Render render;
   Picture *source;  // This is NULL for the original.
+  bool has_begun;   // A worker has taken it from the queue, and will discard it.
+  atomic_bool is_canceled;
   TAILQ_ENTRY(Task) link;
 };
 
@@ -27,7 +30,7 @@ static Pixel sample(const Picture *picture, double x, double y) {
                  here->y + (below->y - here->y) * (y - 0.5 - row)};
 }
 
-// Returns NULL if the picture is too large to make.
+// Returns NULL if the picture is too large to make, or its job is canceled.
 static Picture *draw(const Server *server, const Task *task) {
   const renditions_Rendition *wanted = &task->render.job.rendition;
   uint64_t area = (uint64_t)wanted->width * wanted->height;
@@ -41,6 +44,10 @@ static Picture *draw(const Server *server, const Task *task) {
 
   Pixel *pixel = picture->pixels;
   for (uint32_t row = 0; row < wanted->height; row++) {
+    if (task->is_canceled) {
+      free(picture);
+      return NULL;
+    }
     if (server->before_row) server->before_row(&task->render);
     for (uint32_t column = 0; column < wanted->width; column++) {
       double x = from.left + (from.right - from.left) * (column + 0.5) / wanted->width;
@@ -67,21 +74,25 @@ static void enqueue(Server *server, const renditions_Render *render, Picture *fi
   TAILQ_INSERT_TAIL(&server->queue, task, link);
 }
 
-static void dequeue(Server *server, Task *task) {
-  TAILQ_REMOVE(&server->queue, task, link);
+static void discard(Server *server, Task *task) {
   tdelete(task, &server->tasks, compare_ids);
+  release(task->source);
+  free(task);
 }
 
-// A job that a thread has already begun is left to end, since the library ignores its result.
+// A job that has begun stops before its next row. The library ignores its worker's report.
 static void cancel(Server *server, int64_t job) {
   server->canceled++;
   Task **found = tfind(&(Task){.render.job.id = job}, &server->tasks, compare_ids);
-  if (!found) return;
+  if (!found) abort();  // Only a running job is ever canceled.
 
   Task *task = *found;
-  dequeue(server, task);
-  release(task->source);
-  free(task);
+  if (task->has_begun) {
+    task->is_canceled = true;
+  } else {
+    TAILQ_REMOVE(&server->queue, task, link);
+    discard(server, task);
+  }
 }
 
 // `finished` is the result of the job that has just ended, which is the only picture that
@@ -135,7 +146,10 @@ void server_disconnect(Server *server, uint64_t visitor) {
 bool server_work(Server *server) {
   pthread_mutex_lock(&server->lock);
   Task *task = TAILQ_FIRST(&server->queue);
-  if (task) dequeue(server, task);
+  if (task) {
+    TAILQ_REMOVE(&server->queue, task, link);
+    task->has_begun = true;
+  }
   pthread_mutex_unlock(&server->lock);
   if (!task) return false;
 
@@ -145,8 +159,7 @@ bool server_work(Server *server) {
   pthread_mutex_lock(&server->lock);
   carry_out(server, renditions_Sharer_finish(&server->sharer, task->render.job.id, outcome), picture);
   release(picture);
-  release(task->source);
+  discard(server, task);
   pthread_mutex_unlock(&server->lock);
-  free(task);
   return true;
 }

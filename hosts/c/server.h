@@ -26,7 +26,7 @@ typedef struct {
   pthread_mutex_t lock;
   renditions_Sharer sharer;
   TAILQ_HEAD(, Task) queue;
-  void *tasks;  // A tree for tsearch, which finds a queued task by its job's id.
+  void *tasks;  // A tree for tsearch, which finds a task by its job's id until it ends.
   Send *send;
   bool (*should_fail)(const renditions_Render *render);  // A test may set this, to break jobs.
   void (*before_row)(const renditions_Render *render);   // And this, to act partway through one.
