@@ -65,7 +65,8 @@ Each returns a list of instructions:
 
 - **Render what the instruction says,** which may not be what was requested. A marked picture starts as an unmarked job that others can share, and a second job draws the mark. So send a picture only on a `reply`.
 - **A job's pixels are only named by its own `finish` call.** Free them once those replies and renders are done with them. The library is no cache, so look in your own first.
-- **Make one call at a time,** and carry out or queue its instructions before the next. With threads, hold a lock around both.
+- **Make one call at a time,** and carry out its instructions before the next. With threads, hold a lock around both. A render can be queued, as long as a `cancel` can find it.
+- **Find a reply's connection before the next call.** To send it later, queue it on that connection, and never under its ticket. By then the ticket may be a new visitor's, who would get the wrong picture, perhaps an unmarked one.
 - **Give a photo a new id** when its pixels change, and a watermark a new number.
 
 A request joins the job that makes its very picture, or else waits for the oldest one that it can be made from, or else starts a job. [NOTES.md](NOTES.md) has the finer points.

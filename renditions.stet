@@ -28,7 +28,7 @@ pub data Reply { ticket: Ticket, answer: Answer }
 pub type Instruction =
   | render(Render)  // Start this job, and call `finish` when it ends.
   | cancel(JobId)   // Stop this job, and throw away whatever it makes.
-  | reply(Reply)
+  | reply(Reply)    // Find its connection before the next call, since the ticket is now free.
 
 pub type Outcome = failed | rendered
 
