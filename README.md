@@ -71,7 +71,7 @@ Each returns a list of instructions:
 
 A request joins the job that makes its very picture, or else waits for the oldest one that it can be made from, or else starts a job. [NOTES.md](NOTES.md) has the finer points.
 
-A call takes about a microsecond for each request that it touches, with 500,000 waiting. A new request is also compared with each running source of the same photo, so 10,000 tiles of one photo at once take 0.15 s in all.
+A call takes about a microsecond for each request that it touches, with 500,000 waiting. A new request is also compared with each running source of the same photo, so 10,000 tiles of one photo at once take 0.15 s in all, and 160,000 take a minute. So limit how many requests can wait.
 
 ## What's proved
 Of any list of calls on a new sharer, going only by the calls and their instructions (`run` in [proved.stet](proved.stet)):
@@ -87,12 +87,12 @@ Of each call, whatever came before it ([renditions.stet](renditions.stet)):
 - A new request starts no job if a running one can serve it. Otherwise it starts one, for its unmarked twin unless it's an enlargement. A chained picture goes back to the original only if its source fails.
 - A disconnect cancels each job once.
 - A picture that can't exist is refused at once, with the right reason. `request` fails only if its ticket is still waiting, and then changes nothing.
-- The call ends, and doesn't panic unless memory or 2^63 job ids run out.
+- The call ends, and doesn't panic unless 2^63 job ids run out, or it's aborted as described below.
 
 The proofs stop at the instructions. The server has to follow them, draw the marks, report every job's end, and make one call at a time. A job stops counting as running once it's canceled, so until the server has stopped it, a later request may have the same picture rendered beside it.
 
 ## What's checked at run time
-Passing a `kind` or an outcome that doesn't exist aborts the process, as does running out of memory.
+Passing a `kind` or an outcome that doesn't exist aborts the process, as does running out of memory. So does a sandbox that refuses `getentropy`, which the library first calls when about nine requests are waiting.
 
 ## What's only tested
 - The C interface and the toy server. Visitors and workers run on several threads, once with every job succeeding and once with a quarter of them failing. Each reply's pixels are checked against the original, and each error against the job that failed. A canceled job stops before its next row.
