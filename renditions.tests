@@ -224,3 +224,28 @@ test "a marked enlargement is made in one job, since its twin would be no source
   poster = marked(whole(12_000, 8000))
   expect sharer.request(ann, poster) == [decode(1, poster)]
 }
+
+// Counts the jobs on the way from the original to this one's picture.
+fn jobs_behind(id: JobId, history: [Instruction]) -> Int {
+  for instruction in history {
+    if instruction is :render(Render { job, source: :picture(cutout) }) and job.id == id {
+      return jobs_behind(cutout.job.id, history) + 1
+    }
+  }
+
+  1
+}
+
+test "a visitor who keeps asking for a slightly smaller size doesn't blur another's picture" {
+  var sharer = Sharer.new(), history = List<Instruction>()
+  for n in 0..=100 {
+    if n >= 2 { history += sharer.finish(n - 1, :rendered) }
+    narrower = whole(u32(3000 - 3 * n), u32(2000 - 2 * n))
+    history += sharer.request(Ticket { ..ann, request: u64(n) }, narrower)
+  }
+
+  history += sharer.request(bo, whole(2700, 1800))
+  for job in [100, 101] { history += sharer.finish(job, :rendered) }
+  expect history.has(reply(bo, :picture(101))) and sharer.is_idle()
+  expect jobs_behind(101, history) <= 2
+}
