@@ -5,7 +5,7 @@
 
 import ./jobs { Job, JobId }
 import ./picture { Rendition, is_possible, locates, suits }
-import ./renditions { Answer, Instruction, Outcome, Render, Sharer, replies_to }
+import ./renditions { Answer, Cutout, Instruction, Outcome, Render, Sharer, replies_to }
 import ./waiters { Ticket, waits_for }
 
 pub type Call = request(Ticket, Rendition) | disconnect(u64) | finish(JobId, Outcome)
@@ -30,6 +30,9 @@ pub fn run(calls: [Call]) -> List<Step> {
 
   // **Rules 5 and 6.** Each running job has a request waiting for it, and no two make one picture.
   claim every n in 0..=result.size { nothing_is_wasted(result[..n]) }
+
+  // **Rule 7.** No picture is scaled more than twice on its way from the original.
+  claim every n, step in result { sends_sharp_pictures(result[..n], step) }
 
   // A job's id is never used again, so a job that ends late can't be taken for another.
   claim every id: JobId { times_started(result, id) <= 1 }
@@ -163,6 +166,38 @@ spec fn nothing_is_wasted(log: [Step]) -> Bool {
       }
     }
   }
+}
+
+spec fn sends_sharp_pictures(past: [Step], step: Step) -> Bool {
+  every instruction in step.instructions {
+    if instruction is :reply(reply) and reply.answer is :picture(id) {
+      is_scaled_at_most(past, id, 2)
+    }
+  }
+}
+
+// Follows a job's picture back to the original, through the instructions that made it.
+spec fn is_scaled_at_most(log: [Step], id: JobId, times: Int) -> Bool {
+  step = log.last() else return false
+  past = log[..log.size - 1]
+  is_scaled_at_most(past, id, times) or any instruction in step.instructions {
+    instruction is :render(render) and render.job.id == id and match render.source {
+      :original => times >= 1
+      :picture(cutout) => is_scaled_at_most(past, cutout.job.id, times - 1)
+        or (is_copy(cutout, render.job.rendition) and is_scaled_at_most(past, cutout.job.id, times))
+    }
+  }
+}
+
+// A render counts as scaling unless it takes all of its source, pixel for pixel.
+spec fn is_copy(cutout: Cutout, made: Rendition) -> Bool {
+  (source, region) = (cutout.job.rendition, cutout.region)
+  made.width == source.width
+    and made.height == source.height
+    and region.left == 0.0
+    and region.top == 0.0
+    and region.right == F64(source.width)
+    and region.bottom == F64(source.height)
 }
 
 // The rest is the proof. It shows that a Sharer always knows just what the log says.

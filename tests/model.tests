@@ -3,7 +3,7 @@
 import random
 import ../jobs { Job, JobId }
 import ../picture { Crop, Flaw, Region, Rendition }
-import ../renditions { Answer, Instruction, Outcome, Render, Sharer }
+import ../renditions { Answer, Instruction, Outcome, Render, Reply, Sharer }
 import ../waiters { Ticket }
 import ./galleries { Gallery }
 
@@ -132,6 +132,19 @@ fn Model.compare(edit self, actual: [Instruction], expected: [Expected]) {
   }
 }
 
+// Follows a job's picture back to the original. It goes by the instructions, and not by any rule.
+fn times_scaled(id: JobId, history: [Instruction]) -> Int {
+  :render(render) = history.first_where(it => it is :render(r) and r.job.id == id) else {
+    panic("a picture comes from a job that was started")
+  }
+
+  :picture(cutout) = render.source else return 1
+  (source, made) = (cutout.job.rendition, render.job.rendition)
+  all = Region { left: 0.0, top: 0.0, right: F64(source.width), bottom: F64(source.height) }
+  is_copy = cutout.region == all and made.width == source.width and made.height == source.height
+  times_scaled(cutout.job.id, history) + if is_copy { 0 } else { 1 }
+}
+
 // Expects the same instructions for each call, and nobody waiting at the end. Returns the model.
 fn run_traffic(seed: u64, kind: Gallery) -> Model {
   var rng = random.new(seed), sharer = Sharer.new(), model = Model {}
@@ -177,7 +190,16 @@ test "a Sharer agrees with the model, and ends with nobody waiting" (seed: u64) 
   _ = run_traffic(seed, each(Gallery.all))
 }
 
-// A generator that stopped making these would leave the test above passing, but about less.
+test "no picture that's sent has been scaled more than twice" (seed: u64) {
+  history = run_traffic(seed, each(Gallery.all)).history
+  for instruction in history {
+    if instruction is :reply(Reply { answer: :picture(id), .. }) {
+      expect times_scaled(id, history) <= 2
+    }
+  }
+}
+
+// A generator that stopped making these would leave the tests above passing, but about less.
 test "varied traffic has every kind of empty picture, and derives from huge and odd crops" {
   var rng = random.new(1)
   pictures = List.filled_by(100, _ => Gallery.varied.pictures(edit rng)).flat_map(it => it)
