@@ -1,15 +1,24 @@
 // Keeps the jobs that are running, and finds the one that a request should wait for.
 
 import ./multimap { MultiMap }
-import ./picture { Photo, Rendition, suits }
+import ./picture { Photo, Rendition, lacks_only_the_mark, suits }
 
 // A Sharer never gives two jobs the same id.
 pub type JobId = Int
 
 pub data Job { id: JobId, rendition: Rendition }
 
+// What a job makes, and whether that's from the original or from another job's picture.
+pub data Work { rendition: Rendition, reads_original: Bool }
+
+// **Rules 1 and 7.** Each scaling loses detail, so a derived picture is never scaled again.
+pub spec fn feeds(source: Work, wanted: Rendition) -> Bool {
+  suits(source.rendition, wanted)
+    and (source.reads_original or lacks_only_the_mark(source.rendition, wanted))
+}
+
 pub type Jobs {
-  pub readonly running: Map<JobId, Rendition> = Map(),
+  pub readonly running: Map<JobId, Work> = Map(),
   pub readonly next_id: JobId = 1,
   by_rendition: Map<Rendition, JobId> = Map(),
   sources_by_photo: MultiMap<Photo, Job> = MultiMap.new(),
@@ -18,12 +27,13 @@ pub type Jobs {
 
   // **Rule 5.** A rendition has one entry, so no two running jobs make the same picture.
   claim every id: JobId, rendition: Rendition {
-    (@by_rendition.get(rendition) == id) == (@running.get(id) == rendition)
+    (@by_rendition.get(rendition) == id) == (@running.get(id)?.rendition == rendition)
   }
 
+  // **Rule 7.** Only a job that reads the original is a source for other sizes and crops.
   claim every photo: Photo, job: Job {
     @sources_by_photo.has(photo, job)
-      == (@running.get(job.id) == job.rendition
+      == (@running.get(job.id) == Work { rendition: job.rendition, reads_original: true }
         and job.rendition.photo == photo
         and job.rendition.is_source())
   }
@@ -32,7 +42,7 @@ pub fn Jobs.new() -> Jobs { Jobs {} }
 
 // Returns the job that makes exactly this picture.
 pub fn Jobs.making(self, wanted: Rendition) -> JobId? {
-  claim every id: JobId { (result == id) == (@running.get(id) == wanted) }
+  claim every id: JobId { (result == id) == (@running.get(id)?.rendition == wanted) }
 
   @by_rendition.get(wanted)
 }
@@ -40,17 +50,21 @@ pub fn Jobs.making(self, wanted: Rendition) -> JobId? {
 // Returns the oldest job that `wanted` can be made from. The oldest is likely to finish first, and
 // since later jobs never change that choice, identical requests always wait for the same job.
 pub fn Jobs.source_for(self, wanted: Rendition) -> JobId? {
-  claim if result is some(id) { @running.has(id) and suits(@running[id], wanted) }
+  claim if result is some(id) { @running.has(id) and feeds(@running[id], wanted) }
   claim every id, source in @running {
-    if suits(source, wanted) { result is some(chosen) and chosen <= id }
+    if feeds(source, wanted) { result is some(chosen) and chosen <= id }
   }
 
-  prove every id, rendition in @running {
-    if suits(rendition, wanted) { @sources_by_photo.has(wanted.photo, Job { id, rendition }) }
+  prove every id, work in @running {
+    if work.reads_original and suits(work.rendition, wanted) {
+      @sources_by_photo.has(wanted.photo, Job { id, rendition: work.rendition })
+    }
   }
 
-  var oldest: JobId? = none
-  sources = try @sources_by_photo.get(wanted.photo)
+  // Drawing a mark scales nothing, so the unmarked twin will do even if it's derived.
+  twin = wanted.twin()
+  var oldest = if wanted.watermark is :mark(_) and twin.is_source() { @making(twin) } else { none }
+  sources = @sources_by_photo.get(wanted.photo) else return oldest
   for source in sources {
     invariant every job: Job {
       if @sources_by_photo.has(wanted.photo, job)
@@ -67,19 +81,19 @@ pub fn Jobs.source_for(self, wanted: Rendition) -> JobId? {
   oldest
 }
 
-pub fn Jobs.start(edit self, rendition: Rendition) -> Job {
-  proved require every _, other in @running { other != rendition }
+pub fn Jobs.start(edit self, rendition: Rendition, reads_original: Bool) -> Job {
+  proved require every _, other in @running { other.rendition != rendition }
   claim result == Job { id: old @next_id, rendition } and @next_id == old @next_id + 1
-  claim @running.get(result.id) == rendition
+  claim @running.get(result.id) == Work { rendition, reads_original }
   claim every other: JobId {
     other == result.id or @running.get(other) == (old @running).get(other)
   }
 
   job = Job { id: @next_id, rendition }
   @next_id = @next_id.checked_add(1) else out_of_ids()
-  @running[job.id] = rendition
+  @running[job.id] = Work { rendition, reads_original }
   @by_rendition[rendition] = job.id
-  if rendition.is_source() { @sources_by_photo.add(rendition.photo, job) }
+  if reads_original and rendition.is_source() { @sources_by_photo.add(rendition.photo, job) }
   job
 }
 
@@ -93,7 +107,7 @@ pub fn Jobs.remove(edit self, id: JobId) {
     other == id or @running.get(other) == (old @running).get(other)
   }
 
-  rendition = @running.swap_remove(id) else panic("only a running job is removed")
+  rendition = @running.swap_remove(id)?.rendition else panic("only a running job is removed")
   @by_rendition.swap_remove(rendition)
   @sources_by_photo.remove(rendition.photo, Job { id, rendition })
 }

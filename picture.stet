@@ -46,6 +46,9 @@ pub fn Rendition.is_source(self) -> Bool {
   @watermark is :unmarked and @width <= @crop.width and @height <= @crop.height
 }
 
+// Returns the same picture without its watermark.
+pub fn Rendition.twin(self) -> Rendition { Rendition { ..self, watermark: :unmarked } }
+
 // A rectangle in a source's pixels. An edge may fall partway through a pixel.
 pub data Region { left: F64, top: F64, right: F64, bottom: F64 }
 
@@ -112,6 +115,11 @@ pub spec fn suits(source: Rendition, wanted: Rendition) -> Bool {
     and 0 <= needs.y - has.y <= has.height - needs.height
     and wanted.width * has.width <= source.width * needs.width
     and wanted.height * has.height <= source.height * needs.height
+}
+
+// **Rule 7.** The two have the same photo, crop and size, so drawing the mark scales nothing.
+pub spec fn lacks_only_the_mark(source: Rendition, wanted: Rendition) -> Bool {
+  wanted.watermark is :mark(_) and source == Rendition { ..wanted, watermark: :unmarked }
 }
 
 // **Rule 4.** Each edge of the region is where that edge of the crop lies in the source.

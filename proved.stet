@@ -3,8 +3,8 @@
 // The rules are stated as the server sees them: in terms of the calls that it made and the
 // instructions that it got back, and never of what's inside a Sharer.
 
-import ./jobs { Job, JobId }
-import ./picture { Rendition, is_possible, locates, suits }
+import ./jobs { Job, JobId, Work }
+import ./picture { Rendition, is_possible, lacks_only_the_mark, locates, suits }
 import ./renditions { Answer, Cutout, Instruction, Outcome, Render, Sharer, replies_to }
 import ./waiters { Ticket, waits_for }
 
@@ -24,8 +24,8 @@ pub fn run(calls: [Call]) -> List<Step> {
   // at most one. So the end of its second job brings the reply, whoever else comes and goes.
   claim every n in 0..=result.size { nobody_is_stranded(result[..n]) }
 
-  // **Rules 1 and 3.** A source is a suitable job that has just rendered, and a job is canceled
-  // only when all who waited for it have left.
+  // **Rules 1, 3 and 7.** A source is a suitable job that has just rendered, from the original
+  // unless only a mark is added. A job is canceled only when all who waited for it have left.
   claim every n, step in result { directs_rightly(result[..n], step) }
 
   // **Rules 5 and 6.** Each running job has a request waiting for it, and no two make one picture.
@@ -69,6 +69,18 @@ spec fn owed_on(call: Call, ticket: Ticket, before: Rendition?) -> Rendition? {
 spec fn is_running(log: [Step], job: Job) -> Bool {
   step = log.last() else return false
   starts(step, job) or (is_running(log[..log.size - 1], job) and not ends(step, job.id))
+}
+
+// The same, of a job that was told to read the original.
+spec fn is_decoding(log: [Step], job: Job) -> Bool {
+  step = log.last() else return false
+  step.instructions.has(:render(Render { job, source: :original }))
+    or (is_decoding(log[..log.size - 1], job) and not ends(step, job.id))
+}
+
+spec fn is_source_of(log: [Step], job: Job, wanted: Rendition) -> Bool {
+  suits(job.rendition, wanted)
+    and (is_decoding(log, job) or lacks_only_the_mark(job.rendition, wanted))
 }
 
 spec fn starts(step: Step, job: Job) -> Bool {
@@ -116,9 +128,9 @@ spec fn awaits(log: [Step], ticket: Ticket, job: Job) -> Bool {
   if not is_running(log, job) { return false }
   if job.rendition == wanted { return true }
 
-  suits(job.rendition, wanted) and every other: Job {
+  is_source_of(log, job, wanted) and every other: Job {
     if is_running(log, other) {
-      other.rendition != wanted and if suits(other.rendition, wanted) { job.id <= other.id }
+      other.rendition != wanted and if is_source_of(log, other, wanted) { job.id <= other.id }
     }
   }
 }
@@ -146,7 +158,7 @@ spec fn has_right_source(render: Render, past: [Step], call: Call) -> Bool {
   :picture(cutout) = render.source else return true
   call == :finish(cutout.job.id, :rendered)
     and is_running(past, cutout.job)
-    and suits(cutout.job.rendition, render.job.rendition)
+    and is_source_of(past, cutout.job, render.job.rendition)
     and locates(cutout.region, cutout.job.rendition, render.job.rendition.crop)
 }
 
@@ -205,7 +217,12 @@ spec fn is_copy(cutout: Cutout, made: Rendition) -> Bool {
 spec fn agrees(sharer: Sharer, log: [Step]) -> Bool {
   every ticket: Ticket { owed(log, ticket) == sharer.waiters.all.get(ticket)?.wanted }
     and every job: Job {
-      is_running(log, job) == (sharer.jobs.running.get(job.id) == job.rendition)
+      is_running(log, job) == (sharer.jobs.running.get(job.id)?.rendition == job.rendition)
+    }
+    and every job: Job {
+      is_decoding(log, job)
+        == (sharer.jobs.running.get(job.id)
+          == Work { rendition: job.rendition, reads_original: true })
     }
     and every id: JobId {
       times_started(log, id) <= if id < sharer.jobs.next_id { 1 } else { 0 }
@@ -217,7 +234,7 @@ spec fn second_jobs_are_last(sharer: Sharer, log: [Step]) -> Bool {
   every ticket: Ticket {
     jobs_outlasted(log, ticket)
       <= if sharer.waiters.all.get(ticket) is some(waiter)
-          and sharer.jobs.running.get(waiter.job) == waiter.wanted {
+          and sharer.jobs.running.get(waiter.job)?.rendition == waiter.wanted {
             1
           } else {
             0
@@ -229,7 +246,7 @@ spec fn knows_who_awaits(sharer: Sharer, log: [Step]) -> Bool {
   every ticket: Ticket, job: Job {
     awaits(log, ticket, job)
       == (waits_for(sharer.waiters.all, ticket, job.id)
-        and sharer.jobs.running.get(job.id) == job.rendition)
+        and sharer.jobs.running.get(job.id)?.rendition == job.rendition)
   }
 }
 
@@ -238,7 +255,9 @@ proof fn awaits_its_job(sharer: Sharer, log: [Step]) {
 
   claim knows_who_awaits(sharer, log)
 
-  prove every id, rendition in sharer.jobs.running { is_running(log, Job { id, rendition }) }
+  prove every id, work in sharer.jobs.running {
+    is_running(log, Job { id, rendition: work.rendition })
+  }
 }
 
 proof fn pairs_requests_and_jobs(sharer: Sharer, log: [Step]) {
@@ -249,7 +268,10 @@ proof fn pairs_requests_and_jobs(sharer: Sharer, log: [Step]) {
 
   awaits_its_job(sharer, log)
   prove every ticket, waiter in sharer.waiters.all {
-    awaits(log, ticket, Job { id: waiter.job, rendition: sharer.jobs.running[waiter.job] })
+    awaits(log, ticket, Job {
+      id: waiter.job,
+      rendition: sharer.jobs.running[waiter.job].rendition,
+    })
   }
 }
 
@@ -264,7 +286,10 @@ fn make(edit sharer: Sharer, call: Call, past: ProofOnly<List<Step>>) -> Step {
   claim nothing_is_wasted(past + [result])
 
   proof awaits_its_job(sharer, past)
-  prove every id, rendition in sharer.jobs.running { is_running(past, Job { id, rendition }) }
+  prove every id, work in sharer.jobs.running {
+    is_running(past, Job { id, rendition: work.rendition })
+  }
+
   instructions = match call {
     :request(ticket, wanted) => sharer.request(ticket, wanted) catch :ticket_in_use { [] }
     :disconnect(visitor) => sharer.disconnect(visitor)

@@ -4,7 +4,7 @@
 // A panic would take the whole C server down with it.
 must only panic explicitly
 
-import ./jobs { Job, JobId, Jobs, out_of_ids }
+import ./jobs { Job, JobId, Jobs, Work, feeds, out_of_ids }
 import ./picture { Flaw, Region, Rendition, is_empty, is_possible, locates, suits }
 import ./waiters { Ticket, Waiter, Waiters, waits_for }
 
@@ -39,7 +39,7 @@ pub type Sharer {
   pub readonly jobs: Jobs = Jobs.new(),
   pub readonly waiters: Waiters = Waiters.new(),
 }
-  // **Rules 1 to 3.** Every waiting request has a running job that serves it.
+  // **Rules 1 to 3, and 7.** Every waiting request has a running job that serves it.
   claim every _, waiter in @waiters.all { is_served(waiter, @jobs.running) }
 
   // **Rule 5.** Which job that is depends only on the picture that it wants.
@@ -48,19 +48,19 @@ pub type Sharer {
   // **Rule 6.** Every running job has a request that's waiting for it.
   claim every job, _ in @jobs.running { is_needed(job, @waiters.all) }
 
-spec fn is_served(waiter: Waiter, running: Map<JobId, Rendition>) -> Bool {
-  running.get(waiter.job) is some(made) and serves(made, waiter.wanted)
+spec fn is_served(waiter: Waiter, running: Map<JobId, Work>) -> Bool {
+  running.get(waiter.job) is some(work) and serves(work, waiter.wanted)
 }
 
-spec fn serves(made: Rendition, wanted: Rendition) -> Bool {
+spec fn serves(work: Work, wanted: Rendition) -> Bool {
   opaque
-  is_possible(wanted) and (made == wanted or suits(made, wanted))
+  is_possible(wanted) and (work.rendition == wanted or feeds(work, wanted))
 }
 
 // A job for the very picture comes first, and then the oldest source.
-spec fn has_first_choice(waiter: Waiter, running: Map<JobId, Rendition>) -> Bool {
-  running.get(waiter.job) == waiter.wanted or every id, made in running {
-    made != waiter.wanted and if suits(made, waiter.wanted) { waiter.job <= id }
+spec fn has_first_choice(waiter: Waiter, running: Map<JobId, Work>) -> Bool {
+  running.get(waiter.job)?.rendition == waiter.wanted or every id, work in running {
+    work.rendition != waiter.wanted and if feeds(work, waiter.wanted) { waiter.job <= id }
   }
 }
 
@@ -114,13 +114,13 @@ export fn Sharer.request(edit self, ticket: Ticket, wanted: Rendition) -> List<I
 
   // **Rule 5.** The original is decoded only if no running job will do.
   claim if succeeds and is_possible(wanted) {
-    if any _, made in was_running { serves(made, wanted) } {
+    if any _, work in was_running { serves(work, wanted) } {
       result.is_empty() and identical(@jobs, old @jobs)
     } else {
       result is [:render(render)]
         and render.source is :original
         and old @jobs.next_id <= render.job.id < @jobs.next_id
-        and @jobs.running.get(render.job.id) == render.job.rendition
+        and @jobs.running.get(render.job.id) == work_of(render)
         and every id: JobId {
           id == render.job.id or @jobs.running.get(id) == was_running.get(id)
         }
@@ -142,13 +142,17 @@ export fn Sharer.request(edit self, ticket: Ticket, wanted: Rendition) -> List<I
   }
 
   // Whatever served the first step would have served this request, so nobody is waiting for it.
-  prove every _, made in was_running { not serves(made, wanted) }
-  prove every _, made in was_running { not serves(made, first_step(wanted)) }
+  prove every _, work in was_running { not serves(work, wanted) }
+  prove every _, work in was_running { not serves(work, first_step(wanted)) }
   prove every _, waiter in @waiters.all { waiter.wanted != first_step(wanted) }
 
-  job = @jobs.start(first_step(wanted))
+  job = @jobs.start(first_step(wanted), reads_original: true)
   @waiters.add(ticket, Waiter { wanted, job: job.id })
   [:render(Render { job, source: :original })]
+}
+
+spec fn work_of(render: Render) -> Work {
+  Work { rendition: render.job.rendition, reads_original: render.source is :original }
 }
 
 // Reports that a visitor has gone. Its requests get no replies, and its number can be used again.
@@ -203,8 +207,8 @@ export fn Sharer.disconnect(edit self, visitor: u64) -> List<Instruction> {
 
 spec fn cancels_the_difference(
   instructions: [Instruction],
-  before: Map<JobId, Rendition>,
-  after: Map<JobId, Rendition>,
+  before: Map<JobId, Work>,
+  after: Map<JobId, Work>,
 ) -> Bool {
   every instruction in instructions { instruction is :cancel(id) and before.has(id) }
     and every i in 0..instructions.size, j in 0..i { instructions[i] != instructions[j] }
@@ -239,20 +243,18 @@ export fn Sharer.finish(edit self, job: JobId, outcome: Outcome) -> List<Instruc
     }
   }
 
-  // **Rules 1 and 4.** A picture is only sent or derived from if this job has made it, and a
+  // **Rules 1, 4 and 7.** A picture is only sent or derived from if this job has made it, and a
   // derived one is taken from the part that shows its crop.
-  claim every instruction in result {
-    follows_from(instruction, Job { id: job, rendition: was_running[job] }, outcome)
-  }
+  claim every instruction in result { follows_from(instruction, job, was_running[job], outcome) }
 
   // The server is told to start exactly the jobs that are added, and they have new ids.
   claim not @jobs.running.has(job) and @jobs.next_id >= old @jobs.next_id
-  claim every id, made in was_running { id == job or @jobs.running.get(id) == made }
+  claim every id, work in was_running { id == job or @jobs.running.get(id) == work }
   claim renders_the_new_jobs(result, old @jobs.next_id, @jobs.running)
   claim every id, _ in @jobs.running { was_running.has(id) or id >= old @jobs.next_id }
 
   proof identical_requests_share_a_job(self)
-  ended = Job { id: job, rendition: @jobs.running.get(job) else return [] }
+  ended = Job { id: job, rendition: @jobs.running.get(job)?.rendition else return [] }
   @jobs.remove(job)
 
   answer: Answer = if outcome is :rendered { :picture(job) } else { :render_failed }
@@ -260,10 +262,13 @@ export fn Sharer.finish(edit self, job: JobId, outcome: Outcome) -> List<Instruc
   tickets = @waiters.of_job(job)
   for at, ticket in tickets {
     invariant job < old @jobs.next_id <= @jobs.next_id and not @jobs.running.has(job)
-    invariant every id, made in was_running { id == job or @jobs.running.get(id) == made }
+    invariant every id, work in was_running { id == job or @jobs.running.get(id) == work }
     invariant every id, _ in @jobs.running { was_running.has(id) or id >= old @jobs.next_id }
     invariant renders_the_new_jobs(instructions, old @jobs.next_id, @jobs.running)
-    invariant every instruction in instructions { follows_from(instruction, ended, outcome) }
+    invariant every instruction in instructions {
+      follows_from(instruction, job, was_running[job], outcome)
+    }
+
     invariant every other: Ticket {
       replies_to(other, instructions)
         == if is_due(other, job, old self) and not @waiters.all.has(other) { 1 } else { 0 }
@@ -290,7 +295,7 @@ export fn Sharer.finish(edit self, job: JobId, outcome: Outcome) -> List<Instruc
 
     invariant every _, waiter in @waiters.all {
       if waiter.job == job {
-        serves(ended.rendition, waiter.wanted)
+        serves(was_running[job], waiter.wanted)
       } else {
         is_served(waiter, @jobs.running)
       }
@@ -300,7 +305,7 @@ export fn Sharer.finish(edit self, job: JobId, outcome: Outcome) -> List<Instruc
 
     spec before = @jobs.running
     wanted = @waiters.remove(ticket).wanted
-    prove serves(ended.rendition, wanted)
+    prove serves(was_running[job], wanted)
     prove every id, _ in @jobs.running { is_needed(id, @waiters.all) }
     if wanted == ended.rendition {
       instructions.push(:reply(Reply { ticket, answer }))
@@ -308,17 +313,17 @@ export fn Sharer.finish(edit self, job: JobId, outcome: Outcome) -> List<Instruc
     }
 
     next = @jobs.making(wanted) else {
-      started = @jobs.start(wanted)
       source = source_after(ended, outcome, wanted)
+      started = @jobs.start(wanted, reads_original: source is :original)
       instructions.push(:render(Render { job: started, source }))
       started.id
     }
 
-    prove @jobs.running.get(next) == wanted
-    prove every id, made in before { @jobs.running.get(id) == made }
+    prove @jobs.running.get(next)?.rendition == wanted
+    prove every id, work in before { @jobs.running.get(id) == work }
     prove every id, _ in @jobs.running { id == next or is_needed(id, @waiters.all) }
     prove every _, waiter in @waiters.all { waiter.job == job or is_served(waiter, @jobs.running) }
-    prove serves(wanted, wanted)
+    prove serves(@jobs.running[next], wanted)
     prove is_served(Waiter { wanted, job: next }, @jobs.running)
     spec rest = @waiters.all
     @waiters.add(ticket, Waiter { wanted, job: next })
@@ -327,9 +332,9 @@ export fn Sharer.finish(edit self, job: JobId, outcome: Outcome) -> List<Instruc
   }
 
   // A new job makes a picture that was chained onto this one, so no other request prefers it.
-  prove every id, made in @jobs.running {
-    was_running.get(id) == made or any other: Ticket {
-      waits_for(was_waiting, other, job) and was_waiting[other].wanted == made
+  prove every id, work in @jobs.running {
+    was_running.get(id) == work or any other: Ticket {
+      waits_for(was_waiting, other, job) and was_waiting[other].wanted == work.rendition
     }
   }
 
@@ -343,7 +348,7 @@ export fn Sharer.finish(edit self, job: JobId, outcome: Outcome) -> List<Instruc
 spec fn is_due(ticket: Ticket, job: JobId, sharer: Sharer) -> Bool {
   sharer.waiters.all.get(ticket) is some(waiter)
     and waiter.job == job
-    and sharer.jobs.running.get(job) == waiter.wanted
+    and sharer.jobs.running.get(job)?.rendition == waiter.wanted
 }
 
 pub spec fn replies_to(ticket: Ticket, instructions: [Instruction]) -> Int {
@@ -354,23 +359,25 @@ spec fn has_own_job(
   ticket: Ticket,
   wanted: Rendition,
   all: Map<Ticket, Waiter>,
-  running: Map<JobId, Rendition>,
+  running: Map<JobId, Work>,
 ) -> Bool {
-  all.get(ticket) is some(waiter) and waiter.wanted == wanted and running.get(waiter.job) == wanted
+  all.get(ticket) is some(waiter)
+    and waiter.wanted == wanted
+    and running.get(waiter.job)?.rendition == wanted
 }
 
-spec fn follows_from(instruction: Instruction, ended: Job, outcome: Outcome) -> Bool {
+spec fn follows_from(instruction: Instruction, id: JobId, work: Work, outcome: Outcome) -> Bool {
   match instruction {
     :reply(reply) => if outcome is :rendered {
-      reply.answer == :picture(ended.id)
+      reply.answer == :picture(id)
     } else {
       reply.answer is :render_failed
     }
     :render(render) => match render.source {
       :picture(cutout) => outcome is :rendered
-        and cutout.job == ended
-        and suits(ended.rendition, render.job.rendition)
-        and locates(cutout.region, ended.rendition, render.job.rendition.crop)
+        and cutout.job == Job { id, rendition: work.rendition }
+        and feeds(work, render.job.rendition)
+        and locates(cutout.region, work.rendition, render.job.rendition.crop)
       :original => outcome is :failed
     }
     :cancel(_) => false
@@ -380,11 +387,11 @@ spec fn follows_from(instruction: Instruction, ended: Job, outcome: Outcome) -> 
 spec fn renders_the_new_jobs(
   instructions: [Instruction],
   first_id: JobId,
-  running: Map<JobId, Rendition>,
+  running: Map<JobId, Work>,
 ) -> Bool {
   every instruction in instructions {
     if instruction is :render(render) {
-      render.job.id >= first_id and running.get(render.job.id) == render.job.rendition
+      render.job.id >= first_id and running.get(render.job.id) == work_of(render)
     }
   }
     and every id: JobId {
@@ -396,8 +403,8 @@ spec fn renders_the_new_jobs(
 // Returns what to make from the original for `wanted`. Nothing can be chained onto a marked
 // picture, so its unmarked twin is made first, and the marked one is chained onto that.
 fn first_step(wanted: Rendition) -> Rendition {
-  unmarked = Rendition { ..wanted, watermark: :unmarked }
-  if unmarked.is_source() { unmarked } else { wanted }
+  twin = wanted.twin()
+  if twin.is_source() { twin } else { wanted }
 }
 
 // A picture whose source has failed goes back to the original. Chaining it again could keep it

@@ -140,15 +140,6 @@ test "of two sources, the older is used" {
   expect sharer.finish(1, :rendered) == [reply(ann, :picture(1)), derive(3, small, 1, medium)]
 }
 
-test "a derived picture can be a source in its turn" {
-  var sharer = Sharer.new()
-  _ = sharer.request(ann, large)
-  _ = sharer.request(bo, medium)
-  _ = sharer.finish(1, :rendered)
-  expect sharer.request(cy, small) == []
-  expect sharer.finish(2, :rendered) == [reply(bo, :picture(2)), derive(3, small, 2, medium)]
-}
-
 test "a source outlives its own requester while a picture is chained onto it" {
   var sharer = Sharer.new()
   _ = sharer.request(ann, large)
@@ -223,6 +214,27 @@ test "a marked enlargement is made in one job, since its twin would be no source
   var sharer = Sharer.new()
   poster = marked(whole(12_000, 8000))
   expect sharer.request(ann, poster) == [decode(1, poster)]
+}
+
+const nearly_large = whole(2997, 1998)
+const preview = whole(600, 400)
+
+// Only job 2 is running. It's deriving `nearly_large` for Ann.
+fn deriving() -> Sharer {
+  var sharer = Sharer.new()
+  first = Ticket { ..ann, request: 0 }
+  expect sharer.request(first, large) == [decode(1, large)]
+  expect sharer.request(ann, nearly_large) == []
+  expect sharer.finish(1, :rendered)
+    == [reply(first, :picture(1)), derive(2, nearly_large, 1, large)]
+  sharer
+}
+
+test "a derived picture is no source for another size" {
+  var sharer = deriving()
+  expect sharer.request(bo, preview) == [decode(3, preview)]
+  expect sharer.finish(2, :rendered) == [reply(ann, :picture(2))]
+  expect sharer.finish(3, :rendered) == [reply(bo, :picture(3))]
 }
 
 // Counts the jobs on the way from the original to this one's picture.

@@ -61,6 +61,14 @@ fn expect_region(actual: Region, source: Rendition, crop: Crop) {
   for (edge, expected) in edges { expect (edge - expected).abs() <= expected * 1e-15 }
 }
 
+// Any suitable job that reads the original will do. A derived one can only have a mark drawn on it.
+fn Model.is_source(self, job: Job, wanted: Rendition) -> Bool {
+  made = job.rendition
+  reads_original = @history.has(:render(Render { job, source: :original }))
+  is_same_size = (made.crop, made.width, made.height) == (wanted.crop, wanted.width, wanted.height)
+  suits(made, wanted) and (reads_original or (is_same_size and wanted.watermark != :unmarked))
+}
+
 fn Model.request(edit self, ticket: Ticket, wanted: Rendition) -> List<Expected> {
   if [wanted.width, wanted.height, wanted.crop.width, wanted.crop.height].has(0) {
     return [:reply(ticket, :refused(:no_pixels))]
@@ -69,10 +77,10 @@ fn Model.request(edit self, ticket: Ticket, wanted: Rendition) -> List<Expected>
   photo = Crop { x: 0, y: 0, width: wanted.photo.width, height: wanted.photo.height }
   if not covers(photo, wanted.crop) { return [:reply(ticket, :refused(:crop_outside_photo))] }
 
-  underway = @running.map(job => job.rendition)
-  options = underway.filter(it => it == wanted) + underway.filter(it => suits(it, wanted))
+  options = @running.filter(job => job.rendition == wanted)
+    + @running.filter(job => @is_source(job, wanted))
   twin = Rendition { ..wanted, watermark: :unmarked }
-  awaits = options.first() else if suits(twin, wanted) { twin } else { wanted }
+  awaits = options.first()?.rendition else if suits(twin, wanted) { twin } else { wanted }
   @pending.push(Pending { ticket, wanted, awaits })
   if options.is_empty() { [:decode(awaits)] } else { [] }
 }
