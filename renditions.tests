@@ -237,6 +237,98 @@ test "a derived picture is no source for another size" {
   expect sharer.finish(3, :rendered) == [reply(bo, :picture(3))]
 }
 
+test "a derived picture is no source for another crop, even if nothing would be scaled" {
+  var sharer = Sharer.new()
+  full = whole(6000, 4000)
+  quarter = cropped(0, 0, 3000, 2000, 3000, 2000)
+  corner = cropped(0, 0, 1000, 1000, 1000, 1000)
+  expect sharer.request(ann, full) == [decode(1, full)]
+  expect sharer.request(bo, quarter) == []
+
+  region = Region { left: 0.0, top: 0.0, right: 3000.0, bottom: 2000.0 }
+  source = Source.picture(Cutout { job: Job { id: 1, rendition: full }, region })
+  expect sharer.finish(1, :rendered)
+    == [reply(ann, :picture(1)), :render(Render { job: Job { id: 2, rendition: quarter }, source })]
+  expect sharer.request(cy, corner) == [decode(3, corner)]
+}
+
+test "a request for a derived job's very picture joins it" {
+  var sharer = deriving()
+  expect sharer.request(bo, nearly_large) == []
+  expect sharer.finish(2, :rendered) == [reply(ann, :picture(2)), reply(bo, :picture(2))]
+}
+
+test "a marked picture waits for its derived twin, and keeps it running" {
+  var sharer = deriving()
+  wanted = marked(nearly_large, 5)
+  expect sharer.request(bo, wanted) == []
+  expect sharer.disconnect(ann.visitor) == []
+  expect sharer.finish(2, :rendered) == [derive(3, wanted, 2, nearly_large)]
+  expect sharer.finish(3, :rendered) == [reply(bo, :picture(3))]
+}
+
+test "a marked picture of another size starts a twin, which is a source" {
+  var sharer = deriving()
+  expect sharer.request(bo, marked(preview, 5)) == [decode(3, preview)]
+  expect sharer.request(cy, small) == []
+  expect sharer.disconnect(ann.visitor) == [:cancel(2)]
+  expect sharer.finish(3, :rendered)
+    == [derive(4, marked(preview, 5), 3, preview), derive(5, small, 3, preview)]
+}
+
+test "an older job that's derived is passed over for one that reads the original" {
+  var sharer = deriving()
+  larger = whole(4500, 3000)
+  expect sharer.request(bo, larger) == [decode(3, larger)]
+  expect sharer.request(cy, preview) == []
+  expect sharer.finish(2, :rendered) == [reply(ann, :picture(2))]
+  expect sharer.finish(3, :rendered) == [reply(bo, :picture(3)), derive(4, preview, 3, larger)]
+}
+
+test "a job that went back to the original is a source" {
+  var sharer = Sharer.new()
+  half = whole(1500, 1000)
+  expect sharer.request(ann, large) == [decode(1, large)]
+  expect sharer.request(bo, half) == []
+  expect sharer.finish(1, :failed) == [reply(ann, :render_failed), decode(2, half)]
+  expect sharer.request(cy, preview) == []
+  expect sharer.finish(2, :rendered) == [reply(bo, :picture(2)), derive(3, preview, 2, half)]
+}
+
+test "a marked picture waits for its derived twin if that's older than a source" {
+  var sharer = deriving()
+  expect sharer.request(bo, large) == [decode(3, large)]
+  expect sharer.request(cy, marked(nearly_large)) == []
+  expect sharer.finish(3, :rendered) == [reply(bo, :picture(3))]
+  expect sharer.finish(2, :rendered)
+    == [reply(ann, :picture(2)), derive(4, marked(nearly_large), 2, nearly_large)]
+}
+
+test "a marked picture waits for a source that's older than its derived twin" {
+  var sharer = Sharer.new()
+  _ = sharer.request(ann, medium)
+  _ = sharer.request(bo, large)
+  _ = sharer.request(cy, small)
+  expect sharer.finish(1, :rendered) == [reply(ann, :picture(1)), derive(3, small, 1, medium)]
+  expect sharer.request(ann, marked(small)) == []
+  expect sharer.finish(3, :rendered) == [reply(cy, :picture(3))]
+  expect sharer.finish(2, :rendered) == [reply(bo, :picture(2)), derive(4, marked(small), 2, large)]
+}
+
+test "a marked picture whose derived twin fails is made from the original" {
+  var sharer = deriving()
+  expect sharer.request(bo, marked(nearly_large)) == []
+  expect sharer.finish(2, :failed) == [reply(ann, :render_failed), decode(3, marked(nearly_large))]
+  expect sharer.finish(3, :rendered) == [reply(bo, :picture(3))]
+}
+
+test "a marked enlargement doesn't wait for its twin" {
+  var sharer = Sharer.new()
+  poster = whole(12_000, 8000)
+  _ = sharer.request(ann, poster)
+  expect sharer.request(bo, marked(poster)) == [decode(2, marked(poster))]
+}
+
 // Counts the jobs on the way from the original to this one's picture.
 fn jobs_behind(id: JobId, history: [Instruction]) -> Int {
   for instruction in history {
