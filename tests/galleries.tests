@@ -16,9 +16,11 @@ pub fn Gallery.pictures(self, edit rng: random.Rng) -> List<Rendition> {
       var pictures: List<Rendition> = [whole_photo(edit rng)]
       while pictures.size < size {
         earlier = pictures[rng.below(pictures.size)]
-        pictures.push(
-          if rng.chance(0.15) { whole_photo(edit rng) } else { near(earlier, edit rng) }
-        )
+        picture = if rng.chance(0.15) { whole_photo(edit rng) } else { near(earlier, edit rng) }
+        pictures.push(picture)
+
+        // If the picture is unmarked, it's this one's twin.
+        if rng.chance(0.3) { pictures.push(Rendition { ..picture, watermark: :mark(0) }) }
       }
 
       pictures

@@ -227,6 +227,9 @@ test "varied traffic has every kind of empty picture, and derives from huge and 
   expect cutouts.any(it => it.job.rendition.crop.x > 0 and it.region.left != it.region.left.floor())
   expect cutouts.any(it => it.job.rendition.crop.y > 0 and it.region.top != it.region.top.floor())
   expect cutouts.any(it => it.region.right > 4e9) and cutouts.any(it => it.region.bottom > 4e9)
+
+  // A mark is drawn on a picture that was itself derived.
+  expect cutouts.any(it => not history.has(:render(Render { job: it.job, source: :original })))
   for flaw in Flaw.all {
     expect history.any(it => it is :reply(reply) and reply.answer == :refused(flaw))
   }
