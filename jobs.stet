@@ -66,6 +66,12 @@ pub fn Jobs.source_for(self, wanted: Rendition) -> JobId? {
   var oldest = if wanted.watermark is :mark(_) and twin.is_source() { @making(twin) } else { none }
   sources = @sources_by_photo.get(wanted.photo) else return oldest
   for source in sources {
+    invariant every id, work in @running {
+      if suits(work.rendition, wanted) and lacks_only_the_mark(work.rendition, wanted) {
+        oldest is some(chosen) and chosen <= id
+      }
+    }
+
     invariant every job: Job {
       if @sources_by_photo.has(wanted.photo, job)
           and not _rest.has(job)
