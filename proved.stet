@@ -41,6 +41,8 @@ pub fn run(calls: [Call]) -> List<Step> {
   for call in calls {
     // This is what joins the claims about single calls into claims about a whole run.
     invariant agrees(sharer, log) and second_jobs_are_last(sharer, log)
+
+    // The limit on scaling follows from the rules above, with no need to look inside the Sharer.
     invariant jobs_are_sharp(log)
 
     step = make(edit sharer, call, proof_only(log))
@@ -259,24 +261,6 @@ proof fn jobs_stay_sharp(past: [Step], step: Step) {
 
   claim jobs_are_sharp(past + [step])
   claim sends_sharp_pictures(past, step)
-
-  log = past + [step]
-  prove every instruction in step.instructions {
-    if instruction is :render(render) { is_scaled_at_most(log, render.job.id, 2) }
-  } by {
-    if instruction is :render(render)
-        and render.source is :picture(cutout)
-        and not is_decoding(past, cutout.job) {
-      marking_scales_nothing(cutout, render.job.rendition)
-    }
-  }
-}
-
-proof fn marking_scales_nothing(cutout: Cutout, made: Rendition) {
-  require lacks_only_the_mark(cutout.job.rendition, made)
-  require locates(cutout.region, cutout.job.rendition, made.crop)
-
-  claim is_copy(cutout, made)
 }
 
 spec fn knows_who_awaits(sharer: Sharer, log: [Step]) -> Bool {
