@@ -17,9 +17,12 @@ static void count(renditions_InstructionList list) {
   renditions_drop_InstructionList(&list);
 }
 
-static void request(uint64_t visitor, uint64_t number, uint64_t photo, renditions_Crop crop, uint32_t size) {
+static renditions_Rendition square(uint64_t photo, renditions_Crop crop, uint32_t size) {
+  return (renditions_Rendition){{photo, 1000000, 1000000}, crop, size, size, {.kind = renditions_Watermark_unmarked}};
+}
+
+static void request(uint64_t visitor, uint64_t number, renditions_Rendition wanted) {
   renditions_Ticket ticket = {visitor, number};
-  renditions_Rendition wanted = {{photo, 1000000, 1000000}, crop, size, size, {.kind = renditions_Watermark_unmarked}};
   renditions_InstructionListOrMisuse result = renditions_Sharer_request(&sharer, &ticket, &wanted);
   EXPECT(result.kind == renditions_InstructionListOrMisuse_ok);
   count(result.ok);
@@ -28,22 +31,34 @@ static void request(uint64_t visitor, uint64_t number, uint64_t photo, rendition
 static const renditions_Crop whole = {0, 0, 1000000, 1000000};
 
 static void one_picture(void) {
-  for (int i = 0; i < CROWD; i++) request(i, 0, 1, whole, 100);
+  for (int i = 0; i < CROWD; i++) request(i, 0, square(1, whole, 100));
   for (int i = 0; i < CROWD; i += 2) count(renditions_Sharer_disconnect(&sharer, i));
 }
 
 static void one_source(void) {
-  for (int i = 0; i < CROWD; i++) request(1, i, 1, whole, CROWD - i);
+  for (int i = 0; i < CROWD; i++) request(1, i, square(1, whole, CROWD - i));
+}
+
+// Each marked picture has to find its own twin among all the derived jobs, and starts no other.
+static void derived_twins(void) {
+  one_source();
+  count(renditions_Sharer_finish(&sharer, 1, renditions_Outcome_rendered));
+  for (int i = 1; i < CROWD; i++) {
+    renditions_Rendition wanted = square(1, whole, CROWD - i);
+    wanted.watermark = (renditions_Watermark){renditions_Watermark_mark, .mark = 5};
+    request(2, i, wanted);
+  }
+  EXPECT(renders == CROWD);
 }
 
 static void many_photos(void) {
-  for (int i = 0; i < CROWD; i++) request(i % 2, i, i, whole, 100);
+  for (int i = 0; i < CROWD; i++) request(i % 2, i, square(i, whole, 100));
   count(renditions_Sharer_disconnect(&sharer, 0));
 }
 
 // This is the slowest case, since each tile is compared with all the others that are running.
 static void tiles(void) {
-  for (int i = 0; i < TILES; i++) request(1, i, 1, (renditions_Crop){i % 100 * 256, i / 100 * 256, 256, 256}, 256);
+  for (int i = 0; i < TILES; i++) request(1, i, square(1, (renditions_Crop){i % 100 * 256, i / 100 * 256, 256, 256}, 256));
 }
 
 static void run(const char *name, void (*arrive)(void), long want_renders, long want_cancels, long want_replies) {
@@ -62,6 +77,7 @@ static void run(const char *name, void (*arrive)(void), long want_renders, long 
 int main(void) {
   run("500,000 visitors want one picture", one_picture, 1, 0, CROWD / 2);
   run("500,000 sizes are chained onto one", one_source, CROWD, 0, CROWD);
+  run("500,000 marks wait for derived twins", derived_twins, 2 * CROWD - 1, 0, 2 * CROWD - 1);
   run("500,000 photos render at once", many_photos, CROWD, CROWD / 2, CROWD / 2);
   run("10,000 tiles of one photo render at once", tiles, TILES, 0, TILES);
 }
