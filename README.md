@@ -69,21 +69,27 @@ Each returns a list of instructions:
 - **Find a reply's connection before the next call.** To send it later, queue it on that connection, and never under its ticket. By then the ticket may be a new visitor's, who would get the wrong picture, perhaps an unmarked one.
 - **Give a photo a new id** when its pixels change, and a watermark a new number.
 
-A request joins the job that makes its very picture, or else waits for the oldest one that it can be made from, or else starts a job. [NOTES.md](NOTES.md) has the finer points.
+A running job can serve a request in three ways:
+- It makes the very picture.
+- It reads the original, and makes an unmarked picture that isn't enlarged and has the whole crop at enough resolution. That includes a job that went back to the original because its own source failed.
+- It's derived, and makes the unmarked twin of a marked request: the same photo, crop and size. Drawing the mark scales nothing.
 
-A call takes about a microsecond for each request that it touches, with 500,000 waiting. A new request is also compared with each running source of the same photo, so 10,000 tiles of one photo at once take 0.15 s in all, and 160,000 take a minute. So limit how many requests can wait.
+A request joins the job for its very picture, or else waits for the oldest one that can serve it, or else starts a job. A derived job is never a source for another size or crop, so **a picture is scaled at most twice** on its way from the original. [NOTES.md](NOTES.md) has the finer points.
+
+A call takes about a microsecond for each request that it touches, with 500,000 waiting. A new request is also compared with each running source that reads the same original, so 10,000 tiles of one photo at once take 0.15 s in all, and 160,000 take a minute. So limit how many requests can wait.
 
 ## What's proved
 Of any list of calls on a new sharer, going only by the calls and their instructions (`run` in [proved.stet](proved.stet)):
 - A request gets at most one reply, and none after its visitor disconnects. Until then it always waits for a running job, and it waits for at most two in all. So if the visitor stays, the end of the second brings the reply.
 - A reply's picture, or its `render_failed`, comes from a job for exactly what was requested, including the watermark. Only a picture that can't exist is refused.
-- A picture is derived only from a job that has just rendered an unmarked picture of the same photo, with the whole crop and enough resolution across and down.
+- A picture is derived only from a job that has just rendered an unmarked picture of the same photo, with the whole crop and enough resolution across and down. That job read the original, unless only a mark is added to its picture.
+- A reply's picture has been scaled at most twice on its way from the original. Every render counts as a scaling, except one that takes all of another job's picture and keeps its size.
 - A derived picture's `region` lies inside its source. Each edge is within a 100,000th of a pixel of the crop's, and is exact if it falls between two pixels.
 - A job is canceled only while it's running, and only when the last visitor who waited for it leaves. No job runs on with nobody waiting for it.
 - No two running jobs make the same picture, and no job's id is used twice.
 
 Of each call, whatever came before it ([renditions.stet](renditions.stet)):
-- Identical requests wait for the same job: the one for their very picture, or else the oldest source.
+- Identical requests wait for the same job: the one for their very picture, or else the oldest that can serve them.
 - A new request starts no job if a running one can serve it. Otherwise it starts one, for its unmarked twin unless it's an enlargement. A chained picture goes back to the original only if its source fails.
 - A disconnect cancels each job once.
 - A picture that can't exist is refused at once, with the right reason. `request` fails only if its ticket is still waiting, and then changes nothing.
