@@ -49,6 +49,30 @@ pub fn Rendition.is_source(self) -> Bool {
 // Returns the same picture without its watermark.
 pub fn Rendition.twin(self) -> Rendition { Rendition { ..self, watermark: :unmarked } }
 
+// Returns the smallest picture that all of these can be made from.
+pub fn cover(pictures: [Rendition]) -> Rendition {
+  proved require not pictures.is_empty()
+  proved require every it in pictures { it.photo == pictures[0].photo and can_be_derived(it) }
+
+  var crop = pictures[0].crop
+  for picture in pictures { crop = crop.joined(picture.crop) }
+
+  var width: u32 = 0, height: u32 = 0
+  for picture in pictures {
+    width = max(width, pixels_for(crop.width, picture.width, picture.crop.width))
+    height = max(height, pixels_for(crop.height, picture.height, picture.crop.height))
+  }
+
+  Rendition { photo: pictures[0].photo, crop, width, height, watermark: :unmarked }
+}
+
+// Returns the fewest pixels that `span` can be scaled to, if a `part` of it has to keep `size`.
+fn pixels_for(span: u32, size: u32, part: u32) -> u32 {
+  require 0 < size <= part
+
+  u32((u64(size) * span).ceil_div(part))
+}
+
 // A rectangle in a source's pixels. An edge may fall partway through a pixel.
 pub data Region { left: F64, top: F64, right: F64, bottom: F64 }
 
@@ -90,6 +114,14 @@ fn Crop.contains(self, inner: Crop) -> Bool {
     and Int(inner.y) + inner.height <= Int(@y) + @height
 }
 
+// Returns the smallest rectangle that contains both.
+fn Crop.joined(self, other: Crop) -> Crop {
+  (x, y) = (min(@x, other.x), min(@y, other.y))
+  right = max(@x + @width, other.x + other.width)
+  bottom = max(@y + @height, other.y + other.height)
+  Crop { x, y, width: right - x, height: bottom - y }
+}
+
 // The terms below state the rules for claims, and share no code with the functions above.
 
 pub spec fn is_possible(picture: Rendition) -> Bool {
@@ -101,6 +133,13 @@ pub spec fn is_possible(picture: Rendition) -> Bool {
 
 pub spec fn is_empty(picture: Rendition) -> Bool {
   picture.width * picture.height == 0 or picture.crop.width * picture.crop.height == 0
+}
+
+// The picture can exist, and isn't an enlargement.
+pub spec fn can_be_derived(picture: Rendition) -> Bool {
+  is_possible(picture)
+    and picture.width <= picture.crop.width
+    and picture.height <= picture.crop.height
 }
 
 // **Rule 1.** The source is an unmarked picture of the same photo, and isn't enlarged. It has the

@@ -65,3 +65,21 @@ test "a region stays inside its source" (span: u32, pixels: u32, a: u32, b: u32)
   expect 0.0 <= region.left <= region.right <= F64(pixels)
   expect 0.0 <= region.top <= region.bottom <= F64(pixels)
 }
+
+test "a cover has every crop, and its size is rounded up, across and down separately" {
+  pictures = [cropped(100, 200, 300, 300, 100, 100), cropped(600, 700, 500, 500, 100, 250)]
+  expect cover(pictures) == cropped(100, 200, 1000, 1000, 334, 500)
+  expect cover(pictures.reversed()) == cover(pictures)
+}
+
+test "the cover of one picture is its unmarked twin" {
+  picture = cropped(7, 11, 301, 203, 100, 99)
+  expect cover([each(picture, marked(picture))]) == picture
+}
+
+test "a cover is exact at the largest sizes" {
+  photo = Photo { id: 1, width: most, height: most }
+  corner = Rendition { ..cropped(most - 2, most - 1, 2, 1, 1, 1), photo }
+  rest = Rendition { ..cropped(0, 0, most - 1, most - 1, most - 2, 1), photo }
+  expect cover([corner, rest]) == Rendition { ..cropped(0, 0, most, most, most - 1, most), photo }
+}
