@@ -103,8 +103,8 @@ pub fn Jobs.start(edit self, rendition: Rendition, reads_original: Bool) -> Job 
   job
 }
 
-// At a million jobs a second, this takes 290,000 years.
-pub fn out_of_ids() -> never { panic("every job id has been used") }
+// At a million jobs or requests a second, this takes 290,000 years.
+pub fn out_of_ids() -> never { panic("every number for a job or an arrival has been used") }
 
 pub fn Jobs.remove(edit self, id: JobId) {
   proved require @running.has(id)

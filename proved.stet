@@ -238,7 +238,8 @@ spec fn second_jobs_are_last(sharer: Sharer, log: [Step]) -> Bool {
   every ticket: Ticket {
     jobs_outlasted(log, ticket)
       <= if sharer.waiters.all.get(ticket) is some(waiter)
-          and sharer.jobs.running.get(waiter.job)?.rendition == waiter.wanted {
+          and waiter.awaits is :job(id)
+          and sharer.jobs.running.get(id)?.rendition == waiter.wanted {
             1
           } else {
             0
@@ -289,10 +290,9 @@ proof fn pairs_requests_and_jobs(sharer: Sharer, log: [Step]) {
 
   awaits_its_job(sharer, log)
   prove every ticket, waiter in sharer.waiters.all {
-    awaits(log, ticket, Job {
-      id: waiter.job,
-      rendition: sharer.jobs.running[waiter.job].rendition,
-    })
+    if waiter.awaits is :job(id) {
+      awaits(log, ticket, Job { id, rendition: sharer.jobs.running[id].rendition })
+    }
   }
 }
 

@@ -49,7 +49,7 @@ pub type Sharer {
   claim every job, _ in @jobs.running { is_needed(job, @waiters.all) }
 
 spec fn is_served(waiter: Waiter, running: Map<JobId, Work>) -> Bool {
-  running.get(waiter.job) is some(work) and serves(work, waiter.wanted)
+  waiter.awaits is :job(job) and running.get(job) is some(work) and serves(work, waiter.wanted)
 }
 
 spec fn serves(work: Work, wanted: Rendition) -> Bool {
@@ -59,8 +59,9 @@ spec fn serves(work: Work, wanted: Rendition) -> Bool {
 
 // A job for the very picture comes first, and then the oldest source.
 spec fn has_first_choice(waiter: Waiter, running: Map<JobId, Work>) -> Bool {
-  running.get(waiter.job)?.rendition == waiter.wanted or every id, work in running {
-    work.rendition != waiter.wanted and if feeds(work, waiter.wanted) { waiter.job <= id }
+  :job(job) = waiter.awaits else return false
+  running.get(job)?.rendition == waiter.wanted or every id, work in running {
+    work.rendition != waiter.wanted and if feeds(work, waiter.wanted) { job <= id }
   }
 }
 
@@ -73,7 +74,7 @@ pub proof fn identical_requests_share_a_job(sharer: Sharer) {
 spec fn shares_jobs(all: Map<Ticket, Waiter>) -> Bool {
   every _, a in all {
     every _, b in all {
-      if a.wanted == b.wanted { a.job == b.job }
+      if a.wanted == b.wanted { a.awaits == b.awaits }
     }
   }
 }
@@ -137,7 +138,7 @@ export fn Sharer.request(edit self, ticket: Ticket, wanted: Rendition) -> List<I
   if wanted.flaw() is some(flaw) { return [:reply(Reply { ticket, answer: :refused(flaw) })] }
 
   if (@jobs.making(wanted) else @jobs.source_for(wanted)) is some(job) {
-    @waiters.add(ticket, Waiter { wanted, job })
+    @waiters.add(ticket, wanted, :job(job))
     return []
   }
 
@@ -147,7 +148,7 @@ export fn Sharer.request(edit self, ticket: Ticket, wanted: Rendition) -> List<I
   prove every _, waiter in @waiters.all { waiter.wanted != first_step(wanted) }
 
   job = @jobs.start(first_step(wanted), reads_original: true)
-  @waiters.add(ticket, Waiter { wanted, job: job.id })
+  @waiters.add(ticket, wanted, :job(job.id))
   [:render(Render { job, source: :original })]
 }
 
@@ -171,7 +172,7 @@ export fn Sharer.disconnect(edit self, visitor: u64) -> List<Instruction> {
 
   // **Rule 3.** No job that another visitor waits for is canceled.
   claim every ticket, waiter in was_waiting {
-    if ticket.visitor != visitor { not result.has(:cancel(waiter.job)) }
+    if ticket.visitor != visitor and waiter.awaits is :job(job) { not result.has(:cancel(job)) }
   }
 
   // **Rule 6.** The server is told to cancel exactly the jobs that are dropped, each of them once.
@@ -195,8 +196,7 @@ export fn Sharer.disconnect(edit self, visitor: u64) -> List<Instruction> {
     invariant every _, waiter in @waiters.all { has_first_choice(waiter, @jobs.running) }
     invariant every id, _ in @jobs.running { is_needed(id, @waiters.all) }
 
-    job = @waiters.remove(ticket).job
-    if not @waiters.need(job) {
+    if @waiters.remove(ticket).awaits is :job(job) and not @waiters.need(job) {
       @jobs.remove(job)
       instructions.push(:cancel(job))
     }
@@ -288,13 +288,13 @@ export fn Sharer.finish(edit self, job: JobId, outcome: Outcome) -> List<Instruc
 
     invariant every i in at..tickets.size { waits_for(@waiters.all, tickets[i], job) }
     invariant every other, waiter in @waiters.all {
-      if waiter.job == job {
+      if waiter.awaits == :job(job) {
         any i in at..tickets.size { tickets[i] == other }
       }
     }
 
     invariant every _, waiter in @waiters.all {
-      if waiter.job == job {
+      if waiter.awaits == :job(job) {
         serves(was_running[job], waiter.wanted)
       } else {
         is_served(waiter, @jobs.running)
@@ -304,10 +304,11 @@ export fn Sharer.finish(edit self, job: JobId, outcome: Outcome) -> List<Instruc
     invariant every id, _ in @jobs.running { is_needed(id, @waiters.all) }
 
     spec before = @jobs.running
-    wanted = @waiters.remove(ticket).wanted
+    wanted = @waiters.all[ticket].wanted
     prove serves(was_running[job], wanted)
     prove every id, _ in @jobs.running { is_needed(id, @waiters.all) }
     if wanted == ended.rendition {
+      _ = @waiters.remove(ticket)
       instructions.push(:reply(Reply { ticket, answer }))
       continue
     }
@@ -322,13 +323,15 @@ export fn Sharer.finish(edit self, job: JobId, outcome: Outcome) -> List<Instruc
     prove @jobs.running.get(next)?.rendition == wanted
     prove every id, work in before { @jobs.running.get(id) == work }
     prove every id, _ in @jobs.running { id == next or is_needed(id, @waiters.all) }
-    prove every _, waiter in @waiters.all { waiter.job == job or is_served(waiter, @jobs.running) }
+    prove every _, waiter in @waiters.all {
+      waiter.awaits == :job(job) or is_served(waiter, @jobs.running)
+    }
+
     prove serves(@jobs.running[next], wanted)
-    prove is_served(Waiter { wanted, job: next }, @jobs.running)
     spec rest = @waiters.all
-    @waiters.add(ticket, Waiter { wanted, job: next })
+    @waiters.move(ticket, :job(next))
     prove waits_for(@waiters.all, ticket, next)
-    prove every other, waiter in rest { waits_for(@waiters.all, other, waiter.job) }
+    prove every other, waiter in rest { other == ticket or @waiters.all.get(other) == waiter }
   }
 
   // A new job makes a picture that was chained onto this one, so no other request prefers it.
@@ -339,7 +342,7 @@ export fn Sharer.finish(edit self, job: JobId, outcome: Outcome) -> List<Instruc
   }
 
   prove every _, waiter in was_waiting {
-    if waiter.job != job { has_first_choice(waiter, @jobs.running) }
+    if waiter.awaits != :job(job) { has_first_choice(waiter, @jobs.running) }
   }
 
   instructions
@@ -347,7 +350,7 @@ export fn Sharer.finish(edit self, job: JobId, outcome: Outcome) -> List<Instruc
 
 spec fn is_due(ticket: Ticket, job: JobId, sharer: Sharer) -> Bool {
   sharer.waiters.all.get(ticket) is some(waiter)
-    and waiter.job == job
+    and waiter.awaits == :job(job)
     and sharer.jobs.running.get(job)?.rendition == waiter.wanted
 }
 
@@ -363,7 +366,8 @@ spec fn has_own_job(
 ) -> Bool {
   all.get(ticket) is some(waiter)
     and waiter.wanted == wanted
-    and running.get(waiter.job)?.rendition == wanted
+    and waiter.awaits is :job(job)
+    and running.get(job)?.rendition == wanted
 }
 
 spec fn follows_from(instruction: Instruction, id: JobId, work: Work, outcome: Outcome) -> Bool {

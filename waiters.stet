@@ -1,22 +1,33 @@
-// Keeps the requests that are owed a reply, and finds them by their job or their visitor.
+// Keeps the requests that are owed a reply, and finds them by their job, their visitor or their
+// place in the queue.
 
-import ./jobs { JobId }
+import sorted { SortedMap }
+import ./jobs { JobId, out_of_ids }
 import ./multimap { MultiMap }
-import ./picture { Rendition }
+import ./picture { Photo, Rendition }
 
 // Names a request. The server chooses both numbers: one for the connection, and one that tells
 // apart the requests that are waiting on it.
 pub data Ticket { visitor: u64, request: u64 }
 
-// A request that has had no reply yet, and the running job that it waits for. That job makes either
-// the wanted picture or a source for it. A chained picture has no job of its own until its source
-// has finished, so a job is needed exactly as long as it has a waiter.
-pub data Waiter { wanted: Rendition, job: JobId }
+// What a request is waiting for. One that has no job is queued.
+pub type Wait =
+  | job(JobId)  // A running job, which makes either the wanted picture or a source for it.
+  | any_decode  // Any decode that can serve it. If its turn comes first, it starts a cover.
+  | own_decode  // A decode of its very picture, since it's an enlargement or a retry.
+
+// A request that has had no reply yet. A chained picture has no job of its own until its source has
+// finished, so a job is needed exactly as long as it has a waiter.
+pub data Waiter { wanted: Rendition, arrival: Int, awaits: Wait }
 
 pub type Waiters {
   pub readonly all: Map<Ticket, Waiter> = Map(),
+  pub readonly next_arrival: Int = 0,
   by_job: MultiMap<JobId, Ticket> = MultiMap.new(),
   by_visitor: MultiMap<u64, Ticket> = MultiMap.new(),
+  queue: SortedMap<Int, Ticket> = SortedMap.new(),
+  for_any_decode: MultiMap<Photo, (Ticket, Rendition)> = MultiMap.new(),
+  for_own_decode: MultiMap<Rendition, Ticket> = MultiMap.new(),
 }
   claim every job: JobId, ticket: Ticket {
     @by_job.has(job, ticket) == waits_for(@all, ticket, job)
@@ -26,7 +37,7 @@ pub type Waiters {
   }
 
 pub spec fn waits_for(all: Map<Ticket, Waiter>, ticket: Ticket, job: JobId) -> Bool {
-  all.get(ticket) is some(waiter) and waiter.job == job
+  all.get(ticket) is some(waiter) and waiter.awaits == :job(job)
 }
 
 pub fn Waiters.new() -> Waiters { Waiters {} }
@@ -54,14 +65,68 @@ pub fn Waiters.of_visitor(self, visitor: u64) -> List<Ticket> {
   @by_visitor.members(visitor)
 }
 
-pub fn Waiters.add(edit self, ticket: Ticket, waiter: Waiter) {
+pub fn Waiters.queue_size(self) -> Int { @queue.size }
+
+// Returns the queued request that arrived first.
+pub fn Waiters.first_in_queue(self) -> Ticket? { @queue.first()?.value }
+
+// Returns whether this picture is queued as an enlargement or a retry.
+pub fn Waiters.need_own_decode(self, picture: Rendition) -> Bool {
+  @for_own_decode.has_key(picture)
+}
+
+// Returns the photo's queued pictures, except for enlargements and retries.
+pub fn Waiters.pictures_to_cover(self, photo: Photo) -> List<Rendition> {
+  @for_any_decode.members(photo).map(((_, wanted)) => wanted)
+}
+
+// Returns the queued requests that a decode of `made` can serve, in the order that they arrived.
+pub fn Waiters.queued_for(self, made: Rendition) -> List<Ticket> {
+  var tickets = @for_own_decode.members(made)
+  if @for_any_decode.get(made.photo) is some(others) {
+    for (ticket, wanted) in others {
+      if made.can_make(wanted) { tickets.push(ticket) }
+    }
+  }
+
+  tickets.sort_by_int(ticket => @all[ticket].arrival)
+  tickets
+}
+
+// Adds a request that has just arrived.
+pub fn Waiters.add(edit self, ticket: Ticket, wanted: Rendition, awaits: Wait) {
+  proved require not @all.has(ticket)
+  claim @all.get(ticket) == Waiter { wanted, arrival: old @next_arrival, awaits }
+  claim every other: Ticket { other == ticket or @all.get(other) == (old @all).get(other) }
+
+  arrival = @next_arrival
+  @next_arrival = arrival.checked_add(1) else out_of_ids()
+  @insert(ticket, Waiter { wanted, arrival, awaits })
+}
+
+// Has a request wait for something else. If it's queued again, it goes by when it first arrived.
+pub fn Waiters.move(edit self, ticket: Ticket, awaits: Wait) {
+  proved require @all.has(ticket)
+  claim @all.get(ticket) == Waiter { ..(old @all)[ticket], awaits }
+  claim every other: Ticket { other == ticket or @all.get(other) == (old @all).get(other) }
+
+  waiter = @remove(ticket)
+  @insert(ticket, Waiter { ..waiter, awaits })
+}
+
+fn Waiters.insert(edit self, ticket: Ticket, waiter: Waiter) {
   proved require not @all.has(ticket)
   claim @all.get(ticket) == waiter
   claim every other: Ticket { other == ticket or @all.get(other) == (old @all).get(other) }
 
   @all[ticket] = waiter
-  @by_job.add(waiter.job, ticket)
   @by_visitor.add(ticket.visitor, ticket)
+  if waiter.awaits is not :job(_) { _ = @queue.put(waiter.arrival, ticket) }
+  match waiter.awaits {
+    :job(job) => @by_job.add(job, ticket)
+    :any_decode => @for_any_decode.add(waiter.wanted.photo, (ticket, waiter.wanted))
+    :own_decode => @for_own_decode.add(waiter.wanted, ticket)
+  }
 }
 
 pub fn Waiters.remove(edit self, ticket: Ticket) -> Waiter {
@@ -70,7 +135,13 @@ pub fn Waiters.remove(edit self, ticket: Ticket) -> Waiter {
   claim every other: Ticket { other == ticket or @all.get(other) == (old @all).get(other) }
 
   waiter = @all.swap_remove(ticket) else panic("only a waiting request is removed")
-  @by_job.remove(waiter.job, ticket)
   @by_visitor.remove(ticket.visitor, ticket)
+  if waiter.awaits is not :job(_) { _ = @queue.remove(waiter.arrival) }
+  match waiter.awaits {
+    :job(job) => @by_job.remove(job, ticket)
+    :any_decode => @for_any_decode.remove(waiter.wanted.photo, (ticket, waiter.wanted))
+    :own_decode => @for_own_decode.remove(waiter.wanted, ticket)
+  }
+
   waiter
 }

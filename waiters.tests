@@ -1,0 +1,35 @@
+import ./samples { heron, marked, whole }
+
+const ann = Ticket { visitor: 1, request: 1 }
+const bo = Ticket { visitor: 2, request: 1 }
+const cy = Ticket { visitor: 3, request: 1 }
+const large = whole(3000, 2000)
+const medium = whole(1200, 800)
+const small = whole(300, 200)
+
+test "a request that's queued late goes by when it first arrived" {
+  var waiters = Waiters.new()
+  waiters.add(ann, small, :job(1))
+  expect waiters.first_in_queue() is none
+
+  waiters.add(bo, large, :any_decode)
+  waiters.move(ann, :own_decode)
+  expect waiters.first_in_queue() == ann and waiters.queue_size() == 2 and not waiters.need(1)
+
+  _ = waiters.remove(ann)
+  expect waiters.first_in_queue() == bo and not waiters.need_own_decode(small)
+
+  waiters.move(bo, :job(2))
+  expect waiters.queue_size() == 0 and waiters.pictures_to_cover(heron) == []
+}
+
+test "a decode serves what it can make, but a retry only with its very picture" {
+  var waiters = Waiters.new()
+  waiters.add(ann, large, :any_decode)
+  waiters.add(bo, marked(small), :any_decode)
+  waiters.add(cy, medium, :own_decode)
+  expect waiters.queued_for(large) == [ann, bo]
+  expect waiters.queued_for(medium) == [bo, cy]
+  expect waiters.queued_for(marked(large)) == []
+  expect Set.of(waiters.pictures_to_cover(heron)) == Set.of([large, marked(small)])
+}
