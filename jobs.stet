@@ -20,6 +20,7 @@ pub spec fn feeds(source: Work, wanted: Rendition) -> Bool {
 pub type Jobs {
   pub readonly running: Map<JobId, Work> = Map(),
   pub readonly next_id: JobId = 1,
+  pub readonly decodes: Int = 0,  // How many of the running jobs read an original.
   by_rendition: Map<Rendition, JobId> = Map(),
   sources_by_photo: MultiMap<Photo, Job> = MultiMap.new(),
 }
@@ -99,6 +100,7 @@ pub fn Jobs.start(edit self, rendition: Rendition, reads_original: Bool) -> Job 
   @next_id = @next_id.checked_add(1) else out_of_ids()
   @running[job.id] = Work { rendition, reads_original }
   @by_rendition[rendition] = job.id
+  if reads_original { @decodes += 1 }
   if reads_original and rendition.is_source() { @sources_by_photo.add(rendition.photo, job) }
   job
 }
@@ -113,7 +115,9 @@ pub fn Jobs.remove(edit self, id: JobId) {
     other == id or @running.get(other) == (old @running).get(other)
   }
 
-  rendition = @running.swap_remove(id)?.rendition else panic("only a running job is removed")
+  work = @running.swap_remove(id) else panic("only a running job is removed")
+  rendition = work.rendition
   @by_rendition.swap_remove(rendition)
+  if work.reads_original { @decodes -= 1 }
   @sources_by_photo.remove(rendition.photo, Job { id, rendition })
 }

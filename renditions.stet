@@ -5,7 +5,7 @@
 must only panic explicitly
 
 import ./jobs { Job, JobId, Jobs, Work, feeds, out_of_ids }
-import ./picture { Flaw, Region, Rendition, is_empty, is_possible, locates, suits }
+import ./picture { Flaw, Region, Rendition, cover, is_empty, is_possible, locates, suits }
 import ./waiters { Ticket, Waiter, Waiters, waits_for }
 
 // The part of a finished job's picture that shows a crop.
@@ -36,6 +36,7 @@ pub type Outcome = failed | rendered
 pub type Misuse = ticket_in_use
 
 pub type Sharer {
+  pub readonly limit: u32,  // The most decodes that may run at once, or 0 for any number.
   pub readonly jobs: Jobs = Jobs.new(),
   pub readonly waiters: Waiters = Waiters.new(),
 }
@@ -83,13 +84,23 @@ spec fn is_needed(job: JobId, all: Map<Ticket, Waiter>) -> Bool {
   any ticket: Ticket { waits_for(all, ticket, job) }
 }
 
-export fn Sharer.new() -> Sharer { Sharer {} }
+// Returns a sharer with no limit on decodes.
+export fn Sharer.new() -> Sharer { Sharer.with_limit(0) }
+
+// Returns a sharer that runs at most `limit` decodes at once, and queues the requests that would
+// need more. A decode is a job that reads an original. With 0, there's no limit.
+export fn Sharer.with_limit(limit: u32) -> Sharer { Sharer { limit } }
 
 // Returns how many jobs have been started, and haven't yet finished or been canceled.
 export fn Sharer.running_jobs(self) -> Int { @jobs.running.size }
 
-// Returns how many requests are still owed a reply.
+// Returns how many requests are still owed a reply, including those that are queued.
 export fn Sharer.waiting_requests(self) -> Int { @waiters.all.size }
+
+// Returns how many requests are waiting for room to decode.
+export fn Sharer.queued_requests(self) -> Int { @waiters.queue_size() }
+
+fn Sharer.has_room(self) -> Bool { @limit == 0 or @jobs.decodes < @limit }
 
 // Reports a request. One for a picture that can't exist gets its reply at once.
 export fn Sharer.request(edit self, ticket: Ticket, wanted: Rendition) -> List<Instruction>
@@ -137,8 +148,19 @@ export fn Sharer.request(edit self, ticket: Ticket, wanted: Rendition) -> List<I
   if @waiters.all.has(ticket) { fail :ticket_in_use }
   if wanted.flaw() is some(flaw) { return [:reply(Reply { ticket, answer: :refused(flaw) })] }
 
+  // A request for a queued retry's picture is a retry too, so that the two will share a job.
+  if @waiters.need_own_decode(wanted) {
+    @waiters.add(ticket, wanted, :own_decode)
+    return []
+  }
+
   if (@jobs.making(wanted) else @jobs.source_for(wanted)) is some(job) {
     @waiters.add(ticket, wanted, :job(job))
+    return []
+  }
+
+  if not @has_room() {
+    @waiters.add(ticket, wanted, if wanted.twin().is_source() { :any_decode } else { :own_decode })
     return []
   }
 
@@ -158,6 +180,11 @@ spec fn work_of(render: Render) -> Work {
 
 // Reports that a visitor has gone. Its requests get no replies, and its number can be used again.
 export fn Sharer.disconnect(edit self, visitor: u64) -> List<Instruction> {
+  cancels = @drop_visitor(visitor)
+  cancels + @give_turns()
+}
+
+fn Sharer.drop_visitor(edit self, visitor: u64) -> List<Instruction> {
   spec was_waiting = old @waiters.all
   spec was_running = old @jobs.running
 
@@ -220,6 +247,11 @@ spec fn cancels_the_difference(
 // Reports that a job has ended. A job that isn't running is ignored, so it's safe to report one
 // that ended just as it was canceled. Only this call's instructions ever name the job's result.
 export fn Sharer.finish(edit self, job: JobId, outcome: Outcome) -> List<Instruction> {
+  instructions = @end_job(job, outcome)
+  instructions + @give_turns()
+}
+
+fn Sharer.end_job(edit self, job: JobId, outcome: Outcome) -> List<Instruction> {
   spec was_waiting = old @waiters.all
   spec was_running = old @jobs.running
 
@@ -313,6 +345,12 @@ export fn Sharer.finish(edit self, job: JobId, outcome: Outcome) -> List<Instruc
       continue
     }
 
+    // With no limit there's no queue, and a retry starts at once, among the replies.
+    if outcome is :failed and @limit > 0 {
+      @waiters.move(ticket, :own_decode)
+      continue
+    }
+
     next = @jobs.making(wanted) else {
       source = source_after(ended, outcome, wanted)
       started = @jobs.start(wanted, reads_original: source is :original)
@@ -402,6 +440,27 @@ spec fn renders_the_new_jobs(
       instructions.count(it => it is :render(render) and render.job.id == id)
         == if id >= first_id and running.has(id) { 1 } else { 0 }
     }
+}
+
+// Starts decodes for the queued requests that arrived first, while there's room.
+fn Sharer.give_turns(edit self) -> List<Instruction> {
+  var instructions = List<Instruction>()
+  while @has_room() and @waiters.first_in_queue() is some(first) {
+    job = @jobs.start(@decode_for(@waiters.all[first]), reads_original: true)
+    for ticket in @waiters.queued_for(job.rendition) { @waiters.move(ticket, :job(job.id)) }
+    instructions.push(:render(Render { job, source: :original }))
+  }
+
+  instructions
+}
+
+// Returns what to make from the original when a queued request gets its turn.
+fn Sharer.decode_for(self, waiter: Waiter) -> Rendition {
+  if waiter.awaits is :own_decode { return waiter.wanted }
+
+  // Only a derived job could be making the cover, since a decode of it would serve this request.
+  shared = cover(@waiters.pictures_to_cover(waiter.wanted.photo))
+  if @jobs.making(shared) is none { shared } else { waiter.wanted.twin() }
 }
 
 // Returns what to make from the original for `wanted`. Nothing can be chained onto a marked

@@ -1,5 +1,5 @@
 import ./picture { Photo }
-import ./samples { cropped, heron, marked, whole }
+import ./samples { cropped, decode, derive, heron, marked, reply, whole }
 
 const ann = Ticket { visitor: 1, request: 1 }
 const bo = Ticket { visitor: 2, request: 1 }
@@ -7,19 +7,6 @@ const cy = Ticket { visitor: 3, request: 1 }
 const large = whole(3000, 2000)
 const medium = whole(1200, 800)
 const small = whole(300, 200)
-
-fn decode(id: JobId, rendition: Rendition) -> Instruction {
-  :render(Render { job: Job { id, rendition }, source: :original })
-}
-
-// The instruction to make a picture from the whole of a finished one.
-fn derive(id: JobId, rendition: Rendition, source_id: JobId, source: Rendition) -> Instruction {
-  region = Region { left: 0.0, top: 0.0, right: F64(source.width), bottom: F64(source.height) }
-  cutout = Cutout { job: Job { id: source_id, rendition: source }, region }
-  :render(Render { job: Job { id, rendition }, source: :picture(cutout) })
-}
-
-fn reply(ticket: Ticket, answer: Answer) -> Instruction { :reply(Reply { ticket, answer }) }
 
 fn Sharer.is_idle(self) -> Bool { @running_jobs() == 0 and @waiting_requests() == 0 }
 
