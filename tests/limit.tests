@@ -133,3 +133,110 @@ test "two canceled decodes make room for two turns" {
   expect sharer.disconnect(1) == [:cancel(1), :cancel(2), decode(3, wider), decode(4, of_photo(4))]
   expect sharer.queued_requests() == 1
 }
+
+test "a queued request holds its ticket, and a refusal doesn't queue" {
+  var sharer = busy()
+  wait(edit sharer, visitor(1), preview)
+  expect sharer.request(visitor(1), each(preview, of_photo(9), whole(0, 0))) fails :ticket_in_use
+  expect sharer.request(visitor(2), whole(0, 0)) == [reply(visitor(2), :refused(:no_pixels))]
+  expect sharer.queued_requests() == 1
+}
+
+test "a later request shares a cover, which is canceled when nobody needs it" {
+  var sharer = busy()
+  wait(edit sharer, visitor(1), whole(600, 200))
+  wait(edit sharer, visitor(2), whole(300, 400))
+  expect sharer.finish(1, :rendered) == [busy_reply, decode(2, preview)]
+  wait(edit sharer, visitor(3), small)
+  expect sharer.queued_requests() == 0
+  expect sharer.disconnect(1) == [] and sharer.disconnect(2) == []
+  expect sharer.disconnect(3) == [:cancel(2)]
+}
+
+test "nobody fails because a cover did, and its retries aren't covered again" {
+  var sharer = busy()
+  (wide, tall) = (whole(600, 200), marked(whole(300, 400)))
+  wait(edit sharer, visitor(1), wide)
+  wait(edit sharer, visitor(2), tall)
+  expect sharer.finish(1, :rendered) == [busy_reply, decode(2, preview)]
+  expect sharer.finish(2, :failed) == [decode(3, wide)]
+  expect sharer.finish(3, :failed) == [reply(visitor(1), :render_failed), decode(4, tall)]
+}
+
+test "a request doesn't inherit the place of an identical one that has left" {
+  var sharer = busy()
+  wait(edit sharer, visitor(1), preview)
+  wait(edit sharer, visitor(2), of_photo(2))
+  wait(edit sharer, visitor(3), preview)
+  expect sharer.disconnect(1) == []
+  expect sharer.finish(1, :rendered) == [busy_reply, decode(2, of_photo(2))]
+}
+
+// The limit is 1, and job 2 is decoding photo 2. Visitor 3's retry for `half` is queued.
+fn retrying() -> Sharer {
+  var sharer = Sharer.with_limit(1)
+  expect sharer.request(visitor(1), large) == [decode(1, large)]
+  wait(edit sharer, visitor(2), of_photo(2))
+  wait(edit sharer, visitor(3), half)
+  expect sharer.finish(1, :failed) == [reply(visitor(1), :render_failed), decode(2, of_photo(2))]
+  sharer
+}
+
+test "a retry's decode takes along the queued requests that it can serve" {
+  var sharer = retrying()
+  wait(edit sharer, visitor(4), large)
+  wait(edit sharer, visitor(5), small)
+  expect sharer.finish(2, :rendered) == [reply(visitor(2), :picture(2)), decode(3, half)]
+  expect sharer.finish(3, :rendered)
+    == [reply(visitor(3), :picture(3)), derive(4, small, 3, half), decode(5, large)]
+}
+
+test "a request that was queued as a retry stays one when the first has left" {
+  var sharer = retrying()
+  wait(edit sharer, visitor(4), large)
+  wait(edit sharer, visitor(5), half)
+  expect sharer.disconnect(3) == []
+  expect sharer.finish(2, :rendered) == [reply(visitor(2), :picture(2)), decode(3, large)]
+  expect sharer.finish(3, :rendered) == [reply(visitor(4), :picture(3)), decode(4, half)]
+}
+
+test "a picture is shared as usual once its retries have all left" {
+  var sharer = retrying()
+  expect sharer.disconnect(3) == []
+  wait(edit sharer, visitor(4), half)
+  wait(edit sharer, visitor(5), large)
+  expect sharer.finish(2, :rendered) == [reply(visitor(2), :picture(2)), decode(3, large)]
+  expect sharer.queued_requests() == 0
+}
+
+test "a cover that is a retry's very picture serves it" {
+  var sharer = retrying()
+  wait(edit sharer, visitor(4), marked(half))
+  wait(edit sharer, visitor(5), half)
+  expect sharer.disconnect(3) == []
+  expect sharer.finish(2, :rendered) == [reply(visitor(2), :picture(2)), decode(3, half)]
+  expect sharer.finish(3, :rendered)
+    == [derive(4, marked(half), 3, half), reply(visitor(5), :picture(3))]
+}
+
+// Makes all the requests, and then renders each job in the order that it was started.
+fn decodes_for(pictures: [Rendition], limit: u32) -> Int {
+  var sharer = Sharer.with_limit(limit), history = List<Instruction>(), next_job = 1
+  for n, picture in pictures { history += sharer.request(visitor(u64(n)), picture) }
+  while sharer.running_jobs() > 0 {
+    history += sharer.finish(next_job, :rendered)
+    next_job += 1
+  }
+
+  expect history.count(it => it is :reply(_)) == pictures.size
+  history.count(it => it is :render(Render { source: :original, .. }))
+}
+
+test "a limit of four saves most of a gallery's decodes, and a viewer's" {
+  sizes = [small, preview, half, large]
+  gallery = List.filled_by(160, n => of_photo(u64(n % 40), sizes[n / 40]))
+  expect decodes_for(gallery, 0) == 160 and decodes_for(gallery, 4) == 44
+
+  tiles = List.filled_by(48, n => cropped(u32(n % 8 * 512), u32(n / 8 * 512), 512, 512, 256, 256))
+  expect decodes_for(tiles, 0) == 48 and decodes_for(tiles, 4) == 5
+}
