@@ -6,12 +6,13 @@ import ../picture { Crop, Photo, Rendition, Watermark }
 const most = 0xffff_ffff
 const watermarks: [Watermark; 4] = [:unmarked, :unmarked, :mark(0), :mark(1)]
 
-pub type Gallery = tiny | varied
+pub type Gallery = tiny | tiled | varied
 
 pub fn Gallery.pictures(self, edit rng: random.Rng) -> List<Rendition> {
   size = 2 + rng.below(20)
   match self {
     :tiny => List.filled_by(size, _ => tiny_picture(edit rng))
+    :tiled => List.filled_by(30, _ => tile(edit rng))
     :varied => {
       var pictures: List<Rendition> = [whole_photo(edit rng)]
       while pictures.size < size {
@@ -43,6 +44,20 @@ fn tiny_picture(edit rng: random.Rng) -> Rendition {
     crop,
     width: u32(rng.below(5)),
     height: u32(1 + rng.below(4)),
+    watermark: watermarks[rng.below(4)],
+  }
+}
+
+// All or half of a photo, at one of three scales, so that a cover is often a picture that's
+// wanted.
+fn tile(edit rng: random.Rng) -> Rendition {
+  (x, across) = [(0, 8), (0, 4), (4, 4)][rng.below(3)]
+  shrink = [1, 2, 4][rng.below(3)]
+  Rendition {
+    photo: Photo { id: u64(rng.below(2)), width: 8, height: 4 },
+    crop: Crop { x: u32(x), y: 0, width: u32(across), height: 4 },
+    width: u32(across / shrink),
+    height: u32(4 / shrink),
     watermark: watermarks[rng.below(4)],
   }
 }

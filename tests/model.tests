@@ -7,15 +7,21 @@ import ../renditions { Answer, Instruction, Outcome, Render, Reply, Sharer }
 import ../waiters { Ticket }
 import ./galleries { Gallery }
 
-data Pending { ticket: Ticket, wanted: Rendition, awaits: Rendition }
+// A request that awaits nothing is queued.
+data Pending { ticket: Ticket, wanted: Rendition, awaits: Rendition?, is_retry: Bool = false }
 
 // The model learns each job's id from the instruction that starts it.
 type Model {
+  limit: u32,
   running: List<Job> = [],
-  pending: List<Pending> = [],
+  pending: List<Pending> = [],  // These are in the order that they arrived.
   used_ids: List<JobId> = [],
   history: List<Instruction> = [],
+  rarities: List<Rarity> = [],
 }
+
+// What the queue seldom does, so that a test can check that random traffic gets there.
+type Rarity = unasked_cover | cover_is_derived | retry_despite_a_source | retry_serves_another
 
 // An instruction without a new job's id, which the spec leaves open, and without its region, which
 // is rounded and so is compared by itself.
@@ -61,12 +67,49 @@ fn expect_region(actual: Region, source: Rendition, crop: Crop) {
   for (edge, expected) in edges { expect (edge - expected).abs() <= expected * 1e-15 }
 }
 
+fn unmarked(picture: Rendition) -> Rendition { Rendition { ..picture, watermark: :unmarked } }
+
+fn is_enlargement(picture: Rendition) -> Bool { not suits(unmarked(picture), picture) }
+
+fn cover_of(pictures: [Rendition]) -> Rendition {
+  points = pictures.flat_map(it => copy corners(it.crop)[..])
+  (xs, ys) = (points.map(it => it.0).sorted(), points.map(it => it.1).sorted())
+  (across, down) = (u32(xs[xs.size - 1] - xs[0] + 1), u32(ys[ys.size - 1] - ys[0] + 1))
+  Rendition {
+    photo: pictures[0].photo,
+    crop: Crop { x: u32(xs[0]), y: u32(ys[0]), width: across, height: down },
+    width: least(size => pictures.all(it => pixels_for(it.crop.width, size, across) >= it.width)),
+    height: least(size => pictures.all(it => pixels_for(it.crop.height, size, down) >= it.height)),
+    watermark: :unmarked,
+  }
+}
+
+// Searches for the smallest size that's enough, where the code works it out.
+fn least(is_enough: fn(u32) -> Bool) -> u32 {
+  var low = 0, high = 0xffff_ffff
+  while low < high {
+    middle = (low + high) / 2
+    if is_enough(u32(middle)) { high = middle } else { low = middle + 1 }
+  }
+
+  u32(low)
+}
+
+fn Model.is_decode(self, job: Job) -> Bool {
+  @history.has(:render(Render { job, source: :original }))
+}
+
+fn Model.has_room(self) -> Bool {
+  @limit == 0 or @running.count(job => @is_decode(job)) < @limit
+}
+
+fn Model.queue(self) -> List<Pending> { @pending.filter(it => it.awaits is none) }
+
 // Any suitable job that reads the original will do. A derived one can only have a mark drawn on it.
 fn Model.is_source(self, job: Job, wanted: Rendition) -> Bool {
   made = job.rendition
-  reads_original = @history.has(:render(Render { job, source: :original }))
   is_same_size = (made.crop, made.width, made.height) == (wanted.crop, wanted.width, wanted.height)
-  suits(made, wanted) and (reads_original or (is_same_size and wanted.watermark != :unmarked))
+  suits(made, wanted) and (@is_decode(job) or (is_same_size and wanted.watermark != :unmarked))
 }
 
 fn Model.request(edit self, ticket: Ticket, wanted: Rendition) -> List<Expected> {
@@ -79,8 +122,15 @@ fn Model.request(edit self, ticket: Ticket, wanted: Rendition) -> List<Expected>
 
   options = @running.filter(job => job.rendition == wanted)
     + @running.filter(job => @is_source(job, wanted))
-  twin = Rendition { ..wanted, watermark: :unmarked }
-  awaits = options.first()?.rendition else if suits(twin, wanted) { twin } else { wanted }
+  is_retry = @queue().any(it => it.is_retry and it.wanted == wanted)
+  if is_retry or (options.is_empty() and not @has_room()) {
+    if not options.is_empty() { @rarities.push(:retry_despite_a_source) }
+    @pending.push(Pending { ticket, wanted, awaits: none, is_retry })
+    return []
+  }
+
+  awaits = options.first()?.rendition
+    else if is_enlargement(wanted) { wanted } else { unmarked(wanted) }
   @pending.push(Pending { ticket, wanted, awaits })
   if options.is_empty() { [:decode(awaits)] } else { [] }
 }
@@ -101,6 +151,12 @@ fn Model.finish(edit self, id: JobId, outcome: Outcome) -> List<Expected> {
 
   for edit it in @pending {
     if it.awaits != made { continue }
+    it.is_retry = outcome == :failed
+    if it.is_retry and @limit > 0 {
+      it.awaits = none
+      continue
+    }
+
     it.awaits = it.wanted
     expected.push_unique(
       if outcome == :rendered {
@@ -114,8 +170,51 @@ fn Model.finish(edit self, id: JobId, outcome: Outcome) -> List<Expected> {
   expected
 }
 
-// Expects the same instructions in any order, and notes the jobs that they start.
+// Gives the first in the queue its turn, if there's room, and returns what's decoded for it.
+fn Model.next_turn(edit self) -> Rendition? {
+  if not @has_room() { return none }
+
+  queue = @queue()
+  first = try queue.first()
+  var made = first.wanted
+  if not first.is_retry and not is_enlargement(made) {
+    covered = queue
+      .filter(
+        it => it.wanted.photo == made.photo and not it.is_retry and not is_enlargement(it.wanted)
+      )
+      .map(it => it.wanted)
+    cover = cover_of(covered)
+    is_derived = @running.any(job => job.rendition == cover and not @is_decode(job))
+    made = if is_derived { unmarked(made) } else { cover }
+    if is_derived { @rarities.push(:cover_is_derived) }
+    if covered.all(it => it.crop != made.crop) { @rarities.push(:unasked_cover) }
+  }
+
+  for edit it in @pending {
+    if it.awaits is none and (it.wanted == made or (not it.is_retry and suits(made, it.wanted))) {
+      it.awaits = made
+      if first.is_retry and not it.is_retry { @rarities.push(:retry_serves_another) }
+    }
+  }
+
+  made
+}
+
+// Expects these instructions first, and then just the decodes of the turns that are due, in order.
 fn Model.compare(edit self, actual: [Instruction], expected: [Expected]) {
+  @compare_in_any_order(actual.first_items(expected.size), expected)
+  for instruction in actual[expected.size..] {
+    made = @next_turn() else panic("nobody's turn has come")
+    @compare_in_any_order([instruction], [:decode(made)])
+  }
+
+  missed_turn = @next_turn()
+  expect missed_turn is none
+  expect @limit == 0 or @running.count(job => @is_decode(job)) <= @limit
+}
+
+// Expects the same instructions, and notes the jobs that they start.
+fn Model.compare_in_any_order(edit self, actual: [Instruction], expected: [Expected]) {
   seen = actual.map(instruction => match instruction {
     :render(render) => match render.source {
       :original => Expected.decode(render.job.rendition)
@@ -154,8 +253,8 @@ fn times_scaled(id: JobId, history: [Instruction]) -> Int {
 }
 
 // Expects the same instructions for each call, and nobody waiting at the end. Returns the model.
-fn run_traffic(seed: u64, kind: Gallery) -> Model {
-  var rng = random.new(seed), sharer = Sharer.new(), model = Model {}
+fn run_traffic(seed: u64, kind: Gallery, limit: u32) -> Model {
+  var rng = random.new(seed), sharer = Sharer.with_limit(limit), model = Model { limit }
   gallery = kind.pictures(edit rng)
 
   for _ in 0..150 {
@@ -180,14 +279,19 @@ fn run_traffic(seed: u64, kind: Gallery) -> Model {
     }
 
     expect sharer.waiting_requests() == model.pending.size
+    expect sharer.queued_requests() == model.queue().size
     expect sharer.running_jobs() == model.running.size
   }
 
   // Nobody waits for more than two jobs.
-  for _ in 0..2 {
-    for id in model.running.map(job => job.id) {
-      model.compare(sharer.finish(id, :failed), model.finish(id, :failed))
+  var jobs_ended = Map<Ticket, Int>()
+  while model.running.first() is some(job) {
+    for it in model.pending.filter(it => it.awaits == job.rendition) {
+      jobs_ended.increment(it.ticket)
     }
+
+    model.compare(sharer.finish(job.id, :failed), model.finish(job.id, :failed))
+    expect model.pending.all(it => (jobs_ended.get(it.ticket) else 0) < 2)
   }
 
   expect sharer.waiting_requests() == 0 and sharer.running_jobs() == 0
@@ -195,11 +299,11 @@ fn run_traffic(seed: u64, kind: Gallery) -> Model {
 }
 
 test "a Sharer agrees with the model, and ends with nobody waiting" (seed: u64) {
-  _ = run_traffic(seed, each(Gallery.all))
+  _ = run_traffic(seed, each(Gallery.all), each(0, 1, 3))
 }
 
 test "no picture that's sent has been scaled more than twice" (seed: u64) {
-  history = run_traffic(seed, each(Gallery.all)).history
+  history = run_traffic(seed, each(Gallery.all), each(0, 2)).history
   for instruction in history {
     if instruction is :reply(Reply { answer: :picture(id), .. }) {
       expect times_scaled(id, history) <= 2
@@ -218,7 +322,8 @@ test "varied traffic has every kind of empty picture, and derives from huge and 
     })
   }
 
-  history = List.filled_by(20, seed => run_traffic(u64(seed), :varied)).flat_map(it => it.history)
+  history =
+    List.filled_by(20, seed => run_traffic(u64(seed), :varied, 0)).flat_map(it => it.history)
   cutouts = history.filter_map(it => match it {
     :render(Render { source: :picture(cutout), .. }) => cutout
     else => none
@@ -233,4 +338,9 @@ test "varied traffic has every kind of empty picture, and derives from huge and 
   for flaw in Flaw.all {
     expect history.any(it => it is :reply(reply) and reply.answer == :refused(flaw))
   }
+}
+
+test "traffic under a limit reaches the queue's rare cases" {
+  models = List.filled_by(200, seed => run_traffic(u64(seed), :tiled, 1))
+  for rarity in Rarity.all { expect models.any(it => it.rarities.has(rarity)) }
 }
