@@ -115,11 +115,11 @@ static void carry_out(Server *server, renditions_InstructionList list, Picture *
   renditions_drop_InstructionList(&list);
 }
 
-void server_open(Server *server, Send *send) {
+void server_open(Server *server, uint32_t limit, Send *send) {
   *server = (Server){.send = send};
   pthread_mutex_init(&server->lock, NULL);
   TAILQ_INIT(&server->queue);
-  renditions_Sharer_new(&server->sharer);
+  renditions_Sharer_with_limit(limit, &server->sharer);
 }
 
 void server_close(Server *server) {

@@ -33,7 +33,8 @@ typedef struct {
   int decoded, derived, canceled;
 } Server;
 
-void server_open(Server *server, Send *send);
+// `limit` is the most decodes that may run at once, or 0 for any number.
+void server_open(Server *server, uint32_t limit, Send *send);
 void server_close(Server *server);
 
 // Returns false if the ticket is already waiting for a reply.

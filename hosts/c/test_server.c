@@ -112,18 +112,18 @@ static void *work(void *unused) {
   return unused;
 }
 
-static void open_checked_server(int64_t one_failure_in) {
+static void open_checked_server(uint32_t limit, int64_t one_failure_in) {
   memset(requests, 0, sizeof requests);
   visitors_are_done = false;
   fail_every = one_failure_in;
   failed_decodes = failed_derivations = error_replies = 0;
-  server_open(&server, check_reply);
+  server_open(&server, limit, check_reply);
   server.should_fail = fail_some_jobs;
 }
 
-static void test_visitors_and_workers_at_once(int64_t one_failure_in) {
+static void test_visitors_and_workers_at_once(uint32_t limit, int64_t one_failure_in) {
   pthread_t visitors[VISITORS], workers[WORKERS];
-  open_checked_server(one_failure_in);
+  open_checked_server(limit, one_failure_in);
   for (int i = 0; i < WORKERS; i++) EXPECT(pthread_create(&workers[i], NULL, work, NULL) == 0);
   for (uintptr_t i = 0; i < VISITORS; i++) EXPECT(pthread_create(&visitors[i], NULL, visit, (void *)i) == 0);
   for (int i = 0; i < VISITORS; i++) pthread_join(visitors[i], NULL);
@@ -139,7 +139,7 @@ static void test_visitors_and_workers_at_once(int64_t one_failure_in) {
 
 static void test_a_picture_outlives_its_failed_source(void) {
   Request *large = &requests[0][0], *small = &requests[1][0];
-  open_checked_server(2);  // Job 1 fails, and job 2 doesn't.
+  open_checked_server(0, 2);  // Job 1 fails, and job 2 doesn't.
   large->wanted = small->wanted = thumbnail;
   small->wanted.width = 6;
   small->wanted.watermark = (renditions_Watermark){renditions_Watermark_mark, .mark = 7};
@@ -153,6 +153,21 @@ static void test_a_picture_outlives_its_failed_source(void) {
   server_close(&server);
 }
 
+// The two tiles that queue are so far apart that the server won't make their cover.
+static void test_tiles_outlive_a_cover_that_is_too_large(void) {
+  static const renditions_Crop crops[] = {{50, 50, 10, 10}, {0, 0, 10, 10}, {5990, 3990, 10, 10}};
+  open_checked_server(1, 0);
+  for (int i = 0; i < 3; i++) {
+    requests[i][0].wanted = (renditions_Rendition){{1, 6000, 4000}, crops[i], 10, 10, thumbnail.watermark};
+    EXPECT(server_request(&server, (renditions_Ticket){i, 0}, requests[i][0].wanted));
+  }
+
+  while (server_work(&server)) {}
+  for (int i = 0; i < 3; i++) EXPECT(requests[i][0].replies == 1);
+  EXPECT(error_replies == 0 && server.decoded == 4 && server.derived == 0);
+  server_close(&server);
+}
+
 static int rows;
 
 static void reload_during_the_third_row(const renditions_Render *render) {
@@ -163,7 +178,7 @@ static void reload_during_the_third_row(const renditions_Render *render) {
 }
 
 static void test_a_canceled_job_stops_partway(void) {
-  open_checked_server(0);
+  open_checked_server(0, 0);
   server.before_row = reload_during_the_third_row;
   requests[0][0].wanted = requests[0][1].wanted = thumbnail;
   EXPECT(server_request(&server, (renditions_Ticket){0, 0}, thumbnail));
@@ -217,9 +232,9 @@ static void check_row(const renditions_Render *render) {
   ++*(render->source.kind == renditions_Source_original ? &traffic.abandoned_decodes : &traffic.abandoned_derivations);
 }
 
-static void test_no_row_is_drawn_for_nobody(int64_t one_failure_in) {
+static void test_no_row_is_drawn_for_nobody(uint32_t limit, int64_t one_failure_in) {
   memset(&traffic, 0, sizeof traffic);
-  open_checked_server(one_failure_in);
+  open_checked_server(limit, one_failure_in);
   server.before_row = check_row;
   for (int i = 0; i < REQUESTS; i++) {
     come_or_go();
@@ -243,7 +258,7 @@ static void keep_reply(const renditions_Reply *reply, const Picture *picture) {
 static void test_a_forgotten_watermark_is_mark_zero(void) {
   renditions_Rendition wanted = {.photo = thumbnail.photo, .crop = thumbnail.crop, .width = 12, .height = 8};
   last_watermark = thumbnail.watermark;
-  server_open(&server, keep_reply);
+  server_open(&server, 0, keep_reply);
   EXPECT(server_request(&server, (renditions_Ticket){1, 1}, wanted));
   while (server_work(&server)) {}
   EXPECT(last_watermark.kind == renditions_Watermark_mark && last_watermark.mark == 0);
@@ -252,7 +267,7 @@ static void test_a_forgotten_watermark_is_mark_zero(void) {
 
 static void test_an_unused_mark_does_not_keep_requests_apart(void) {
   renditions_Rendition wanted = thumbnail;
-  server_open(&server, keep_reply);
+  server_open(&server, 0, keep_reply);
   for (uint64_t visitor = 0; visitor < 100; visitor++) {
     wanted.watermark.mark = visitor;
     EXPECT(server_request(&server, (renditions_Ticket){visitor, 1}, wanted));
@@ -265,7 +280,7 @@ static void test_an_unused_mark_does_not_keep_requests_apart(void) {
 static void test_bad_requests_get_answers(void) {
   renditions_Ticket ticket = {1, 1};
   renditions_Rendition wanted = thumbnail;
-  server_open(&server, keep_reply);
+  server_open(&server, 0, keep_reply);
 
   EXPECT(server_request(&server, ticket, (renditions_Rendition){0}));
   EXPECT(last_answer.kind == renditions_Answer_refused && last_answer.refused == renditions_Flaw_no_pixels);
@@ -302,7 +317,7 @@ static void test_it_aborts(void (*misuse)(void)) {
   if (child == 0) {
     setrlimit(RLIMIT_CORE, &(struct rlimit){0, 0});
     close(STDERR_FILENO);
-    server_open(&server, keep_reply);
+    server_open(&server, 0, keep_reply);
     misuse();
     _exit(0);
   }
@@ -318,9 +333,12 @@ int main(void) {
   test_an_unused_mark_does_not_keep_requests_apart();
   test_bad_requests_get_answers();
   test_a_picture_outlives_its_failed_source();
-  test_no_row_is_drawn_for_nobody(0);
-  test_no_row_is_drawn_for_nobody(4);
+  test_tiles_outlive_a_cover_that_is_too_large();
   test_a_canceled_job_stops_partway();
-  test_visitors_and_workers_at_once(0);
-  test_visitors_and_workers_at_once(4);
+  for (uint32_t limit = 0; limit <= 2; limit++) {
+    test_no_row_is_drawn_for_nobody(limit, 0);
+    test_no_row_is_drawn_for_nobody(limit, 4);
+    test_visitors_and_workers_at_once(limit, 0);
+    test_visitors_and_workers_at_once(limit, 4);
+  }
 }

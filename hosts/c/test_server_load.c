@@ -46,7 +46,7 @@ static uint64_t leaver(Departure departure, uint64_t n) {
 static void test_crowd(Crowd crowd, Departure departure) {
   restart_time_limit();
   pictures = 0;
-  server_open(&server, count_picture);
+  server_open(&server, 0, count_picture);
   for (uint64_t i = 0; i < CROWD; i++) EXPECT(server_request(&server, (renditions_Ticket){i, 1}, thumbnail(crowd, i)));
   if (crowd == A_MARK_EACH) EXPECT(server_work(&server));  // The twin's end queues all the marks.
 
