@@ -3,7 +3,7 @@
 #include "expect.h"
 #include "renditions.h"
 
-enum { CROWD = 500000, TILES = 10000 };
+enum { CROWD = 500000, TILES = 10000, LIMIT = 4 };
 
 static renditions_Sharer sharer;
 static long renders, cancels, replies;
@@ -61,10 +61,41 @@ static void tiles(void) {
   for (int i = 0; i < TILES; i++) request(1, i, square(1, (renditions_Crop){i % 100 * 256, i / 100 * 256, 256, 256}, 256));
 }
 
-static void run(const char *name, void (*arrive)(void), long want_renders, long want_cancels, long want_replies) {
+static renditions_Rendition tile(int n) {
+  return square(1, (renditions_Crop){n % 1000 * 256, n / 1000 * 256, 256, 256}, 256);
+}
+
+// 7,919 is a prime, so its multiples reach each number once.
+static int scattered(int n) { return (int64_t)n * 7919 % CROWD; }
+
+static void queued_tiles(void) {
+  for (int i = 0; i < CROWD; i++) request(i, 0, tile(scattered(i)));
+  EXPECT(renditions_Sharer_queued_requests(&sharer) == CROWD - LIMIT);
+}
+
+static void queued_photos(void) {
+  for (int i = 0; i < CROWD; i++) request(i, 0, square(scattered(i), whole, 100));
+  EXPECT(renditions_Sharer_queued_requests(&sharer) == CROWD - LIMIT);
+}
+
+static void queued_retries(void) {
+  one_source();
+  count(renditions_Sharer_finish(&sharer, 1, renditions_Outcome_failed));
+  EXPECT(renditions_Sharer_queued_requests(&sharer) == CROWD - 1 - LIMIT);
+}
+
+static void queued_leavers(void) {
+  queued_photos();
+  for (int i = 0; i < CROWD; i++) {
+    if (scattered(i) >= LIMIT) count(renditions_Sharer_disconnect(&sharer, scattered(i)));
+  }
+}
+
+static void run(const char *name, uint32_t limit, void (*arrive)(void), long want_renders, long want_cancels, long want_replies) {
   clock_t start = clock();
   renders = cancels = replies = 0;
-  renditions_Sharer_new(&sharer);
+  if (limit) renditions_Sharer_with_limit(limit, &sharer);
+  else renditions_Sharer_new(&sharer);
   arrive();
   for (long job = 1; job <= renders; job++) count(renditions_Sharer_finish(&sharer, job, renditions_Outcome_rendered));
 
@@ -75,9 +106,13 @@ static void run(const char *name, void (*arrive)(void), long want_renders, long 
 }
 
 int main(void) {
-  run("500,000 visitors want one picture", one_picture, 1, 0, CROWD / 2);
-  run("500,000 sizes are chained onto one", one_source, CROWD, 0, CROWD);
-  run("500,000 marks wait for derived twins", derived_twins, 2 * CROWD - 1, 0, 2 * CROWD - 1);
-  run("500,000 photos render at once", many_photos, CROWD, CROWD / 2, CROWD / 2);
-  run("10,000 tiles of one photo render at once", tiles, TILES, 0, TILES);
+  run("500,000 visitors want one picture", 0, one_picture, 1, 0, CROWD / 2);
+  run("500,000 sizes are chained onto one", 0, one_source, CROWD, 0, CROWD);
+  run("500,000 marks wait for derived twins", 0, derived_twins, 2 * CROWD - 1, 0, 2 * CROWD - 1);
+  run("500,000 photos render at once", 0, many_photos, CROWD, CROWD / 2, CROWD / 2);
+  run("10,000 tiles of one photo render at once", 0, tiles, TILES, 0, TILES);
+  run("500,000 tiles of one photo queue", LIMIT, queued_tiles, CROWD + 1, 0, CROWD);
+  run("500,000 photos queue", LIMIT, queued_photos, CROWD, 0, CROWD);
+  run("500,000 retries queue", LIMIT, queued_retries, CROWD, 0, CROWD);
+  run("500,000 visitors leave the queue", LIMIT, queued_leavers, LIMIT, 0, LIMIT);
 }
