@@ -2,6 +2,7 @@
 // place in the queue.
 
 import sorted { SortedMap }
+import ./backlog { Backlog }
 import ./jobs { JobId, out_of_ids }
 import ./multimap { MultiMap }
 import ./picture { Photo, Rendition }
@@ -9,6 +10,8 @@ import ./picture { Photo, Rendition }
 // Names a request. The server chooses both numbers: one for the connection, and one that tells
 // apart the requests that are waiting on it.
 pub data Ticket { visitor: u64, request: u64 }
+
+Ticket is Ordered
 
 // What a request is waiting for. One that has no job is queued.
 pub type Wait =
@@ -26,7 +29,7 @@ pub type Waiters {
   by_job: MultiMap<JobId, Ticket> = MultiMap.new(),
   by_visitor: MultiMap<u64, Ticket> = MultiMap.new(),
   queue: SortedMap<Int, Ticket> = SortedMap.new(),
-  for_any_decode: MultiMap<Photo, (Ticket, Rendition)> = MultiMap.new(),
+  for_any_decode: Backlog = Backlog.new(),
   for_own_decode: MultiMap<Rendition, Ticket> = MultiMap.new(),
 }
   claim every job: JobId, ticket: Ticket {
@@ -77,18 +80,12 @@ pub fn Waiters.need_own_decode(self, picture: Rendition) -> Bool {
 
 // Returns the photo's queued pictures, except for enlargements and retries.
 pub fn Waiters.pictures_to_cover(self, photo: Photo) -> List<Rendition> {
-  @for_any_decode.members(photo).map(((_, wanted)) => wanted)
+  @for_any_decode.pictures_of(photo)
 }
 
 // Returns the queued requests that a decode of `made` can serve, in the order that they arrived.
 pub fn Waiters.queued_for(self, made: Rendition) -> List<Ticket> {
-  var tickets = @for_own_decode.members(made)
-  if @for_any_decode.get(made.photo) is some(others) {
-    for (ticket, wanted) in others {
-      if made.can_make(wanted) { tickets.push(ticket) }
-    }
-  }
-
+  var tickets = @for_own_decode.members(made) + @for_any_decode.served_by(made)
   tickets.sort_by_int(ticket => @all[ticket].arrival)
   tickets
 }
@@ -124,7 +121,7 @@ fn Waiters.insert(edit self, ticket: Ticket, waiter: Waiter) {
   if waiter.awaits is not :job(_) { _ = @queue.put(waiter.arrival, ticket) }
   match waiter.awaits {
     :job(job) => @by_job.add(job, ticket)
-    :any_decode => @for_any_decode.add(waiter.wanted.photo, (ticket, waiter.wanted))
+    :any_decode => @for_any_decode.add(ticket, waiter.wanted)
     :own_decode => @for_own_decode.add(waiter.wanted, ticket)
   }
 }
@@ -139,7 +136,7 @@ pub fn Waiters.remove(edit self, ticket: Ticket) -> Waiter {
   if waiter.awaits is not :job(_) { _ = @queue.remove(waiter.arrival) }
   match waiter.awaits {
     :job(job) => @by_job.remove(job, ticket)
-    :any_decode => @for_any_decode.remove(waiter.wanted.photo, (ticket, waiter.wanted))
+    :any_decode => @for_any_decode.remove(ticket, waiter.wanted)
     :own_decode => @for_own_decode.remove(waiter.wanted, ticket)
   }
 

@@ -91,6 +91,25 @@ static void queued_leavers(void) {
   }
 }
 
+static renditions_Rendition even_tile(int n) { return tile(scattered(2 * n)); }
+static renditions_Rendition odd_tile(int n) { return tile(scattered(2 * n + 1)); }
+static renditions_Rendition small_size(int n) { return square(1, whole, 1 + n); }
+static renditions_Rendition large_size(int n) { return square(1, whole, CROWD - n); }
+
+// Each retry's decode has to look among the photo's other queued requests, and can serve none.
+static void mix(renditions_Rendition (*retry)(int), renditions_Rendition (*other)(int)) {
+  request(0, 0, square(1, whole, whole.width));
+  for (int i = 0; i < CROWD / 2; i++) request(1, i, retry(i));
+  count(renditions_Sharer_finish(&sharer, 1, renditions_Outcome_failed));
+  for (int i = 0; i < CROWD / 2; i++) request(2, i, other(i));
+  EXPECT(renditions_Sharer_queued_requests(&sharer) == CROWD - LIMIT);
+}
+
+static void tiles_behind_tiles(void) { mix(even_tile, odd_tile); }
+static void tiles_behind_sizes(void) { mix(small_size, odd_tile); }
+static void sizes_behind_tiles(void) { mix(even_tile, large_size); }
+static void sizes_behind_sizes(void) { mix(small_size, large_size); }
+
 static void run(const char *name, uint32_t limit, void (*arrive)(void), long want_renders, long want_cancels, long want_replies) {
   clock_t start = clock();
   renders = cancels = replies = 0;
@@ -115,4 +134,8 @@ int main(void) {
   run("500,000 photos queue", LIMIT, queued_photos, CROWD, 0, CROWD);
   run("500,000 retries queue", LIMIT, queued_retries, CROWD, 0, CROWD);
   run("500,000 visitors leave the queue", LIMIT, queued_leavers, LIMIT, 0, LIMIT);
+  run("250,000 tiles queue behind as many retried tiles", LIMIT, tiles_behind_tiles, CROWD + 2, 0, CROWD + 1);
+  run("250,000 tiles queue behind as many retried sizes", LIMIT, tiles_behind_sizes, CROWD + 2, 0, CROWD + 1);
+  run("250,000 sizes queue behind as many retried tiles", LIMIT, sizes_behind_tiles, CROWD + 1, 0, CROWD + 1);
+  run("250,000 sizes queue behind as many retried sizes", LIMIT, sizes_behind_sizes, CROWD + 1, 0, CROWD + 1);
 }
