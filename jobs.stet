@@ -25,6 +25,7 @@ pub type Jobs {
   sources_by_photo: MultiMap<Photo, Job> = MultiMap.new(),
 }
   claim every id, _ in @running { id < @next_id }
+  claim @decodes == @running.values().count(work => work.reads_original)
 
   // **Rule 5.** A rendition has one entry, so no two running jobs make the same picture.
   claim every id: JobId, rendition: Rendition {
@@ -92,6 +93,7 @@ pub fn Jobs.start(edit self, rendition: Rendition, reads_original: Bool) -> Job 
   proved require every _, other in @running { other.rendition != rendition }
   claim result == Job { id: old @next_id, rendition } and @next_id == old @next_id + 1
   claim @running.get(result.id) == Work { rendition, reads_original }
+  claim @decodes == old @decodes + if reads_original { 1 } else { 0 }
   claim every other: JobId {
     other == result.id or @running.get(other) == (old @running).get(other)
   }
@@ -110,7 +112,7 @@ pub fn out_of_ids() -> never { panic("every number for a job or an arrival has b
 
 pub fn Jobs.remove(edit self, id: JobId) {
   proved require @running.has(id)
-  claim not @running.has(id) and @next_id == old @next_id
+  claim not @running.has(id) and @next_id == old @next_id and @decodes <= old @decodes
   claim every other: JobId {
     other == id or @running.get(other) == (old @running).get(other)
   }

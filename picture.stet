@@ -55,22 +55,52 @@ pub fn Rendition.twin(self) -> Rendition { Rendition { ..self, watermark: :unmar
 pub fn cover(pictures: [Rendition]) -> Rendition {
   proved require not pictures.is_empty()
   proved require every it in pictures { it.photo == pictures[0].photo and can_be_derived(it) }
+  claim is_possible(result) and every it in pictures { suits(result, it) }
 
+  // No edge could move in, and no row or column of pixels could go.
+  claim is_tight(result.crop, pictures)
+  claim any it in pictures {
+    (result.width - 1) * it.crop.width < it.width * result.crop.width
+  }
+
+  claim any it in pictures {
+    (result.height - 1) * it.crop.height < it.height * result.crop.height
+  }
+
+  photo = pictures[0].photo
   var crop = pictures[0].crop
-  for picture in pictures { crop = crop.joined(picture.crop) }
+  for at, picture in pictures {
+    invariant is_inside(crop, photo) and is_tight(crop, pictures)
+    invariant every i in 0..at { crop.contains(pictures[i].crop) }
+
+    crop = crop.joined(picture.crop)
+  }
 
   var width: u32 = 0, height: u32 = 0
-  for picture in pictures {
+  for at, picture in pictures {
+    invariant width <= crop.width and height <= crop.height
+    invariant every i in 0..at {
+      pictures[i].width * crop.width <= width * pictures[i].crop.width
+    }
+
+    invariant every i in 0..at {
+      pictures[i].height * crop.height <= height * pictures[i].crop.height
+    }
+
+    invariant any it in pictures { (width - 1) * it.crop.width < it.width * crop.width }
+    invariant any it in pictures { (height - 1) * it.crop.height < it.height * crop.height }
+
     width = max(width, pixels_for(crop.width, picture.width, picture.crop.width))
     height = max(height, pixels_for(crop.height, picture.height, picture.crop.height))
   }
 
-  Rendition { photo: pictures[0].photo, crop, width, height, watermark: :unmarked }
+  Rendition { photo, crop, width, height, watermark: :unmarked }
 }
 
 // Returns the fewest pixels that `span` can be scaled to, if a `part` of it has to keep `size`.
 fn pixels_for(span: u32, size: u32, part: u32) -> u32 {
   require 0 < size <= part
+  claim result <= span and (result - 1) * part < size * span <= result * part
 
   u32((u64(size) * span).ceil_div(part))
 }
@@ -118,6 +148,9 @@ fn Crop.contains(self, inner: Crop) -> Bool {
 
 // Returns the smallest rectangle that contains both.
 fn Crop.joined(self, other: Crop) -> Crop {
+  proved require max(@x + @width, other.x + other.width) <= u32.max_value()
+  proved require max(@y + @height, other.y + other.height) <= u32.max_value()
+
   (x, y) = (min(@x, other.x), min(@y, other.y))
   right = max(@x + @width, other.x + other.width)
   bottom = max(@y + @height, other.y + other.height)
@@ -142,6 +175,18 @@ pub spec fn can_be_derived(picture: Rendition) -> Bool {
   is_possible(picture)
     and picture.width <= picture.crop.width
     and picture.height <= picture.crop.height
+}
+
+spec fn is_inside(crop: Crop, photo: Photo) -> Bool {
+  0 < crop.width <= photo.width - crop.x and 0 < crop.height <= photo.height - crop.y
+}
+
+// Each of the crop's edges is that edge of one of the pictures.
+spec fn is_tight(crop: Crop, pictures: [Rendition]) -> Bool {
+  any it in pictures { it.crop.x == crop.x }
+    and any it in pictures { it.crop.y == crop.y }
+    and any it in pictures { it.crop.x + it.crop.width == crop.x + crop.width }
+    and any it in pictures { it.crop.y + it.crop.height == crop.y + crop.height }
 }
 
 // **Rule 1.** The source is an unmarked picture of the same photo, and isn't enlarged. It has the
@@ -197,6 +242,19 @@ pub proof fn nothing_is_lost(source: Rendition, wanted: Rendition, x: Int, y: In
 
   claim if shows(wanted, x, y) { shows(source, x, y) }
   claim wanted.width <= source.width and wanted.height <= source.height
+}
+
+// Whatever a picture suits, its own source suits too.
+pub proof fn suits_in_turn(source: Rendition, middle: Rendition, wanted: Rendition) {
+  require is_possible(middle), suits(source, middle), suits(middle, wanted)
+
+  claim suits(source, wanted)
+}
+
+pub proof fn enlargements_have_no_source(wanted: Rendition) {
+  claim every source: Rendition {
+    if is_possible(wanted) and suits(source, wanted) { can_be_derived(wanted) }
+  }
 }
 
 // The harm that a wrong region would do: the server reads outside the source, or blows up a part of

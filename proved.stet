@@ -3,26 +3,32 @@
 // The rules are stated as the server sees them: in terms of the calls that it made and the
 // instructions that it got back, and never of what's inside a Sharer.
 
-import ./jobs { Job, JobId, Work }
-import ./picture { Rendition, is_possible, lacks_only_the_mark, locates, suits }
-import ./renditions { Answer, Cutout, Instruction, Outcome, Render, Sharer, replies_to }
-import ./waiters { Ticket, waits_for }
+import ./jobs { Job, JobId, Work, feeds }
+import ./picture {
+  Rendition, can_be_derived, enlargements_have_no_source, is_possible, lacks_only_the_mark, locates,
+  suits,
+}
+import ./renditions {
+  Answer, Cutout, Instruction, Outcome, Render, Sharer, decodes_in_turn, goes_on, has_moved_on,
+  renders_the_new_jobs, had_its_turn, replies_to, wastes_no_room,
+}
+import ./waiters { Ticket, Waiter, waits_for }
 
 pub type Call = request(Ticket, Rendition) | disconnect(u64) | finish(JobId, Outcome)
 
 pub data Step { call: Call, instructions: List<Instruction> }
 
 // Makes the calls on a new Sharer. In each claim, `result[..n]` is all that came before `step`.
-pub fn run(calls: [Call]) -> List<Step> {
+pub fn run(limit: u32, calls: [Call]) -> List<Step> {
   claim result.size == calls.size and every n, step in result { step.call == calls[n] }
 
   // **Rules 2 and 4.** A request gets at most one reply, none once its visitor has left, and no
   // picture but its own.
   claim every n, step in result { replies_rightly(result[..n], step) }
 
-  // **Rules 2 and 3.** Until its reply, a request always waits for a running job, and it outlasts
-  // at most one. So the end of its second job brings the reply, whoever else comes and goes.
-  claim every n in 0..=result.size { nobody_is_stranded(result[..n]) }
+  // **Rules 2 and 3.** Until its reply, a request waits for a running job or is queued, and it
+  // outlasts at most one job. So the end of its second brings the reply, whoever comes and goes.
+  claim every n in 0..=result.size { nobody_is_stranded(result[..n], limit) }
 
   // **Rules 1, 3 and 7.** A source is a suitable job that has just rendered, from the original
   // unless only a mark is added. A job is canceled only when all who waited for it have left.
@@ -34,13 +40,21 @@ pub fn run(calls: [Call]) -> List<Step> {
   // **Rule 7.** No picture is scaled more than twice on its way from the original.
   claim every n, step in result { sends_sharp_pictures(result[..n], step) }
 
+  // **Rule 8.** No more decodes run than the limit, and nobody is queued while there's room.
+  claim every n in 0..=result.size { keeps_the_limit(result[..n], limit) }
+
+  // **Rule 9.** Nobody jumps the queue.
+  claim every n, step in result { limit == 0 or keeps_the_order(result[..n], step) }
+
   // A job's id is never used again, so a job that ends late can't be taken for another.
   claim every id: JobId { times_started(result, id) <= 1 }
 
-  var sharer = Sharer.new(), log = List<Step>()
+  var sharer = Sharer.with_limit(limit), log = List<Step>()
   for call in calls {
     // This is what joins the claims about single calls into claims about a whole run.
     invariant agrees(sharer, log) and second_jobs_are_last(sharer, log)
+    invariant knows_the_retries(sharer, log) and knows_the_order(sharer, log)
+    invariant sharer.limit == limit and wastes_no_room(sharer)
 
     // The limit on scaling follows from the rules above, with no need to look inside the Sharer.
     invariant jobs_are_sharp(log)
@@ -118,17 +132,25 @@ spec fn is_right_answer(answer: Answer, wanted: Rendition, past: [Step], call: C
     and answer == if outcome is :rendered { :picture(id) } else { :render_failed }
 }
 
-spec fn nobody_is_stranded(log: [Step]) -> Bool {
+spec fn nobody_is_stranded(log: [Step], limit: u32) -> Bool {
   every ticket: Ticket {
     if owed(log, ticket) is not none {
-      any job: Job { awaits(log, ticket, job) } and jobs_outlasted(log, ticket) <= 1
+      (limit > 0 or not is_queued(log, ticket)) and jobs_outlasted(log, ticket) <= 1
     }
   }
 }
 
-// A request waits for the job that makes its very picture, or else for the oldest source of it.
+spec fn is_queued(log: [Step], ticket: Ticket) -> Bool {
+  owed(log, ticket) is not none and not any job: Job { awaits(log, ticket, job) }
+}
+
 spec fn awaits(log: [Step], ticket: Ticket, job: Job) -> Bool {
   wanted = owed(log, ticket) else return false
+  is_first_choice(log, wanted, job) and not is_queued_retry(log, wanted)
+}
+
+// A request waits for the job that makes its very picture, or else for the oldest source of it.
+spec fn is_first_choice(log: [Step], wanted: Rendition, job: Job) -> Bool {
   if not is_running(log, job) { return false }
   if job.rendition == wanted { return true }
 
@@ -136,6 +158,23 @@ spec fn awaits(log: [Step], ticket: Ticket, job: Job) -> Bool {
     if is_running(log, other) {
       other.rendition != wanted and if is_source_of(log, other, wanted) { job.id <= other.id }
     }
+  }
+}
+
+// The picture's source failed, and ever since then it has been wanted and has had no job.
+spec fn is_queued_retry(log: [Step], picture: Rendition) -> Bool {
+  step = log.last() else return false
+  past = log[..log.size - 1]
+  (is_queued_retry(past, picture) or loses_its_source(picture, past, step.call))
+    and any ticket: Ticket { owed(log, ticket) == picture }
+    and every job: Job {
+      if is_running(log, job) { job.rendition != picture }
+    }
+}
+
+spec fn loses_its_source(picture: Rendition, past: [Step], call: Call) -> Bool {
+  any job: Job {
+    call == :finish(job.id, :failed) and is_first_choice(past, picture, job)
   }
 }
 
@@ -216,6 +255,48 @@ spec fn is_copy(cutout: Cutout, made: Rendition) -> Bool {
     and region.bottom == F64(source.height)
 }
 
+spec fn keeps_the_limit(log: [Step], limit: u32) -> Bool {
+  any decodes: List<Job> {
+    are_the_decodes(decodes, log) and is_right_number(decodes.size, log, limit)
+  }
+}
+
+spec fn are_the_decodes(jobs: [Job], log: [Step]) -> Bool {
+  jobs.all_distinct(job => job.id) and every job: Job { jobs.has(job) == is_decoding(log, job) }
+}
+
+spec fn is_right_number(decodes: Int, log: [Step], limit: u32) -> Bool {
+  (limit == 0 or decodes <= limit) and every ticket: Ticket {
+    if is_queued(log, ticket) { 0 < limit and decodes == limit }
+  }
+}
+
+// Each decode that starts serves a request, and all that arrived before that one have older jobs.
+spec fn keeps_the_order(past: [Step], step: Step) -> Bool {
+  every instruction in step.instructions {
+    if instruction is :render(render) and render.source is :original {
+      any ticket: Ticket { is_next(past + [step], ticket, render.job) }
+    }
+  }
+}
+
+spec fn is_next(log: [Step], ticket: Ticket, decode: Job) -> Bool {
+  awaits(log, ticket, decode) and every other: Ticket {
+    if owed(log, other) is not none and arrival(log, other) < arrival(log, ticket) {
+      any job: Job { awaits(log, other, job) and job.id < decode.id }
+    }
+  }
+}
+
+// Returns how many calls came before the ticket's present request.
+spec fn arrival(log: [Step], ticket: Ticket) -> Int {
+  claim log.is_empty() or result < log.size
+
+  if log.is_empty() { return 0 }
+  past = log[..log.size - 1]
+  if owed(past, ticket) is none { past.size } else { arrival(past, ticket) }
+}
+
 // The rest is the proof. It shows that a Sharer always knows just what the log says.
 
 spec fn agrees(sharer: Sharer, log: [Step]) -> Bool {
@@ -233,17 +314,35 @@ spec fn agrees(sharer: Sharer, log: [Step]) -> Bool {
     }
 }
 
-// A request that has already outlasted a job now has one for its very picture.
+spec fn knows_the_retries(sharer: Sharer, log: [Step]) -> Bool {
+  every _, waiter in sharer.waiters.all { is_queued_retry(log, waiter.wanted) == is_retry(waiter) }
+}
+
+spec fn is_retry(waiter: Waiter) -> Bool {
+  waiter.awaits is :own_decode and can_be_derived(waiter.wanted)
+}
+
+spec fn knows_the_order(sharer: Sharer, log: [Step]) -> Bool {
+  every a, first in sharer.waiters.all {
+    every b, second in sharer.waiters.all {
+      if arrival(log, a) < arrival(log, b) { first.arrival < second.arrival }
+    }
+  }
+}
+
+// A request that has already outlasted a job now has one for its very picture, or is queued for it.
 spec fn second_jobs_are_last(sharer: Sharer, log: [Step]) -> Bool {
   every ticket: Ticket {
-    jobs_outlasted(log, ticket)
-      <= if sharer.waiters.all.get(ticket) is some(waiter)
-          and waiter.awaits is :job(id)
-          and sharer.jobs.running.get(id)?.rendition == waiter.wanted {
-            1
-          } else {
-            0
-          }
+    jobs_outlasted(log, ticket) <= if is_on_last_job(sharer, ticket) { 1 } else { 0 }
+  }
+}
+
+spec fn is_on_last_job(sharer: Sharer, ticket: Ticket) -> Bool {
+  waiter = sharer.waiters.all.get(ticket) else return false
+  match waiter.awaits {
+    :job(id) => sharer.jobs.running.get(id)?.rendition == waiter.wanted
+    :any_decode => false
+    :own_decode => true
   }
 }
 
@@ -273,19 +372,64 @@ spec fn knows_who_awaits(sharer: Sharer, log: [Step]) -> Bool {
 }
 
 proof fn awaits_its_job(sharer: Sharer, log: [Step]) {
-  require agrees(sharer, log)
+  require agrees(sharer, log), knows_the_retries(sharer, log)
 
   claim knows_who_awaits(sharer, log)
+
+  has_first_choices(sharer, log)
+}
+
+// Only a retry is kept from its first choice.
+proof fn has_first_choices(sharer: Sharer, log: [Step]) {
+  require agrees(sharer, log)
+
+  claim every _, waiter in sharer.waiters.all {
+    every job: Job {
+      is_retry(waiter)
+        or is_first_choice(log, waiter.wanted, job)
+          == (waiter.awaits == :job(job.id) and is_running(log, job))
+    }
+  }
 
   prove every id, work in sharer.jobs.running {
     is_running(log, Job { id, rendition: work.rendition })
   }
+
+  prove every job: Job, wanted: Rendition {
+    if is_running(log, job) {
+      is_source_of(log, job, wanted) == feeds(sharer.jobs.running[job.id], wanted)
+    }
+  }
+
+  prove every _, waiter in sharer.waiters.all {
+    every job: Job {
+      if waiter.awaits is :job(id) {
+        is_first_choice(log, waiter.wanted, job) == (id == job.id and is_running(log, job))
+      }
+    }
+  }
+
+  prove every _, waiter in sharer.waiters.all {
+    every job: Job {
+      if waiter.awaits is :any_decode { not is_first_choice(log, waiter.wanted, job) }
+    }
+  }
+
+  prove every _, waiter in sharer.waiters.all {
+    every job: Job {
+      if waiter.awaits is :own_decode and is_first_choice(log, waiter.wanted, job) {
+        can_be_derived(waiter.wanted)
+      }
+    }
+  } by {
+    enlargements_have_no_source(waiter.wanted)
+  }
 }
 
 proof fn pairs_requests_and_jobs(sharer: Sharer, log: [Step]) {
-  require agrees(sharer, log), second_jobs_are_last(sharer, log)
+  require agrees(sharer, log), knows_the_retries(sharer, log), second_jobs_are_last(sharer, log)
 
-  claim nobody_is_stranded(log)
+  claim nobody_is_stranded(log, sharer.limit)
   claim nothing_is_wasted(log)
 
   awaits_its_job(sharer, log)
@@ -296,19 +440,105 @@ proof fn pairs_requests_and_jobs(sharer: Sharer, log: [Step]) {
   }
 }
 
+proof fn counts_the_decodes(sharer: Sharer, log: [Step]) {
+  require agrees(sharer, log), knows_who_awaits(sharer, log), wastes_no_room(sharer)
+
+  claim keeps_the_limit(log, sharer.limit)
+
+  decodes = sharer.jobs.running.entry_list()
+    .filter(it => it.value.reads_original)
+    .map(it => Job { id: it.key, rendition: it.value.rendition })
+  prove decodes.size == sharer.jobs.decodes
+  prove decodes.all_distinct(job => job.id)
+  prove are_the_decodes(decodes, log)
+  names_each_job(sharer, log)
+  prove is_right_number(decodes.size, log, sharer.limit)
+}
+
+proof fn names_each_job(sharer: Sharer, log: [Step]) {
+  require knows_who_awaits(sharer, log)
+
+  claim every ticket, waiter in sharer.waiters.all {
+    if waiter.awaits is :job(id) {
+      awaits(log, ticket, Job { id, rendition: sharer.jobs.running[id].rendition })
+    }
+  }
+}
+
+proof fn turns_are_fair(before: Sharer, past: [Step], step: Step, after: Sharer) {
+  spec log = past + [step]
+
+  require agrees(after, log), knows_who_awaits(after, log), knows_the_order(after, log)
+  require changes_the_jobs(before, step, after)
+
+  claim if decodes_in_turn(before.jobs.next_id, after) { keeps_the_order(past, step) }
+
+  names_each_job(after, log)
+  prove every ticket: Ticket, job: Job {
+    if is_running(log, job) and had_its_turn(ticket, job.id, after.waiters.all) {
+      is_next(log, ticket, job)
+    }
+  }
+
+  prove every instruction in step.instructions {
+    if instruction is :render(render) { is_running(log, render.job) }
+  }
+}
+
 fn make(edit sharer: Sharer, call: Call, past: ProofOnly<List<Step>>) -> Step {
   proved require agrees(sharer, past), second_jobs_are_last(sharer, past)
-  claim result.call == call
+  proved require knows_the_retries(sharer, past),
+    knows_the_order(sharer, past),
+    wastes_no_room(sharer)
+  claim result.call == call and sharer.limit == old sharer.limit and wastes_no_room(sharer)
+  claim knows_the_retries(sharer, past + [result])
+  claim knows_the_order(sharer, past + [result])
   claim agrees(sharer, past + [result])
   claim second_jobs_are_last(sharer, past + [result])
   claim replies_rightly(past, result)
-  claim nobody_is_stranded(past + [result])
+  claim nobody_is_stranded(past + [result], sharer.limit)
   claim directs_rightly(past, result)
   claim nothing_is_wasted(past + [result])
+  claim keeps_the_limit(past + [result], sharer.limit)
+  claim sharer.limit == 0 or keeps_the_order(past, result)
 
   proof awaits_its_job(sharer, past)
+  spec before = sharer
+  step = dispatch(edit sharer, call, past)
+  spec log = past + [step]
+  proof still_agrees(before, past, step, sharer)
+  proof still_knows_the_order(before, past, step, sharer)
+  proof still_knows_the_retries(before, past, step, sharer)
+  proof awaits_its_job(sharer, log)
+  proof second_jobs_stay_last(before, past, step, sharer)
+  proof pairs_requests_and_jobs(sharer, log)
+  proof counts_the_decodes(sharer, log)
+  proof turns_are_fair(before, past, step, sharer)
+  step
+}
+
+fn dispatch(edit sharer: Sharer, call: Call, past: ProofOnly<List<Step>>) -> Step {
+  proved require agrees(sharer, past), knows_who_awaits(sharer, past), wastes_no_room(sharer)
+  claim result.call == call and sharer.limit == old sharer.limit and wastes_no_room(sharer)
+  claim changes_the_requests(old sharer, result, sharer)
+  claim changes_the_jobs(old sharer, result, sharer)
+  claim changes_the_waits(old sharer, call, sharer)
+  claim sharer.limit == 0 or decodes_in_turn(old sharer.jobs.next_id, sharer)
+  claim replies_rightly(past, result)
+  claim directs_rightly(past, result)
+
   prove every id, work in sharer.jobs.running {
     is_running(past, Job { id, rendition: work.rendition })
+  }
+
+  prove every _, waiter in sharer.waiters.all {
+    if waiter.awaits is :job(id) {
+      is_possible(waiter.wanted)
+        and (sharer.jobs.running.get(id)?.rendition == waiter.wanted
+          or can_be_derived(waiter.wanted))
+    }
+  } by {
+    enlargements_have_no_source(waiter.wanted)
   }
 
   instructions = match call {
@@ -317,9 +547,146 @@ fn make(edit sharer: Sharer, call: Call, past: ProofOnly<List<Step>>) -> Step {
     :finish(job, outcome) => sharer.finish(job, outcome)
   }
 
-  step = Step { call, instructions }
-  spec log = past + [step]
-  proof awaits_its_job(sharer, log)
-  proof pairs_requests_and_jobs(sharer, log)
-  step
+  Step { call, instructions }
+}
+
+// These three say what any call does to a Sharer, so that the lemmas needn't ask which it was.
+
+spec fn changes_the_requests(before: Sharer, step: Step, after: Sharer) -> Bool {
+  every ticket: Ticket {
+    after.waiters.all.get(ticket)?.wanted
+      == if replies_to(ticket, step.instructions) > 0 {
+        none
+      } else {
+        owed_on(step.call, ticket, before.waiters.all.get(ticket)?.wanted)
+      }
+  }
+}
+
+spec fn changes_the_jobs(before: Sharer, step: Step, after: Sharer) -> Bool {
+  first_id = before.jobs.next_id
+  after.jobs.next_id >= first_id
+    and renders_the_new_jobs(step.instructions, first_id, after.jobs.running)
+    and every id: JobId {
+      id >= first_id
+        or after.jobs.running.get(id)
+          == if ends(step, id) { none } else { before.jobs.running.get(id) }
+    }
+}
+
+spec fn changes_the_waits(before: Sharer, call: Call, after: Sharer) -> Bool {
+  every ticket, waiter in after.waiters.all { came_about(ticket, waiter, before, call, after) }
+}
+
+spec fn came_about(
+  ticket: Ticket,
+  waiter: Waiter,
+  before: Sharer,
+  call: Call,
+  after: Sharer,
+) -> Bool {
+  was = before.waiters.all.get(ticket)
+    else return call == :request(ticket, waiter.wanted)
+      and waiter.arrival == before.waiters.next_arrival
+      and is_retry(waiter)
+        == any _, other in before.waiters.all { other.wanted == waiter.wanted and is_retry(other) }
+
+  if call is :finish(id, outcome) and was.awaits == :job(id) {
+    before.jobs.running.get(id)?.rendition != was.wanted
+      and can_be_derived(was.wanted)
+      and has_moved_on(ticket, was, outcome, after.waiters.all, after.jobs.running)
+  } else {
+    goes_on(ticket, was, after)
+  }
+}
+
+proof fn still_agrees(before: Sharer, past: [Step], step: Step, after: Sharer) {
+  require agrees(before, past)
+  require changes_the_requests(before, step, after), changes_the_jobs(before, step, after)
+
+  claim agrees(after, past + [step])
+}
+
+proof fn still_knows_the_order(before: Sharer, past: [Step], step: Step, after: Sharer) {
+  require agrees(before, past), knows_the_order(before, past)
+  require changes_the_waits(before, step.call, after)
+
+  claim knows_the_order(after, past + [step])
+
+  prove every ticket, waiter in after.waiters.all {
+    if before.waiters.all.get(ticket) is some(was) {
+      waiter.arrival == was.arrival
+        and arrival(past + [step], ticket) == arrival(past, ticket)
+        and arrival(past, ticket) < past.size
+    } else {
+      waiter.arrival == before.waiters.next_arrival and arrival(past + [step], ticket) == past.size
+    }
+  }
+}
+
+proof fn still_knows_the_retries(before: Sharer, past: [Step], step: Step, after: Sharer) {
+  require agrees(before, past), agrees(after, past + [step]), knows_the_retries(before, past)
+  require changes_the_waits(before, step.call, after)
+
+  claim knows_the_retries(after, past + [step])
+
+  prove every ticket, waiter in after.waiters.all {
+    is_queued_retry(past + [step], waiter.wanted) == is_retry(waiter)
+  } by {
+    knows_one_retry(ticket, waiter, before, past, step, after)
+  }
+}
+
+proof fn knows_one_retry(
+  ticket: Ticket,
+  waiter: Waiter,
+  before: Sharer,
+  past: [Step],
+  step: Step,
+  after: Sharer,
+) {
+  require agrees(before, past), agrees(after, past + [step]), knows_the_retries(before, past)
+  require after.waiters.all.get(ticket) == waiter,
+    came_about(ticket, waiter, before, step.call, after)
+
+  claim is_queued_retry(past + [step], waiter.wanted) == is_retry(waiter)
+
+  (log, wanted) = (past + [step], waiter.wanted)
+  has_first_choices(before, past)
+  prove owed(log, ticket) == wanted
+  prove is_queued_retry(past, wanted)
+    == any _, other in before.waiters.all { other.wanted == wanted and is_retry(other) }
+  if before.waiters.all.get(ticket)?.awaits is some(:job(id)) {
+    prove is_first_choice(past, wanted, Job { id, rendition: before.jobs.running[id].rendition })
+  }
+
+  if waiter.awaits is :job(id) {
+    prove is_running(log, Job { id, rendition: after.jobs.running[id].rendition })
+  }
+}
+
+proof fn second_jobs_stay_last(before: Sharer, past: [Step], step: Step, after: Sharer) {
+  require agrees(before, past), knows_who_awaits(before, past), second_jobs_are_last(before, past)
+  require agrees(after, past + [step]), knows_who_awaits(after, past + [step])
+  require changes_the_jobs(before, step, after), changes_the_waits(before, step.call, after)
+
+  claim second_jobs_are_last(after, past + [step])
+
+  prove every ticket, _ in after.waiters.all {
+    if is_on_last_job(before, ticket) { is_on_last_job(after, ticket) }
+  }
+
+  prove every ticket: Ticket, job: Job {
+    if after.waiters.all.has(ticket) and awaits(past, ticket, job) {
+      awaits(past + [step], ticket, job) or is_on_last_job(after, ticket)
+    }
+  }
+
+  prove every ticket: Ticket, job: Job {
+    if after.waiters.all.has(ticket)
+        and awaits(past, ticket, job)
+        and is_on_last_job(before, ticket) {
+      awaits(past + [step], ticket, job)
+    }
+  }
 }

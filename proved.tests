@@ -4,7 +4,14 @@ import ./samples { marked, whole }
 test "a run logs each call with its instructions, and goes on after a ticket is misused" {
   ann = Ticket { visitor: 1, request: 1 }
   ask = Call.request(ann, marked(whole(300, 200)))
-  log = run([ask, ask, :finish(1, :rendered), :finish(2, :rendered), ask, :disconnect(ann.visitor)])
+  log = run(each(0, 1), [
+    ask,
+    ask,
+    :finish(1, :rendered),
+    :finish(2, :rendered),
+    ask,
+    :disconnect(ann.visitor),
+  ])
 
   expect log.map(step => step.instructions.size) == [1, 0, 1, 1, 1, 1]
   expect log[3].instructions is [:reply(reply)] and reply.answer == :picture(2)

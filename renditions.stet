@@ -4,9 +4,15 @@
 // A panic would take the whole C server down with it.
 must only panic explicitly
 
+part proofs/turns
+
+import sorted
 import ./jobs { Job, JobId, Jobs, Work, feeds, out_of_ids }
-import ./picture { Flaw, Region, Rendition, cover, is_empty, is_possible, locates, suits }
-import ./waiters { Ticket, Waiter, Waiters, waits_for }
+import ./picture {
+  Flaw, Region, Rendition, can_be_derived, cover, is_empty, is_possible, locates, suits,
+  suits_in_turn,
+}
+import ./waiters { Ticket, Waiter, Waiters, is_queued, is_queued_for, waits_for, wants }
 
 // The part of a finished job's picture that shows a crop.
 pub data Cutout { job: Job, region: Region }
@@ -40,17 +46,56 @@ pub type Sharer {
   pub readonly jobs: Jobs = Jobs.new(),
   pub readonly waiters: Waiters = Waiters.new(),
 }
-  // **Rules 1 to 3, and 7.** Every waiting request has a running job that serves it.
+  // **Rules 1 to 3, and 7.** Every request that isn't queued has a running job that serves it.
   claim every _, waiter in @waiters.all { is_served(waiter, @jobs.running) }
 
   // **Rule 5.** Which job that is depends only on the picture that it wants.
   claim every _, waiter in @waiters.all { has_first_choice(waiter, @jobs.running) }
 
+  // **Rule 5.** No running job could serve a queued request, and identical ones are queued alike.
+  claim every _, waiter in @waiters.all { is_rightly_queued(waiter, @jobs.running) }
+  claim retries_are_alike(@waiters.all)
+
   // **Rule 6.** Every running job has a request that's waiting for it.
   claim every job, _ in @jobs.running { is_needed(job, @waiters.all) }
 
+  // **Rule 8.** No more decodes run than the limit, and between calls nobody is queued while
+  // there's room.
+  claim if @limit == 0 { nobody_is_queued(@waiters.all) } else { @jobs.decodes <= @limit }
+  claim every pub method {
+    @limit == old @limit and if wastes_no_room(old self) { wastes_no_room(self) }
+  }
+
+pub spec fn wastes_no_room(sharer: Sharer) -> Bool {
+  nobody_is_queued(sharer.waiters.all) or is_full(sharer)
+}
+
+spec fn is_full(sharer: Sharer) -> Bool { 0 < sharer.limit <= sharer.jobs.decodes }
+
+spec fn nobody_is_queued(all: Map<Ticket, Waiter>) -> Bool {
+  every _, waiter in all { not is_queued(waiter) }
+}
+
+spec fn is_rightly_queued(waiter: Waiter, running: Map<JobId, Work>) -> Bool {
+  wanted = waiter.wanted
+  match waiter.awaits {
+    :job(_) => true
+    :any_decode => can_be_derived(wanted) and every _, work in running { not serves(work, wanted) }
+    :own_decode => is_possible(wanted) and every _, work in running { work.rendition != wanted }
+  }
+}
+
+spec fn retries_are_alike(all: Map<Ticket, Waiter>) -> Bool {
+  every _, a in all {
+    every _, b in all {
+      if a.wanted == b.wanted and a.awaits is :own_decode { b.awaits is :own_decode }
+    }
+  }
+}
+
 spec fn is_served(waiter: Waiter, running: Map<JobId, Work>) -> Bool {
-  waiter.awaits is :job(job) and running.get(job) is some(work) and serves(work, waiter.wanted)
+  :job(job) = waiter.awaits else return true
+  running.get(job) is some(work) and serves(work, waiter.wanted)
 }
 
 spec fn serves(work: Work, wanted: Rendition) -> Bool {
@@ -60,7 +105,7 @@ spec fn serves(work: Work, wanted: Rendition) -> Bool {
 
 // A job for the very picture comes first, and then the oldest source.
 spec fn has_first_choice(waiter: Waiter, running: Map<JobId, Work>) -> Bool {
-  :job(job) = waiter.awaits else return false
+  :job(job) = waiter.awaits else return true
   running.get(job)?.rendition == waiter.wanted or every id, work in running {
     work.rendition != waiter.wanted and if feeds(work, waiter.wanted) { job <= id }
   }
@@ -107,7 +152,7 @@ export fn Sharer.request(edit self, ticket: Ticket, wanted: Rendition) -> List<I
     fails Misuse {
   spec was_running = old @jobs.running
 
-  claim never panics except [out_of_ids]
+  claim never panics except [out_of_ids, sorted.SortedMap.count_one_more]
   claim terminates
   claim fails == (old @waiters.all).has(ticket)
   claim if fails or not is_possible(wanted) { identical(self, old self) }
@@ -119,14 +164,33 @@ export fn Sharer.request(edit self, ticket: Ticket, wanted: Rendition) -> List<I
       and reply.answer == :refused(if is_empty(wanted) { :no_pixels } else { :crop_outside_photo })
   }
 
-  claim if succeeds and is_possible(wanted) { @waiters.all.get(ticket)?.wanted == wanted }
+  claim if succeeds and is_possible(wanted) {
+    @waiters.all.get(ticket) is some(waiter)
+      and waiter.wanted == wanted
+      and waiter.arrival == old @waiters.next_arrival
+  }
+
   claim every other: Ticket {
     other == ticket or @waiters.all.get(other) == (old @waiters.all).get(other)
   }
 
+  // **Rules 8 and 9.** It's queued if it follows a retry, or needs a decode and can't have one yet.
+  spec has_a_job = any _, work in was_running { serves(work, wanted) }
+  spec follows = any other: Ticket { wants(old @waiters.all, other, wanted, :own_decode) }
+  spec is_busy = is_full(old self) or not nobody_is_queued(old @waiters.all)
+  claim if succeeds and is_possible(wanted) {
+    match @waiters.all[ticket].awaits {
+      :job(_) => not follows and (has_a_job or not is_busy)
+      :any_decode => not follows and is_busy
+      :own_decode => follows or (is_busy and not can_be_derived(wanted))
+    }
+  }
+
+  claim decodes_in_turn(old @jobs.next_id, self)
+
   // **Rule 5.** The original is decoded only if no running job will do.
   claim if succeeds and is_possible(wanted) {
-    if any _, work in was_running { serves(work, wanted) } {
+    if has_a_job or is_busy {
       result.is_empty() and identical(@jobs, old @jobs)
     } else {
       result is [:render(render)]
@@ -159,7 +223,12 @@ export fn Sharer.request(edit self, ticket: Ticket, wanted: Rendition) -> List<I
     return []
   }
 
-  if not @has_room() {
+  if not @has_room() or @queued_requests() > 0 {
+    prove every _, work in was_running { not serves(work, wanted) }
+    prove every _, other in @waiters.all {
+      if other.wanted == wanted { other.awaits is :any_decode and can_be_derived(wanted) }
+    }
+
     @waiters.add(ticket, wanted, if wanted.twin().is_source() { :any_decode } else { :own_decode })
     return []
   }
@@ -180,8 +249,47 @@ spec fn work_of(render: Render) -> Work {
 
 // Reports that a visitor has gone. Its requests get no replies, and its number can be used again.
 export fn Sharer.disconnect(edit self, visitor: u64) -> List<Instruction> {
+  spec was_waiting = old @waiters.all
+  spec was_running = old @jobs.running
+
+  claim never panics except [out_of_ids, sorted.SortedMap.count_one_more]
+  claim terminates
+
+  // **Rule 2.** Only this visitor's requests are dropped.
+  claim every ticket: Ticket {
+    if ticket.visitor != visitor and was_waiting.get(ticket) is some(waiter) {
+      goes_on(ticket, waiter, self)
+    } else {
+      not @waiters.all.has(ticket)
+    }
+  }
+
+  // **Rule 3.** No job that another visitor waits for is canceled.
+  claim every ticket, waiter in was_waiting {
+    if ticket.visitor != visitor and waiter.awaits is :job(id) { not result.has(:cancel(id)) }
+  }
+
+  // **Rule 6.** The server is told to cancel exactly the jobs that are dropped, each of them once.
+  claim every id: JobId {
+    id >= old @jobs.next_id
+      or @jobs.running.get(id) == if result.has(:cancel(id)) { none } else { was_running.get(id) }
+  }
+
+  claim every i in 0..result.size, j in 0..i {
+    if result[i] is :cancel(_) { result[i] != result[j] }
+  }
+
+  // **Rule 9.** Its only other instructions start decodes for the queue, in turn.
+  claim every instruction in result {
+    (instruction is :cancel(id) and was_running.has(id)) or (@limit > 0 and is_decode(instruction))
+  }
+
+  claim renders_the_new_jobs(result, old @jobs.next_id, @jobs.running)
+  claim decodes_in_turn(old @jobs.next_id, self) and @jobs.next_id >= old @jobs.next_id
+
   cancels = @drop_visitor(visitor)
-  cancels + @give_turns()
+  decodes = @give_turns()
+  cancels + decodes
 }
 
 fn Sharer.drop_visitor(edit self, visitor: u64) -> List<Instruction> {
@@ -191,25 +299,18 @@ fn Sharer.drop_visitor(edit self, visitor: u64) -> List<Instruction> {
   claim never panics
   claim terminates
 
-  // **Rule 2.** Only this visitor's requests are dropped.
   claim every ticket: Ticket {
     @waiters.all.get(ticket)
       == if ticket.visitor == visitor { none } else { was_waiting.get(ticket) }
   }
 
-  // **Rule 3.** No job that another visitor waits for is canceled.
-  claim every ticket, waiter in was_waiting {
-    if ticket.visitor != visitor and waiter.awaits is :job(job) { not result.has(:cancel(job)) }
-  }
-
-  // **Rule 6.** The server is told to cancel exactly the jobs that are dropped, each of them once.
   claim cancels_the_difference(result, was_running, @jobs.running)
-  claim @jobs.next_id == old @jobs.next_id
+  claim @jobs.next_id == old @jobs.next_id and @limit == old @limit
 
   var instructions = List<Instruction>()
   tickets = @waiters.of_visitor(visitor)
   for at, ticket in tickets {
-    invariant @jobs.next_id == old @jobs.next_id
+    invariant @jobs.next_id == old @jobs.next_id and @jobs.decodes <= old @jobs.decodes
     invariant cancels_the_difference(instructions, was_running, @jobs.running)
     invariant every i in 0..at { not @waiters.all.has(tickets[i]) }
     invariant every other: Ticket {
@@ -247,17 +348,14 @@ spec fn cancels_the_difference(
 // Reports that a job has ended. A job that isn't running is ignored, so it's safe to report one
 // that ended just as it was canceled. Only this call's instructions ever name the job's result.
 export fn Sharer.finish(edit self, job: JobId, outcome: Outcome) -> List<Instruction> {
-  instructions = @end_job(job, outcome)
-  instructions + @give_turns()
-}
-
-fn Sharer.end_job(edit self, job: JobId, outcome: Outcome) -> List<Instruction> {
   spec was_waiting = old @waiters.all
   spec was_running = old @jobs.running
 
-  claim never panics except [out_of_ids]
+  claim never panics except [out_of_ids, sorted.SortedMap.count_one_more]
   claim terminates
-  claim if not was_running.has(job) { result.is_empty() and identical(self, old self) }
+  claim if not was_running.has(job) and wastes_no_room(old self) {
+    result.is_empty() and identical(self, old self)
+  }
 
   // **Rules 2 and 4.** Each request for this job's very picture gets one reply, and no other does.
   claim every ticket: Ticket {
@@ -269,21 +367,68 @@ fn Sharer.end_job(edit self, job: JobId, outcome: Outcome) -> List<Instruction> 
     if is_due(ticket, job, old self) {
       not @waiters.all.has(ticket)
     } else if waits_for(was_waiting, ticket, job) {
-      has_own_job(ticket, was_waiting[ticket].wanted, @waiters.all, @jobs.running)
+      has_moved_on(ticket, was_waiting[ticket], outcome, @waiters.all, @jobs.running)
+    } else if was_waiting.get(ticket) is some(waiter) {
+      goes_on(ticket, waiter, self)
     } else {
-      @waiters.all.get(ticket) == was_waiting.get(ticket)
+      not @waiters.all.has(ticket)
     }
   }
 
   // **Rules 1, 4 and 7.** A picture is only sent or derived from if this job has made it, and a
   // derived one is taken from the part that shows its crop.
-  claim every instruction in result { follows_from(instruction, job, was_running[job], outcome) }
+  claim every instruction in result {
+    (@limit > 0 and is_decode(instruction))
+      or follows_from(instruction, job, was_running[job], outcome)
+  }
+
+  // **Rule 9.** With a limit, decodes start in turn.
+  claim if @limit > 0 { decodes_in_turn(old @jobs.next_id, self) }
 
   // The server is told to start exactly the jobs that are added, and they have new ids.
+  claim if was_running.has(job) { not @jobs.running.has(job) }
+  claim @jobs.next_id >= old @jobs.next_id
+  claim every id, work in was_running { id == job or @jobs.running.get(id) == work }
+  claim renders_the_new_jobs(result, old @jobs.next_id, @jobs.running)
+  claim every id, _ in @jobs.running { was_running.has(id) or id >= old @jobs.next_id }
+
+  instructions = @end_job(job, outcome)
+  decodes = @give_turns()
+  instructions + decodes
+}
+
+fn Sharer.end_job(edit self, job: JobId, outcome: Outcome) -> List<Instruction> {
+  spec was_waiting = old @waiters.all
+  spec was_running = old @jobs.running
+
+  claim never panics except [out_of_ids, sorted.SortedMap.count_one_more]
+  claim terminates
+  claim if not was_running.has(job) { result.is_empty() and identical(self, old self) }
+
+  claim every ticket: Ticket {
+    replies_to(ticket, result) == if is_due(ticket, job, old self) { 1 } else { 0 }
+  }
+
+  claim every ticket: Ticket {
+    if is_due(ticket, job, old self) {
+      not @waiters.all.has(ticket)
+    } else if waits_for(was_waiting, ticket, job) {
+      has_moved_on(ticket, was_waiting[ticket], outcome, @waiters.all, @jobs.running)
+    } else {
+      @waiters.all.get(ticket) == was_waiting.get(ticket)
+    }
+  }
+
+  claim every instruction in result { follows_from(instruction, job, was_running[job], outcome) }
+
   claim not @jobs.running.has(job) and @jobs.next_id >= old @jobs.next_id
   claim every id, work in was_running { id == job or @jobs.running.get(id) == work }
   claim renders_the_new_jobs(result, old @jobs.next_id, @jobs.running)
   claim every id, _ in @jobs.running { was_running.has(id) or id >= old @jobs.next_id }
+  claim @limit == old @limit
+  claim every id, work in @jobs.running {
+    @limit == 0 or id < old @jobs.next_id or not work.reads_original
+  }
 
   proof identical_requests_share_a_job(self)
   ended = Job { id: job, rendition: @jobs.running.get(job)?.rendition else return [] }
@@ -296,6 +441,20 @@ fn Sharer.end_job(edit self, job: JobId, outcome: Outcome) -> List<Instruction> 
     invariant job < old @jobs.next_id <= @jobs.next_id and not @jobs.running.has(job)
     invariant every id, work in was_running { id == job or @jobs.running.get(id) == work }
     invariant every id, _ in @jobs.running { was_running.has(id) or id >= old @jobs.next_id }
+    invariant @limit == 0 or @jobs.decodes <= @limit
+    invariant every id, work in @jobs.running {
+      id < old @jobs.next_id
+        or (work.reads_original == (outcome is :failed)
+          and (@limit == 0 or outcome is :rendered)
+          and feeds(was_running[job], work.rendition))
+    }
+
+    invariant every other, waiter in @waiters.all {
+      if waits_for(was_waiting, other, job) and waiter.awaits != :job(job) {
+        is_queued(waiter) == (outcome is :failed and @limit > 0)
+      }
+    }
+
     invariant renders_the_new_jobs(instructions, old @jobs.next_id, @jobs.running)
     invariant every instruction in instructions {
       follows_from(instruction, job, was_running[job], outcome)
@@ -311,7 +470,7 @@ fn Sharer.end_job(edit self, job: JobId, outcome: Outcome) -> List<Instruction> 
         if is_due(other, job, old self) {
           not @waiters.all.has(other)
         } else {
-          has_own_job(other, was_waiting[other].wanted, @waiters.all, @jobs.running)
+          has_moved_on(other, was_waiting[other], outcome, @waiters.all, @jobs.running)
         }
       } else {
         @waiters.all.get(other) == was_waiting.get(other)
@@ -379,6 +538,29 @@ fn Sharer.end_job(edit self, job: JobId, outcome: Outcome) -> List<Instruction> 
     }
   }
 
+  // Whatever a new job could serve, this one could have, so it isn't in the queue.
+  prove every id, work in @jobs.running {
+    every _, waiter in was_waiting {
+      if id >= old @jobs.next_id and waiter.awaits is :any_decode {
+        not serves(work, waiter.wanted)
+      }
+    }
+  }
+
+  prove every id, work in @jobs.running {
+    every _, waiter in was_waiting {
+      if id >= old @jobs.next_id and waiter.awaits is :own_decode {
+        work.rendition != waiter.wanted
+      }
+    }
+  }
+
+  prove every other, waiter in @waiters.all {
+    if is_queued(waiter) and waits_for(was_waiting, other, job) {
+      is_rightly_queued(waiter, @jobs.running)
+    }
+  }
+
   prove every _, waiter in was_waiting {
     if waiter.awaits != :job(job) { has_first_choice(waiter, @jobs.running) }
   }
@@ -396,16 +578,56 @@ pub spec fn replies_to(ticket: Ticket, instructions: [Instruction]) -> Int {
   instructions.count(it => it is :reply(reply) and reply.ticket == ticket)
 }
 
-spec fn has_own_job(
+// A request whose source has ended has a job for its very picture, or is queued for one. That job
+// reads the original only if the source failed.
+pub spec fn has_moved_on(
   ticket: Ticket,
-  wanted: Rendition,
+  before: Waiter,
+  outcome: Outcome,
   all: Map<Ticket, Waiter>,
   running: Map<JobId, Work>,
 ) -> Bool {
-  all.get(ticket) is some(waiter)
-    and waiter.wanted == wanted
-    and waiter.awaits is :job(job)
-    and running.get(job)?.rendition == wanted
+  waiter = all.get(ticket) else return false
+  waiter.wanted == before.wanted and waiter.arrival == before.arrival and match waiter.awaits {
+    :job(job) => running.get(job)
+      == Work { rendition: before.wanted, reads_original: outcome is :failed }
+    :any_decode => false
+    :own_decode => outcome is :failed
+  }
+}
+
+// The request is as it was, unless it has left the queue for a job that can serve it.
+pub spec fn goes_on(ticket: Ticket, before: Waiter, sharer: Sharer) -> Bool {
+  waiter = sharer.waiters.all.get(ticket) else return false
+  if waiter == before { return true }
+
+  :job(job) = waiter.awaits else return false
+  waiter.wanted == before.wanted and waiter.arrival == before.arrival and match before.awaits {
+    :job(_) => false
+    :any_decode => true
+    :own_decode => sharer.jobs.running.get(job)
+      == Work { rendition: before.wanted, reads_original: true }
+  }
+}
+
+spec fn is_decode(instruction: Instruction) -> Bool {
+  instruction is :render(render) and render.source is :original
+}
+
+// Each decode from `first_id` on serves a request whose turn had come.
+pub spec fn decodes_in_turn(first_id: JobId, sharer: Sharer) -> Bool {
+  every id, work in sharer.jobs.running {
+    if id >= first_id and work.reads_original {
+      any ticket: Ticket { had_its_turn(ticket, id, sharer.waiters.all) }
+    }
+  }
+}
+
+// The request waits for this job, and all that arrived before it wait for older ones.
+pub spec fn had_its_turn(ticket: Ticket, job: JobId, all: Map<Ticket, Waiter>) -> Bool {
+  waits_for(all, ticket, job) and every _, other in all {
+    if other.arrival < all[ticket].arrival { other.awaits is :job(id) and id < job }
+  }
 }
 
 spec fn follows_from(instruction: Instruction, id: JobId, work: Work, outcome: Outcome) -> Bool {
@@ -426,7 +648,7 @@ spec fn follows_from(instruction: Instruction, id: JobId, work: Work, outcome: O
   }
 }
 
-spec fn renders_the_new_jobs(
+pub spec fn renders_the_new_jobs(
   instructions: [Instruction],
   first_id: JobId,
   running: Map<JobId, Work>,
@@ -444,22 +666,160 @@ spec fn renders_the_new_jobs(
 
 // Starts decodes for the queued requests that arrived first, while there's room.
 fn Sharer.give_turns(edit self) -> List<Instruction> {
+  claim never panics except [out_of_ids, sorted.SortedMap.count_one_more]
+  claim terminates
+  claim wastes_no_room(self) and gave_turns(result, old self, self)
+  claim if wastes_no_room(old self) { result.is_empty() and identical(self, old self) }
+
   var instructions = List<Instruction>()
   while @has_room() and @waiters.first_in_queue() is some(first) {
-    job = @jobs.start(@decode_for(@waiters.all[first]), reads_original: true)
-    for ticket in @waiters.queued_for(job.rendition) { @waiters.move(ticket, :job(job.id)) }
+    decreases @waiters.queue_size()
+    invariant gave_turns(instructions, old self, self)
+    invariant if wastes_no_room(old self) { instructions.is_empty() and identical(self, old self) }
+
+    spec before = @waiters.all
+    spec was_running = @jobs.running
+    job = @give_turn(first)
+    prove every id, work in @jobs.running {
+      if old @jobs.next_id <= id and id != job.id and work.reads_original {
+        was_running.get(id) == work and any ticket: Ticket { had_its_turn(ticket, id, before) }
+      }
+    }
+
+    prove every ticket: Ticket, id: JobId {
+      if had_its_turn(ticket, id, before) { had_its_turn(ticket, id, @waiters.all) }
+    }
+
     instructions.push(:render(Render { job, source: :original }))
   }
 
   instructions
 }
 
+spec fn gave_turns(instructions: [Instruction], before: Sharer, after: Sharer) -> Bool {
+  first_id = before.jobs.next_id
+  after.limit == before.limit
+    and after.jobs.next_id >= first_id
+    and every id: JobId {
+      id >= first_id or after.jobs.running.get(id) == before.jobs.running.get(id)
+    }
+    and every ticket: Ticket {
+      after.waiters.all.has(ticket) == before.waiters.all.has(ticket)
+    }
+    and every ticket, waiter in before.waiters.all { goes_on(ticket, waiter, after) }
+    and every instruction in instructions { is_decode(instruction) }
+    and renders_the_new_jobs(instructions, first_id, after.jobs.running)
+    and decodes_in_turn(first_id, after)
+}
+
+// Starts a decode for the first in the queue. Every queued request that it can serve waits for it.
+fn Sharer.give_turn(edit self, first: Ticket) -> Job {
+  spec was_waiting = old @waiters.all
+  spec was_queued = (old @waiters).queue_size()
+
+  proved require not is_full(self), @waiters.all.has(first), is_queued(@waiters.all[first])
+  proved require every _, it in @waiters.all {
+    if is_queued(it) { @waiters.all[first].arrival <= it.arrival }
+  }
+
+  claim never panics except [out_of_ids, sorted.SortedMap.count_one_more]
+  claim result.id == old @jobs.next_id and @jobs.next_id == result.id + 1 and @limit == old @limit
+  claim adds_a_decode(result, old @jobs.running, @jobs.running)
+  claim every ticket: Ticket {
+    @waiters.all.get(ticket) == after_start(was_waiting.get(ticket), result)
+  }
+
+  claim had_its_turn(first, result.id, @waiters.all)
+  claim @waiters.queue_size() < was_queued
+
+  prove every _, it in was_waiting {
+    if it.awaits is :job(id) { id < @jobs.next_id }
+  }
+
+  job = @jobs.start(@decode_for(first), reads_original: true)
+  tickets = @waiters.queued_for(job.rendition)
+  for at, ticket in tickets {
+    invariant every other: Ticket {
+      @waiters.all.get(other) == was_waiting.get(other)
+        or @waiters.all.get(other) == after_start(was_waiting.get(other), job)
+    }
+
+    invariant every i in 0..at { waits_for(@waiters.all, tickets[i], job.id) }
+    invariant @waiters.queue_size()
+      <= was_queued - if waits_for(@waiters.all, first, job.id) { 1 } else { 0 }
+
+    @waiters.move(ticket, :job(job.id))
+  }
+
+  prove every ticket: Ticket {
+    @waiters.all.get(ticket) == after_start(was_waiting.get(ticket), job)
+  }
+
+  prove waits_for(@waiters.all, first, job.id)
+  proof a_turn_keeps_the_rules(old self, job, @jobs.running, @waiters.all)
+  job
+}
+
+spec fn adds_a_decode(job: Job, before: Map<JobId, Work>, after: Map<JobId, Work>) -> Bool {
+  after.get(job.id) == Work { rendition: job.rendition, reads_original: true }
+    and every id: JobId { id == job.id or after.get(id) == before.get(id) }
+}
+
+spec fn after_start(before: Waiter?, decode: Job) -> Waiter? {
+  waiter = try before
+  if is_queued_for(waiter, decode.rendition) {
+    Waiter { ..waiter, awaits: :job(decode.id) }
+  } else {
+    waiter
+  }
+}
+
 // Returns what to make from the original when a queued request gets its turn.
-fn Sharer.decode_for(self, waiter: Waiter) -> Rendition {
+fn Sharer.decode_for(self, ticket: Ticket) -> Rendition {
+  proved require @waiters.all.has(ticket), is_queued(@waiters.all[ticket])
+  claim is_queued_for(@waiters.all[ticket], result)
+
+  // **Rule 5.** No job is making that picture, and all who want it will share this one.
+  claim every _, work in @jobs.running { work.rendition != result }
+  claim every _, other in @waiters.all {
+    if other.wanted == result { is_queued_for(other, result) }
+  }
+
+  waiter = @waiters.all[ticket]
   if waiter.awaits is :own_decode { return waiter.wanted }
 
   // Only a derived job could be making the cover, since a decode of it would serve this request.
   shared = cover(@waiters.pictures_to_cover(waiter.wanted.photo))
+  prove suits(shared, waiter.wanted)
+  prove every _, work in @jobs.running {
+    if suits(work.rendition, shared) { suits(work.rendition, waiter.wanted) }
+  } by {
+    suits_in_turn(work.rendition, shared, waiter.wanted)
+  }
+
+  prove every _, work in @jobs.running { not feeds(work, shared) }
+  prove every _, work in @jobs.running {
+    if serves(work, shared) { work.rendition == shared }
+  } by {
+    unfold serves(work, shared)
+  }
+
+  prove every _, work in @jobs.running {
+    not feeds(work, waiter.wanted) and work.rendition != waiter.wanted
+  }
+
+  spec twin = Rendition { ..waiter.wanted, watermark: :unmarked }
+  prove every _, work in @jobs.running { not serves(work, twin) } by {
+    twin_serves_too(work, waiter.wanted)
+  }
+
+  prove every _, other in @waiters.all { is_queued(other) or other.wanted != twin }
+  prove every _, other in @waiters.all {
+    if other.awaits is :job(id) and other.wanted == shared {
+      @jobs.running.get(id)?.rendition == shared
+    }
+  }
+
   if @jobs.making(shared) is none { shared } else { waiter.wanted.twin() }
 }
 

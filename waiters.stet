@@ -5,7 +5,7 @@ import sorted { SortedMap }
 import ./backlog { Backlog }
 import ./jobs { JobId, out_of_ids }
 import ./multimap { MultiMap }
-import ./picture { Photo, Rendition }
+import ./picture { Photo, Rendition, suits }
 
 // Names a request. The server chooses both numbers: one for the connection, and one that tells
 // apart the requests that are waiting on it.
@@ -38,6 +38,46 @@ pub type Waiters {
   claim every visitor: u64, ticket: Ticket {
     @by_visitor.has(visitor, ticket) == (@all.has(ticket) and ticket.visitor == visitor)
   }
+  claim every ticket: Ticket, wanted: Rendition {
+    @for_any_decode.has(ticket, wanted) == wants(@all, ticket, wanted, :any_decode)
+  }
+  claim every ticket: Ticket, wanted: Rendition {
+    @for_own_decode.has(wanted, ticket) == wants(@all, ticket, wanted, :own_decode)
+  }
+
+  // No two requests arrived at once, and the queue has just those that have no job.
+  claim every _, waiter in @all { waiter.arrival < @next_arrival }
+  claim every a, first in @all {
+    every b, second in @all { a == b or first.arrival != second.arrival }
+  }
+  claim @queue.is_valid()
+  claim every ticket, waiter in @all {
+    if is_queued(waiter) { @queue.get(waiter.arrival) == ticket }
+  }
+  claim every entry in @queue.entries() {
+    @all.get(entry.value) is some(waiter) and is_queued(waiter) and waiter.arrival == entry.key
+  }
+  claim @queue.size == @all.values().count(waiter => is_queued(waiter))
+
+pub spec fn is_queued(waiter: Waiter) -> Bool { waiter.awaits is not :job(_) }
+
+pub spec fn wants(
+  all: Map<Ticket, Waiter>,
+  ticket: Ticket,
+  wanted: Rendition,
+  awaits: Wait,
+) -> Bool {
+  all.get(ticket) is some(waiter) and waiter.wanted == wanted and waiter.awaits == awaits
+}
+
+// The request is queued, and a decode of `made` would serve it.
+pub spec fn is_queued_for(waiter: Waiter, made: Rendition) -> Bool {
+  match waiter.awaits {
+    :job(_) => false
+    :any_decode => suits(made, waiter.wanted)
+    :own_decode => made == waiter.wanted
+  }
+}
 
 pub spec fn waits_for(all: Map<Ticket, Waiter>, ticket: Ticket, job: JobId) -> Bool {
   all.get(ticket) is some(waiter) and waiter.awaits == :job(job)
@@ -68,23 +108,60 @@ pub fn Waiters.of_visitor(self, visitor: u64) -> List<Ticket> {
   @by_visitor.members(visitor)
 }
 
-pub fn Waiters.queue_size(self) -> Int { @queue.size }
+pub fn Waiters.queue_size(self) -> Int {
+  claim result == @all.values().count(waiter => is_queued(waiter))
+  claim (result == 0) == every _, waiter in @all { not is_queued(waiter) }
+
+  @queue.size
+}
 
 // Returns the queued request that arrived first.
-pub fn Waiters.first_in_queue(self) -> Ticket? { @queue.first()?.value }
+pub fn Waiters.first_in_queue(self) -> Ticket? {
+  claim if result is some(first) { @all.has(first) and is_queued(@all[first]) }
+  claim every _, waiter in @all {
+    if is_queued(waiter) {
+      result is some(first) and @all[first].arrival <= waiter.arrival
+    }
+  }
+
+  @queue.first()?.value
+}
 
 // Returns whether this picture is queued as an enlargement or a retry.
 pub fn Waiters.need_own_decode(self, picture: Rendition) -> Bool {
+  claim result == any ticket: Ticket { wants(@all, ticket, picture, :own_decode) }
+
   @for_own_decode.has_key(picture)
 }
 
 // Returns the photo's queued pictures, except for enlargements and retries.
 pub fn Waiters.pictures_to_cover(self, photo: Photo) -> List<Rendition> {
+  claim every it in result {
+    it.photo == photo and any ticket: Ticket { wants(@all, ticket, it, :any_decode) }
+  }
+
+  claim every _, waiter in @all {
+    if waiter.awaits is :any_decode and waiter.wanted.photo == photo { result.has(waiter.wanted) }
+  }
+
+  prove every ticket, waiter in @all {
+    if waiter.awaits is :any_decode { @for_any_decode.has(ticket, waiter.wanted) }
+  }
+
   @for_any_decode.pictures_of(photo)
 }
 
 // Returns the queued requests that a decode of `made` can serve, in the order that they arrived.
 pub fn Waiters.queued_for(self, made: Rendition) -> List<Ticket> {
+  claim every ticket in result { @all.has(ticket) and is_queued_for(@all[ticket], made) }
+  claim every ticket, waiter in @all {
+    if is_queued_for(waiter, made) { result.has(ticket) }
+  }
+
+  prove every ticket, waiter in @all {
+    if waiter.awaits is :any_decode { @for_any_decode.has(ticket, waiter.wanted) }
+  }
+
   var tickets = @for_own_decode.members(made) + @for_any_decode.served_by(made)
   tickets.sort_by_int(ticket => @all[ticket].arrival)
   tickets
@@ -105,6 +182,10 @@ pub fn Waiters.add(edit self, ticket: Ticket, wanted: Rendition, awaits: Wait) {
 pub fn Waiters.move(edit self, ticket: Ticket, awaits: Wait) {
   proved require @all.has(ticket)
   claim @all.get(ticket) == Waiter { ..(old @all)[ticket], awaits }
+  claim if awaits is :job(_) {
+    @queue_size() == (old self).queue_size() - if is_queued((old @all)[ticket]) { 1 } else { 0 }
+  }
+
   claim every other: Ticket { other == ticket or @all.get(other) == (old @all).get(other) }
 
   waiter = @remove(ticket)
@@ -113,7 +194,10 @@ pub fn Waiters.move(edit self, ticket: Ticket, awaits: Wait) {
 
 fn Waiters.insert(edit self, ticket: Ticket, waiter: Waiter) {
   proved require not @all.has(ticket)
-  claim @all.get(ticket) == waiter
+  proved require waiter.arrival < @next_arrival,
+    every _, it in @all { it.arrival != waiter.arrival }
+  claim @all.get(ticket) == waiter and @next_arrival == old @next_arrival
+  claim @queue.size == old @queue.size + if is_queued(waiter) { 1 } else { 0 }
   claim every other: Ticket { other == ticket or @all.get(other) == (old @all).get(other) }
 
   @all[ticket] = waiter
@@ -129,6 +213,8 @@ fn Waiters.insert(edit self, ticket: Ticket, waiter: Waiter) {
 pub fn Waiters.remove(edit self, ticket: Ticket) -> Waiter {
   proved require @all.has(ticket)
   claim (old @all).get(ticket) == result and not @all.has(ticket)
+  claim @next_arrival == old @next_arrival
+  claim @queue.size == old @queue.size - if is_queued(result) { 1 } else { 0 }
   claim every other: Ticket { other == ticket or @all.get(other) == (old @all).get(other) }
 
   waiter = @all.swap_remove(ticket) else panic("only a waiting request is removed")
