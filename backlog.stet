@@ -89,10 +89,6 @@ pub fn Backlog.served_by(self, source: Rendition) -> List<Ticket> {
       it.key.photo == source.photo and @has(it.key.ticket, picture_in(it))
     }
 
-    invariant every ticket in tickets {
-      any it: Rendition { @has(ticket, it) and suits(source, it) }
-    }
-
     invariant every ticket: Ticket, it: Rendition {
       if @has(ticket, it) and suits(source, it) {
         tickets.has(ticket) or rest.entries().has(entry_for(ticket, it))

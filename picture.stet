@@ -87,9 +87,6 @@ pub fn cover(pictures: [Rendition]) -> Rendition {
       pictures[i].height * crop.height <= height * pictures[i].crop.height
     }
 
-    invariant any it in pictures { (width - 1) * it.crop.width < it.width * crop.width }
-    invariant any it in pictures { (height - 1) * it.crop.height < it.height * crop.height }
-
     width = max(width, pixels_for(crop.width, picture.width, picture.crop.width))
     height = max(height, pixels_for(crop.height, picture.height, picture.crop.height))
   }

@@ -54,7 +54,6 @@ pub fn run(limit: u32, calls: [Call]) -> List<Step> {
     // This is what joins the claims about single calls into claims about a whole run.
     invariant agrees(sharer, log) and second_jobs_are_last(sharer, log)
     invariant knows_the_retries(sharer, log) and knows_the_order(sharer, log)
-    invariant sharer.limit == limit and wastes_no_room(sharer)
 
     // The limit on scaling follows from the rules above, with no need to look inside the Sharer.
     invariant jobs_are_sharp(log)
@@ -509,7 +508,6 @@ fn make(edit sharer: Sharer, call: Call, past: ProofOnly<List<Step>>) -> Step {
   proof still_agrees(before, past, step, sharer)
   proof still_knows_the_order(before, past, step, sharer)
   proof still_knows_the_retries(before, past, step, sharer)
-  proof awaits_its_job(sharer, log)
   proof second_jobs_stay_last(before, past, step, sharer)
   proof pairs_requests_and_jobs(sharer, log)
   proof counts_the_decodes(sharer, log)

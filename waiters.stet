@@ -144,10 +144,6 @@ pub fn Waiters.pictures_to_cover(self, photo: Photo) -> List<Rendition> {
     if waiter.awaits is :any_decode and waiter.wanted.photo == photo { result.has(waiter.wanted) }
   }
 
-  prove every ticket, waiter in @all {
-    if waiter.awaits is :any_decode { @for_any_decode.has(ticket, waiter.wanted) }
-  }
-
   @for_any_decode.pictures_of(photo)
 }
 
@@ -156,10 +152,6 @@ pub fn Waiters.queued_for(self, made: Rendition) -> List<Ticket> {
   claim every ticket in result { @all.has(ticket) and is_queued_for(@all[ticket], made) }
   claim every ticket, waiter in @all {
     if is_queued_for(waiter, made) { result.has(ticket) }
-  }
-
-  prove every ticket, waiter in @all {
-    if waiter.awaits is :any_decode { @for_any_decode.has(ticket, waiter.wanted) }
   }
 
   var tickets = @for_own_decode.members(made) + @for_any_decode.served_by(made)

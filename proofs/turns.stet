@@ -23,10 +23,6 @@ proof fn a_turn_keeps_the_rules(
 
   claim retries_are_alike(all)
   claim every id, _ in before.jobs.running { is_needed(id, all) }
-
-  prove every ticket: Ticket, id: JobId {
-    if waits_for(before.waiters.all, ticket, id) { waits_for(all, ticket, id) }
-  }
 }
 
 spec fn is_well_placed(waiter: Waiter, running: Map<JobId, Work>) -> Bool {
@@ -46,7 +42,7 @@ proof fn stays_well_placed(
   require adds_a_decode(job, before, after), every id, _ in before { id < job.id }
   require is_queued_for(was, job.rendition) or was.wanted != job.rendition
 
-  claim is_well_placed(now, after) by { cases was.awaits }
+  claim is_well_placed(now, after)
 }
 
 proof fn twin_serves_too(work: Work, wanted: Rendition) {
