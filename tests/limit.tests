@@ -172,6 +172,15 @@ test "a request doesn't inherit the place of an identical one that has left" {
   expect sharer.finish(1, :rendered) == [busy_reply, decode(2, of_photo(2))]
 }
 
+test "a retry's decode comes last under a limit, and keeps its place among the replies with none" {
+  limit: u32 = each(0, 1, u32.max_value())
+  var sharer = Sharer.with_limit(limit)
+  expect sharer.request(visitor(1), marked(large)) == [decode(1, large)]
+  wait(edit sharer, visitor(2), large)
+  (retry, failure) = (decode(2, marked(large)), reply(visitor(2), :render_failed))
+  expect sharer.finish(1, :failed) == if limit == 0 { [retry, failure] } else { [failure, retry] }
+}
+
 // The limit is 1, and job 2 is decoding photo 2. Visitor 3's retry for `half` is queued.
 fn retrying() -> Sharer {
   var sharer = Sharer.with_limit(1)
