@@ -1,6 +1,6 @@
 # Image Rendition Work Sharer
 
-A library for a C image server. It joins identical requests for resized photographs, makes smaller pictures from a larger one that's already underway, and cancels work that nobody needs any more. The server keeps all pixels, threads and sockets: it reports what happens, and the library says what to do.
+A library for a C image server. It joins identical requests for resized photographs, makes smaller pictures from a larger one that's already underway, and cancels work that nobody needs any more. It can also limit how many originals are decoded at once, and share a decode among the requests that queue. The server keeps all pixels, threads and sockets: it reports what happens, and the library says what to do.
 
 ## Build it and run the demo
 
@@ -8,13 +8,17 @@ A library for a C image server. It joins identical requests for resized photogra
     cc -O2 -iquote dist/c hosts/c/demo.c hosts/c/server.c dist/c/librenditions.a -pthread -o dist/demo
     dist/demo
 
-Five visitors open a gallery, and two leave early:
+Five visitors open a gallery, and two leave early. Then one of them opens a viewer, on a server with a limit:
 
     Di gets 150x150, unmarked, from job 3
     Bo gets 150x150, unmarked, from job 3
     Bo gets 1500x1000, marked, from job 4
     Cy gets 600x400, marked, from job 5
     Jobs: 2 from originals, 3 derived, 1 canceled
+
+    Ann asks for 48 tiles with a limit of 4 decodes, and 44 are queued
+    Jobs: 5 from originals, 44 derived, 0 canceled
+    Ann gets 48 tiles
 
 [hosts/c/server.c](hosts/c/server.c) is a small caller to start from. `test/hosts.sh` runs the C tests.
 
@@ -74,13 +78,40 @@ A running job can serve a request in three ways:
 - It reads the original, and makes an unmarked picture that isn't enlarged and has the whole crop at enough resolution. That includes a job that went back to the original because its own source failed.
 - It's derived, and makes the unmarked twin of a marked request: the same photo, crop and size. Drawing the mark scales nothing.
 
-A request joins the job for its very picture, or else waits for the oldest one that can serve it, or else starts a job. A derived job is never a source for another size or crop, so **a picture is scaled at most twice** on its way from the original. [NOTES.md](NOTES.md) has the finer points.
+A request joins the job for its very picture, or else waits for the oldest one that can serve it, or else starts a job, if there's room. A derived job is never a source for another size or crop, so **a picture is scaled at most twice** on its way from the original. [NOTES.md](NOTES.md) has the finer points.
 
-A call takes about a microsecond for each request that it touches, with 500,000 waiting. A new request is also compared with each running source that reads the same original, so 10,000 tiles of one photo at once take 0.15 s in all, and 160,000 take a minute. So limit how many requests can wait.
+A call takes about a microsecond for each request that it touches, with 500,000 waiting. A new request is also compared with each running source that reads the same original, so with no limit on decodes, 10,000 tiles of one photo at once take 0.15 s in all, and 160,000 take a minute. So limit how many requests can wait.
+
+## Limiting the decodes
+A *decode* is a job that reads an original. To run at most four at once, create the sharer like this:
+
+```c
+renditions_Sharer_with_limit(4, &sharer);  // 0 means no limit, as with renditions_Sharer_new.
+```
+
+A request that needs a decode when there's no room is *queued*, and its call returns no instructions. It holds its ticket, and counts in both `waiting_requests` and `queued_requests`. Derived jobs and refusals never queue.
+
+Room comes when a decode ends or is canceled, so **`disconnect` can return renders too**. The queued request that arrived first gets its turn, and those decodes come last in the call's instructions, in the order of their turns.
+- An enlargement or a retry starts a decode of its very picture, mark included.
+- Any other request starts a *cover* for all that photo's queued requests, except enlargements and retries. A cover is unmarked, and has the smallest crop and size that serve them all.
+- If a derived job is already making the cover's very picture, the request starts a decode of its own picture, unmarked, instead.
+
+Every queued request that the new decode can serve then waits for it, and it's a source like any other. So with a limit of four, 40 photos in four sizes, smallest first, take 44 decodes in place of 160, and 48 tiles take 5.
+
+When a source fails, the requests that were chained onto it become *retries*, which queue by when they first arrived. Only a job for its very picture serves a retry. A new request for the same picture as a queued retry is one too.
+
+- **A canceled decode gives up its room before the server has stopped it.** Its replacement may start in the same call, so more originals than the limit can be open for a while. If the limit protects memory, have no more threads decoding than that, or hold the new render until the canceled one has stopped.
+- **A cover can be as large as the original,** even if only two small tiles were asked for. If it's too large for the server, report it as failed, and its requests become retries.
+
+With a limit of four, 500,000 queued requests are worked off in under 3 s, whether they're tiles of one photo, retries, all for different photos, or tiles or sizes behind retries of the same photo. Two cases cost more, since each turn goes through all of a photo's queued requests:
+- A derived job is making their cover. Until it ends, a turn takes about 10 ms with 500,000 queued.
+- They're behind retries of that photo, and their crops all differ in size. Each retry's turn takes about 3 ms with 250,000 behind it.
 
 ## What's proved
-Of any list of calls on a new sharer, going only by the calls and their instructions (`run` in [proved.stet](proved.stet)):
-- A request gets at most one reply, and none after its visitor disconnects. Until then it always waits for a running job, and it waits for at most two in all. So if the visitor stays, the end of the second brings the reply.
+Of any list of calls on a new sharer, with any limit or none, going only by the calls and their instructions (`run` in [proved.stet](proved.stet)):
+- A request gets at most one reply, and none after its visitor disconnects. Until then it always waits for a running job, or is queued if there's a limit. It waits for at most two jobs in all. So if the visitor stays, the end of the second brings the reply.
+- After each call, no more decodes are running than the limit, and nobody is queued unless that many are.
+- With a limit, nobody jumps the queue. Each decode that starts serves a request, and all the waiting requests that arrived before that one have older jobs.
 - A reply's picture, or its `render_failed`, comes from a job for exactly what was requested, including the watermark. Only a picture that can't exist is refused.
 - A picture is derived only from a job that has just rendered an unmarked picture of the same photo, with the whole crop and enough resolution across and down. That job read the original, unless only a mark is added to its picture.
 - A reply's picture has been scaled at most twice on its way from the original. Every render counts as a scaling, except one that takes all of another job's picture and keeps its size.
@@ -89,18 +120,22 @@ Of any list of calls on a new sharer, going only by the calls and their instruct
 - No two running jobs make the same picture, and no job's id is used twice.
 
 Of each call, whatever came before it ([renditions.stet](renditions.stet)):
-- Identical requests wait for the same job: the one for their very picture, or else the oldest that can serve them.
-- A new request starts no job if a running one can serve it. Otherwise it starts one, for its unmarked twin unless it's an enlargement. A chained picture goes back to the original only if its source fails.
+- Identical requests wait for the same job: the one for their very picture, or else the oldest that can serve them. Or they're all queued, and no running job could serve them.
+- A new request starts no job if a running one can serve it. Otherwise, if there's room, it starts one, for its unmarked twin unless it's an enlargement.
+- A chained picture goes back to the original only if its source fails, and then only a job for its very picture serves it.
 - A disconnect cancels each job once.
 - A picture that can't exist is refused at once, with the right reason. `request` fails only if its ticket is still waiting, and then changes nothing.
-- The call ends, and doesn't panic unless 2^63 job ids run out, or it's aborted as described below.
+- The call ends, and doesn't panic unless there have been 2^63 jobs or requests, a sorted index of the queue reaches 2^48 entries, or it's aborted as described below.
 
-The proofs stop at the instructions. The server has to follow them, draw the marks, report every job's end, and make one call at a time. A job stops counting as running once it's canceled, so until the server has stopped it, a later request may have the same picture rendered beside it.
+Of a cover ([picture.stet](picture.stet)): each picture that it's given can be made from it, and it has the smallest crop, width and height that will do. Which pictures it's given is only tested.
+
+The proofs take the claims of Stet's own libraries as given, and stop at the instructions. The server has to follow them, draw the marks, report every job's end, and make one call at a time. A job stops counting as running once it's canceled, so until the server has stopped it, a later request may have the same picture rendered beside it.
 
 ## What's checked at run time
 Passing a `kind` or an outcome that doesn't exist aborts the process, as does running out of memory. So does a sandbox that refuses `getentropy`, which the library first calls when about nine requests are waiting.
 
 ## What's only tested
-- The C interface and the toy server. Visitors and workers run on several threads, once with every job succeeding and once with a quarter of them failing. Each reply's pixels are checked against the original, and each error against the job that failed. A canceled job stops before its next row.
-- The counts from `running_jobs` and `waiting_requests`. Random traffic is compared with a slow model, which checks those and every instruction, on photos from a few pixels to 2^32 - 1 a side.
+- The C interface and the toy server. Visitors and workers run on several threads, with limits of 0, 1 and 2, once with every job succeeding and once with a quarter of them failing. Each reply's pixels are checked against the original, and each error against the job that failed. A canceled job stops before its next row.
+- Which picture a turn decodes, beyond that it serves the first in the queue, and that those decodes come last in a call, in order.
+- The counts from `running_jobs`, `waiting_requests` and `queued_requests`. Random traffic is compared with a slow model, which checks those and every instruction, with and without a limit, on photos from a few pixels to 2^32 - 1 a side.
 - The speed, and only loosely: the library's large crowds have to finish within two minutes, and each of the toy server's within 15 s.

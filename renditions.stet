@@ -223,6 +223,7 @@ export fn Sharer.request(edit self, ticket: Ticket, wanted: Rendition) -> List<I
     return []
   }
 
+  // A new decode needs room, and never goes ahead of the queue.
   if not @has_room() or @queued_requests() > 0 {
     prove every _, work in was_running { not serves(work, wanted) }
     prove every _, other in @waiters.all {
@@ -362,7 +363,7 @@ export fn Sharer.finish(edit self, job: JobId, outcome: Outcome) -> List<Instruc
     replies_to(ticket, result) == if is_due(ticket, job, old self) { 1 } else { 0 }
   }
 
-  // **Rule 2.** Those requests are over, and the chained ones now wait for jobs of their own.
+  // **Rule 2.** Those requests are over, and the chained ones wait or queue for jobs of their own.
   claim every ticket: Ticket {
     if is_due(ticket, job, old self) {
       not @waiters.all.has(ticket)
