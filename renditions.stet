@@ -28,6 +28,7 @@ pub type Answer =
   | picture(JobId)  // Send the result of this job, which has just finished.
   | render_failed
   | refused(Flaw)
+  | withdrawn  // The server has withdrawn this request.
 
 pub data Reply { ticket: Ticket, answer: Answer }
 
@@ -325,13 +326,20 @@ fn Sharer.drop_visitor(edit self, visitor: u64) -> List<Instruction> {
     invariant every _, waiter in @waiters.all { has_first_choice(waiter, @jobs.running) }
     invariant every id, _ in @jobs.running { is_needed(id, @waiters.all) }
 
-    if @waiters.remove(ticket).awaits is :job(job) and not @waiters.need(job) {
-      @jobs.remove(job)
-      instructions.push(:cancel(job))
-    }
+    if @drop_request(ticket) is some(job) { instructions.push(:cancel(job)) }
   }
 
   instructions
+}
+
+// Forgets a request, and its job too if no other request waits for that. Returns the job to cancel.
+fn Sharer.drop_request(edit self, ticket: Ticket) -> JobId? {
+  proved require @waiters.all.has(ticket)
+
+  :job(job) = @waiters.remove(ticket).awaits else return none
+  if @waiters.need(job) { return none }
+  @jobs.remove(job)
+  job
 }
 
 spec fn cancels_the_difference(
@@ -344,6 +352,17 @@ spec fn cancels_the_difference(
     and every id: JobId {
       after.get(id) == if instructions.has(:cancel(id)) { none } else { before.get(id) }
     }
+}
+
+// Withdraws one request, and leaves its visitor connected. Its job is canceled unless another
+// request waits for that. A ticket that isn't waiting is ignored, since its reply may be on its
+// way.
+export fn Sharer.withdraw(edit self, ticket: Ticket) -> List<Instruction> {
+  if not @waiters.all.has(ticket) { return [] }
+
+  var instructions: List<Instruction> = [:reply(Reply { ticket, answer: :withdrawn })]
+  if @drop_request(ticket) is some(job) { instructions.push(:cancel(job)) }
+  instructions + @give_turns()
 }
 
 // Reports that a job has ended. A job that isn't running is ignored, so it's safe to report one

@@ -6,31 +6,31 @@ import ../renditions { Cutout, Instruction, Outcome, Render, Sharer }
 import ../samples { cropped, decode, derive, heron, marked, reply, whole }
 import ../waiters { Ticket }
 
-const large = whole(3000, 2000)
-const half = whole(1500, 1000)
-const preview = whole(600, 400)
-const small = whole(300, 200)
+pub const large = whole(3000, 2000)
+pub const half = whole(1500, 1000)
+pub const preview = whole(600, 400)
+pub const small = whole(300, 200)
 const zoomed = cropped(0, 0, 100, 100, 200, 200)
 
-fn visitor(number: u64, request: u64 = 1) -> Ticket { Ticket { visitor: number, request } }
+pub fn visitor(number: u64, request: u64 = 1) -> Ticket { Ticket { visitor: number, request } }
 
-fn of_photo(id: u64, picture: Rendition = preview) -> Rendition {
+pub fn of_photo(id: u64, picture: Rendition = preview) -> Rendition {
   Rendition { ..picture, photo: Photo { ..heron, id } }
 }
 
 // Makes a request that starts nothing.
-fn wait(edit sharer: Sharer, ticket: Ticket, wanted: Rendition) {
+pub fn wait(edit sharer: Sharer, ticket: Ticket, wanted: Rendition) {
   expect sharer.request(ticket, wanted) == []
 }
 
 // The limit is 1, and job 1 is decoding photo 9 for visitor 9.
-fn busy() -> Sharer {
+pub fn busy() -> Sharer {
   var sharer = Sharer.with_limit(1)
   expect sharer.request(visitor(9), of_photo(9)) == [decode(1, of_photo(9))]
   sharer
 }
 
-const busy_reply = reply(visitor(9), :picture(1))
+pub const busy_reply = reply(visitor(9), :picture(1))
 
 test "a photo's queued requests share a cover, and derived jobs need no room" {
   var sharer = busy()
@@ -182,7 +182,7 @@ test "a retry's decode comes last under a limit, and keeps its place among the r
 }
 
 // The limit is 1, and job 2 is decoding photo 2. Visitor 3's retry for `half` is queued.
-fn retrying() -> Sharer {
+pub fn retrying() -> Sharer {
   var sharer = Sharer.with_limit(1)
   expect sharer.request(visitor(1), large) == [decode(1, large)]
   wait(edit sharer, visitor(2), of_photo(2))
