@@ -21,7 +21,14 @@ type Model {
 }
 
 // What the queue seldom does, so that a test can check that random traffic gets there.
-type Rarity = unasked_cover | cover_is_derived | retry_despite_a_source | retry_serves_another
+type Rarity =
+  | unasked_cover
+  | cover_is_derived
+  | retry_despite_a_source
+  | retry_serves_another
+  | withdrawal_makes_room
+  | withdrawal_from_a_shared_job
+  | withdrawal_of_a_followed_retry
 
 // An instruction without a new job's id, which the spec leaves open, and without its region, which
 // is rounded and so is compared by itself.
@@ -137,6 +144,25 @@ fn Model.request(edit self, ticket: Ticket, wanted: Rendition) -> List<Expected>
 
 fn Model.disconnect(edit self, visitor: u64) -> List<Expected> {
   @pending.retain(it => it.ticket.visitor != visitor)
+  @cancel_unneeded_jobs()
+}
+
+fn Model.withdraw(edit self, ticket: Ticket) -> List<Expected> {
+  gone = @pending.remove(@pending.find_where(it => it.ticket == ticket) else return [])
+  cancels = @cancel_unneeded_jobs()
+  if @has_room() and not @queue().is_empty() { @rarities.push(:withdrawal_makes_room) }
+  if gone.awaits is not none and cancels.is_empty() {
+    @rarities.push(:withdrawal_from_a_shared_job)
+  }
+
+  if @queue().any(it => it.is_retry and it.wanted == gone.wanted) {
+    @rarities.push(:withdrawal_of_a_followed_retry)
+  }
+
+  [Expected.reply(ticket, :withdrawn)] + cancels
+}
+
+fn Model.cancel_unneeded_jobs(edit self) -> List<Expected> {
   unneeded = @running.filter(job => not @pending.any(it => it.awaits == job.rendition))
   @running.retain(job => not unneeded.has(job))
   unneeded.map(job => Expected.cancel(job.id))
@@ -253,13 +279,13 @@ fn times_scaled(id: JobId, history: [Instruction]) -> Int {
 }
 
 // Expects the same instructions for each call, and nobody waiting at the end. Returns the model.
-fn run_traffic(seed: u64, kind: Gallery, limit: u32) -> Model {
+fn run_traffic(seed: u64, kind: Gallery, limit: u32, withdraws: Bool = false) -> Model {
   var rng = random.new(seed), sharer = Sharer.with_limit(limit), model = Model { limit }
   gallery = kind.pictures(edit rng)
 
   for _ in 0..150 {
     ticket = Ticket { visitor: u64(rng.below(5)), request: u64(rng.below(6)) }
-    match rng.below(10) {
+    match rng.below(if withdraws { 12 } else { 10 }) {
       0 => model.compare(sharer.disconnect(ticket.visitor), model.disconnect(ticket.visitor))
       1 | 2 | 3 => {
         // Some of these jobs have already ended, or were never started.
@@ -267,6 +293,14 @@ fn run_traffic(seed: u64, kind: Gallery, limit: u32) -> Model {
         id = ids[rng.below(ids.size)]
         outcome: Outcome = if rng.below(4) == 0 { :failed } else { :rendered }
         model.compare(sharer.finish(id, outcome), model.finish(id, outcome))
+      }
+      10 | 11 => {
+        // The last of these may not be waiting.
+        tickets = model.pending.map(it => it.ticket) + [ticket]
+        chosen = tickets[rng.below(tickets.size)]
+        instructions = sharer.withdraw(chosen)
+        expect instructions.is_empty() or instructions[0] is :reply(_)
+        model.compare(instructions, model.withdraw(chosen))
       }
       else => {
         wanted = gallery[rng.below(gallery.size)]
@@ -299,11 +333,11 @@ fn run_traffic(seed: u64, kind: Gallery, limit: u32) -> Model {
 }
 
 test "a Sharer agrees with the model, and ends with nobody waiting" (seed: u64) {
-  _ = run_traffic(seed, each(Gallery.all), each(0, 1, 3))
+  _ = run_traffic(seed, each(Gallery.all), each(0, 1, 3), withdraws: each(false, true))
 }
 
 test "no picture that's sent has been scaled more than twice" (seed: u64) {
-  history = run_traffic(seed, each(Gallery.all), each(0, 2)).history
+  history = run_traffic(seed, each(Gallery.all), each(0, 2), withdraws: each(false, true)).history
   for instruction in history {
     if instruction is :reply(Reply { answer: :picture(id), .. }) {
       expect times_scaled(id, history) <= 2
@@ -342,5 +376,6 @@ test "varied traffic has every kind of empty picture, and derives from huge and 
 
 test "traffic under a limit reaches the queue's rare cases" {
   models = List.filled_by(200, seed => run_traffic(u64(seed), :tiled, 1))
+    + List.filled_by(50, seed => run_traffic(u64(seed), :tiled, 1, withdraws: true))
   for rarity in Rarity.all { expect models.any(it => it.rarities.has(rarity)) }
 }
