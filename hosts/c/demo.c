@@ -1,4 +1,5 @@
-// Shows the toy server sharing work, first with no limit on decodes and then with one.
+// Shows the toy server sharing work, first with no limit on decodes and then with one,
+// and last a visitor who withdraws requests.
 #include <stdio.h>
 #include "server.h"
 
@@ -73,7 +74,31 @@ static void view_tiles(uint32_t limit) {
   printf("Ann gets %d tiles\n", tiles_sent);
 }
 
+static int photos_sent, photos_withdrawn;
+
+static void count_photo(const renditions_Reply *reply, const Picture *picture) {
+  if (picture) photos_sent++;
+  if (reply->answer.kind == renditions_Answer_withdrawn) photos_withdrawn++;
+}
+
+// The newest is withdrawn first, or each canceled decode would start another that isn't wanted.
+static void scroll_to_the_end(uint32_t limit) {
+  enum { PHOTOS = 240, ON_SCREEN = 12 };
+  Server server;
+  server_open(&server, limit, count_photo);
+  for (uint64_t n = 0; n < PHOTOS; n++) {
+    renditions_Rendition thumbnail = {{n, 6000, 4000}, {0, 0, 6000, 4000}, 150, 100, unmarked};
+    server_request(&server, (renditions_Ticket){BO, n}, thumbnail);
+  }
+  for (int n = PHOTOS - ON_SCREEN - 1; n >= 0; n--) server_withdraw(&server, (renditions_Ticket){BO, n});
+
+  printf("\nBo asks for %d photos with a limit of %u decodes, and withdraws %d\n", PHOTOS, limit, photos_withdrawn);
+  work_and_close(&server);
+  printf("Bo gets %d photos\n", photos_sent);
+}
+
 int main(void) {
   open_a_gallery();
   view_tiles(4);
+  scroll_to_the_end(4);
 }

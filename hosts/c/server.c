@@ -143,6 +143,12 @@ void server_disconnect(Server *server, uint64_t visitor) {
   pthread_mutex_unlock(&server->lock);
 }
 
+void server_withdraw(Server *server, renditions_Ticket ticket) {
+  pthread_mutex_lock(&server->lock);
+  carry_out(server, renditions_Sharer_withdraw(&server->sharer, &ticket), NULL);
+  pthread_mutex_unlock(&server->lock);
+}
+
 bool server_work(Server *server) {
   pthread_mutex_lock(&server->lock);
   Task *task = TAILQ_FIRST(&server->queue);

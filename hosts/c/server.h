@@ -19,7 +19,7 @@ typedef struct {
 
 typedef struct Task Task;
 
-// Sends a reply. `picture` is NULL for an error. It's called with the server's lock held.
+// Sends a reply. `picture` is NULL for an error or a withdrawal. The server's lock is held.
 typedef void Send(const renditions_Reply *reply, const Picture *picture);
 
 typedef struct {
@@ -40,6 +40,9 @@ void server_close(Server *server);
 // Returns false if the ticket is already waiting for a reply.
 bool server_request(Server *server, renditions_Ticket ticket, renditions_Rendition wanted);
 void server_disconnect(Server *server, uint64_t visitor);
+
+// Answers the ticket as withdrawn, or does nothing if it isn't waiting.
+void server_withdraw(Server *server, renditions_Ticket ticket);
 
 // Runs the next job, and returns false if there's none. Any number of threads may call this.
 bool server_work(Server *server);

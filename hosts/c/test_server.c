@@ -39,6 +39,18 @@ static bool fail_some_jobs(const renditions_Render *render) {
   return latest.has_failed;
 }
 
+// A withdrawal's reply is sent by the thread that makes it, before its call returns.
+static _Thread_local Request *withdrawing;
+static atomic_int withdrawn_replies;
+
+// Whether or not this crosses with another reply, the request ends up with just one.
+static void withdraw(uint64_t visitor, uint64_t number) {
+  withdrawing = &requests[visitor][number];
+  server_withdraw(&server, (renditions_Ticket){visitor, number});
+  EXPECT(withdrawing->replies == 1);
+  withdrawing = NULL;
+}
+
 static bool same_watermark(renditions_Watermark a, renditions_Watermark b) {
   return a.kind == b.kind && (a.kind == renditions_Watermark_unmarked || a.mark == b.mark);
 }
@@ -54,6 +66,12 @@ static void check_reply(const renditions_Reply *reply, const Picture *picture) {
   Request *request = &requests[reply->ticket.visitor][reply->ticket.request];
   const renditions_Rendition *wanted = &request->wanted;
   EXPECT(!request->was_abandoned && ++request->replies == 1);
+  if (withdrawing) {
+    EXPECT(request == withdrawing && reply->answer.kind == renditions_Answer_withdrawn && !picture);
+    withdrawn_replies++;
+    return;
+  }
+
   EXPECT(same_rendition(&latest.job.rendition, wanted));
   if (latest.has_failed) {
     EXPECT(reply->answer.kind == renditions_Answer_render_failed && !picture);
@@ -86,7 +104,8 @@ static renditions_Rendition random_rendition(unsigned *seed) {
   return wanted;
 }
 
-// Asks for 10 pictures at a time, and then either waits for them or leaves and comes back.
+// Asks for 10 pictures at a time, may withdraw some, and then either waits for the rest or leaves
+// and comes back.
 static void *visit(void *argument) {
   uint64_t visitor = (uintptr_t)argument;
   unsigned seed = visitor;
@@ -96,6 +115,8 @@ static void *visit(void *argument) {
       mine[i].wanted = random_rendition(&seed);
       EXPECT(server_request(&server, (renditions_Ticket){visitor, i}, mine[i].wanted));
     }
+
+    for (int left = rand_r(&seed) % 4; left > 0; left--) withdraw(visitor, first + rand_r(&seed) % 10);
 
     bool leaves = rand_r(&seed) % 3 == 0;
     if (leaves) server_disconnect(&server, visitor);
@@ -116,7 +137,7 @@ static void open_checked_server(uint32_t limit, int64_t one_failure_in) {
   memset(requests, 0, sizeof requests);
   visitors_are_done = false;
   fail_every = one_failure_in;
-  failed_decodes = failed_derivations = error_replies = 0;
+  failed_decodes = failed_derivations = error_replies = withdrawn_replies = 0;
   server_open(&server, limit, check_reply);
   server.should_fail = fail_some_jobs;
 }
@@ -132,7 +153,7 @@ static void test_visitors_and_workers_at_once(uint32_t limit, int64_t one_failur
 
   EXPECT(renditions_Sharer_waiting_requests(&server.sharer) == 0);
   EXPECT(renditions_Sharer_running_jobs(&server.sharer) == 0 && TAILQ_EMPTY(&server.queue) && !server.tasks);
-  EXPECT(server.derived > 0 && server.canceled > 0);
+  EXPECT(server.derived > 0 && server.canceled > 0 && withdrawn_replies > 0);
   if (one_failure_in) EXPECT(failed_decodes > 0 && failed_derivations > 0 && error_replies > 0);
   server_close(&server);
 }
@@ -187,7 +208,7 @@ static void test_a_canceled_job_stops_partway(void) {
   server_close(&server);
 }
 
-// Here each visitor has one request at a time, and comes and goes while jobs are being drawn.
+// Here each visitor has one request at a time, and asks, withdraws or leaves while jobs are drawn.
 static struct {
   unsigned seed;
   int asked[VISITORS];
@@ -215,7 +236,9 @@ static bool may_be_needed(const renditions_Rendition *made) {
 static void come_or_go(void) {
   int visitor = rand_r(&traffic.seed) % VISITORS;
   Request *request = waiting_request(visitor);
-  if (request) {
+  if (request && rand_r(&traffic.seed) % 2) {
+    withdraw(visitor, traffic.asked[visitor] - 1);
+  } else if (request) {
     server_disconnect(&server, visitor);
     request->was_abandoned = true;
   } else if (traffic.asked[visitor] < REQUESTS) {
@@ -243,7 +266,7 @@ static void test_no_row_is_drawn_for_nobody(uint32_t limit, int64_t one_failure_
   while (server_work(&server)) {}
 
   for (int visitor = 0; visitor < VISITORS; visitor++) EXPECT(!waiting_request(visitor));
-  EXPECT(traffic.abandoned_decodes > 0 && traffic.abandoned_derivations > 0);
+  EXPECT(traffic.abandoned_decodes > 0 && traffic.abandoned_derivations > 0 && withdrawn_replies > 0);
   server_close(&server);
 }
 
