@@ -110,6 +110,41 @@ static void tiles_behind_sizes(void) { mix(small_size, odd_tile); }
 static void sizes_behind_tiles(void) { mix(even_tile, large_size); }
 static void sizes_behind_sizes(void) { mix(small_size, large_size); }
 
+static void withdraw(uint64_t visitor, uint64_t number) {
+  count(renditions_Sharer_withdraw(&sharer, &(renditions_Ticket){visitor, number}));
+}
+
+static renditions_Rendition nth_photo(int n) { return square(n, whole, 100); }
+static renditions_Rendition one_tile(int n) { (void)n; return tile(0); }
+
+// One visitor's requests all queue behind another's, and are withdrawn in no order.
+static void withdraw_from_the_queue(renditions_Rendition (*wanted)(int)) {
+  for (int i = 0; i < LIMIT; i++) request(0, i, nth_photo(CROWD + i));
+  for (int i = 0; i < CROWD; i++) request(1, i, wanted(i));
+  EXPECT(renditions_Sharer_queued_requests(&sharer) == CROWD);
+  for (int i = 0; i < CROWD; i++) withdraw(1, scattered(i));
+}
+
+static void withdrawn_photos(void) { withdraw_from_the_queue(nth_photo); }
+static void withdrawn_tiles(void) { withdraw_from_the_queue(tile); }
+static void withdrawn_copies(void) { withdraw_from_the_queue(one_tile); }
+
+// Taken oldest first, each withdrawal cancels a decode and starts the next.
+static void withdrawn_in_turn(void) {
+  for (int i = 0; i < CROWD; i++) request(1, i, nth_photo(i));
+  for (int i = 0; i < CROWD; i++) withdraw(1, i);
+}
+
+static void withdrawn_retries(void) {
+  queued_retries();
+  for (int i = CROWD - 1; i > 0; i--) withdraw(1, i);
+}
+
+static void withdrawn_from_one_source(void) {
+  one_source();
+  for (int i = 0; i < CROWD; i++) withdraw(1, i);
+}
+
 static void run(const char *name, uint32_t limit, void (*arrive)(void), long want_renders, long want_cancels, long want_replies) {
   clock_t start = clock();
   renders = cancels = replies = 0;
@@ -138,4 +173,10 @@ int main(void) {
   run("250,000 tiles queue behind as many retried sizes", LIMIT, tiles_behind_sizes, CROWD + 2, 0, CROWD + 1);
   run("250,000 sizes queue behind as many retried tiles", LIMIT, sizes_behind_tiles, CROWD + 1, 0, CROWD + 1);
   run("250,000 sizes queue behind as many retried sizes", LIMIT, sizes_behind_sizes, CROWD + 1, 0, CROWD + 1);
+  run("500,000 queued photos are withdrawn", LIMIT, withdrawn_photos, LIMIT, 0, CROWD + LIMIT);
+  run("500,000 queued tiles are withdrawn", LIMIT, withdrawn_tiles, LIMIT, 0, CROWD + LIMIT);
+  run("500,000 queued requests for one picture are withdrawn", LIMIT, withdrawn_copies, LIMIT, 0, CROWD + LIMIT);
+  run("500,000 photos are withdrawn as their turns come", LIMIT, withdrawn_in_turn, CROWD, CROWD, CROWD);
+  run("500,000 retries are withdrawn", LIMIT, withdrawn_retries, 1 + LIMIT, LIMIT, CROWD);
+  run("500,000 sizes are withdrawn from one source", 0, withdrawn_from_one_source, 1, 1, CROWD);
 }
