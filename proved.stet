@@ -9,12 +9,16 @@ import ./picture {
   suits,
 }
 import ./renditions {
-  Answer, Cutout, Instruction, Outcome, Render, Sharer, decodes_in_turn, goes_on, has_moved_on,
-  renders_the_new_jobs, had_its_turn, replies_to, wastes_no_room,
+  Cutout, Instruction, Outcome, Render, Reply, Sharer, decodes_in_turn, goes_on, has_moved_on,
+  is_withdrawal, renders_the_new_jobs, had_its_turn, replies_to, wastes_no_room,
 }
 import ./waiters { Ticket, Waiter, waits_for }
 
-pub type Call = request(Ticket, Rendition) | disconnect(u64) | finish(JobId, Outcome)
+pub type Call =
+  | request(Ticket, Rendition)
+  | disconnect(u64)
+  | withdraw(Ticket)
+  | finish(JobId, Outcome)
 
 pub data Step { call: Call, instructions: List<Instruction> }
 
@@ -22,16 +26,20 @@ pub data Step { call: Call, instructions: List<Instruction> }
 pub fn run(limit: u32, calls: [Call]) -> List<Step> {
   claim result.size == calls.size and every n, step in result { step.call == calls[n] }
 
-  // **Rules 2 and 4.** A request gets at most one reply, none once its visitor has left, and no
-  // picture but its own.
+  // **Rules 2, 4 and 10.** A request gets at most one reply, none once its visitor has left, and no
+  // picture but its own. It's told that it's withdrawn only if it was.
   claim every n, step in result { replies_rightly(result[..n], step) }
+
+  // **Rules 10 and 11.** A withdrawal is answered at once, or does nothing if no reply is owed.
+  claim every n, step in result { withdraws_rightly(result[..n], step) }
 
   // **Rules 2 and 3.** Until its reply, a request waits for a running job or is queued, and it
   // outlasts at most one job. So the end of its second brings the reply, whoever comes and goes.
   claim every n in 0..=result.size { nobody_is_stranded(result[..n], limit) }
 
   // **Rules 1, 3 and 7.** A source is a suitable job that has just rendered, from the original
-  // unless only a mark is added. A job is canceled only when all who waited for it have left.
+  // unless only a mark is added. A job is canceled only when all who waited for it have left or
+  // withdrawn.
   claim every n, step in result { directs_rightly(result[..n], step) }
 
   // **Rules 5 and 6.** Each running job has a request waiting for it, and no two make one picture.
@@ -117,18 +125,27 @@ spec fn replies_rightly(past: [Step], step: Step) -> Bool {
     and every instruction in step.instructions {
       if instruction is :reply(reply) {
         owed_on(step.call, reply.ticket, owed(past, reply.ticket)) is some(wanted)
-          and is_right_answer(reply.answer, wanted, past, step.call)
+          and is_right_answer(reply, wanted, past, step.call)
       }
     }
 }
 
-// Unless it's a refusal, an answer says how a job for exactly that picture has just ended.
-spec fn is_right_answer(answer: Answer, wanted: Rendition, past: [Step], call: Call) -> Bool {
+// Unless it's a refusal or a withdrawal, an answer says how a job for exactly that picture has just
+// ended.
+spec fn is_right_answer(reply: Reply, wanted: Rendition, past: [Step], call: Call) -> Bool {
+  answer = reply.answer
+  if call == :withdraw(reply.ticket) { return answer is :withdrawn }
   if not is_possible(wanted) { return answer is :refused(_) }
 
   :finish(id, outcome) = call else return false
   is_running(past, Job { id, rendition: wanted })
     and answer == if outcome is :rendered { :picture(id) } else { :render_failed }
+}
+
+spec fn withdraws_rightly(past: [Step], step: Step) -> Bool {
+  :withdraw(ticket) = step.call else return true
+  if owed(past, ticket) is none { return step.instructions.is_empty() }
+  is_withdrawal(step.instructions, ticket)
 }
 
 spec fn nobody_is_stranded(log: [Step], limit: u32) -> Bool {
@@ -205,10 +222,12 @@ spec fn has_right_source(render: Render, past: [Step], call: Call) -> Bool {
 }
 
 spec fn is_abandoned(id: JobId, past: [Step], call: Call) -> Bool {
-  :disconnect(visitor) = call else return false
-  any rendition: Rendition { is_running(past, Job { id, rendition }) }
+  call is :disconnect(_) | :withdraw(_)
+    and any rendition: Rendition { is_running(past, Job { id, rendition }) }
     and every ticket: Ticket, job: Job {
-      if job.id == id and awaits(past, ticket, job) { ticket.visitor == visitor }
+      if job.id == id and awaits(past, ticket, job) {
+        call == :disconnect(ticket.visitor) or call == :withdraw(ticket)
+      }
     }
 }
 
@@ -495,6 +514,7 @@ fn make(edit sharer: Sharer, call: Call, past: ProofOnly<List<Step>>) -> Step {
   claim agrees(sharer, past + [result])
   claim second_jobs_are_last(sharer, past + [result])
   claim replies_rightly(past, result)
+  claim withdraws_rightly(past, result)
   claim nobody_is_stranded(past + [result], sharer.limit)
   claim directs_rightly(past, result)
   claim nothing_is_wasted(past + [result])
@@ -523,6 +543,7 @@ fn dispatch(edit sharer: Sharer, call: Call, past: ProofOnly<List<Step>>) -> Ste
   claim changes_the_waits(old sharer, call, sharer)
   claim sharer.limit == 0 or decodes_in_turn(old sharer.jobs.next_id, sharer)
   claim replies_rightly(past, result)
+  claim withdraws_rightly(past, result)
   claim directs_rightly(past, result)
 
   prove every id, work in sharer.jobs.running {
@@ -542,6 +563,7 @@ fn dispatch(edit sharer: Sharer, call: Call, past: ProofOnly<List<Step>>) -> Ste
   instructions = match call {
     :request(ticket, wanted) => sharer.request(ticket, wanted) catch :ticket_in_use { [] }
     :disconnect(visitor) => sharer.disconnect(visitor)
+    :withdraw(ticket) => sharer.withdraw(ticket)
     :finish(job, outcome) => sharer.finish(job, outcome)
   }
 

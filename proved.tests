@@ -11,9 +11,12 @@ test "a run logs each call with its instructions, and goes on after a ticket is 
     :finish(2, :rendered),
     ask,
     :disconnect(ann.visitor),
+    ask,
+    :withdraw(ann),
+    :withdraw(ann),
   ])
 
-  expect log.map(step => step.instructions.size) == [1, 0, 1, 1, 1, 1]
+  expect log.map(step => step.instructions.size) == [1, 0, 1, 1, 1, 1, 1, 2, 0]
   expect log[3].instructions is [:reply(reply)] and reply.answer == :picture(2)
   expect log[5].instructions == [:cancel(3)]
 }

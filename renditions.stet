@@ -335,11 +335,26 @@ fn Sharer.drop_visitor(edit self, visitor: u64) -> List<Instruction> {
 // Forgets a request, and its job too if no other request waits for that. Returns the job to cancel.
 fn Sharer.drop_request(edit self, ticket: Ticket) -> JobId? {
   proved require @waiters.all.has(ticket)
+  claim never panics
+  claim every other: Ticket {
+    @waiters.all.get(other) == if other == ticket { none } else { (old @waiters.all).get(other) }
+  }
+
+  claim every id: JobId { (result == id) == waits_alone(ticket, id, old @waiters.all) }
+  claim every id: JobId {
+    @jobs.running.get(id) == if result == id { none } else { (old @jobs.running).get(id) }
+  }
+
+  claim @jobs.next_id == old @jobs.next_id and @limit == old @limit
 
   :job(job) = @waiters.remove(ticket).awaits else return none
   if @waiters.need(job) { return none }
   @jobs.remove(job)
   job
+}
+
+spec fn waits_alone(ticket: Ticket, job: JobId, all: Map<Ticket, Waiter>) -> Bool {
+  every other: Ticket { waits_for(all, other, job) == (other == ticket) }
 }
 
 spec fn cancels_the_difference(
@@ -355,14 +370,62 @@ spec fn cancels_the_difference(
 }
 
 // Withdraws one request, and leaves its visitor connected. Its job is canceled unless another
-// request waits for that. A ticket that isn't waiting is ignored, since its reply may be on its
-// way.
+// request waits for that. A withdrawal can cross with a reply, so a free ticket is ignored.
 export fn Sharer.withdraw(edit self, ticket: Ticket) -> List<Instruction> {
+  spec was_waiting = old @waiters.all
+  spec was_running = old @jobs.running
+
+  claim never panics except [out_of_ids, sorted.SortedMap.count_one_more]
+  claim terminates
+
+  // **Rule 11.** A ticket that isn't waiting changes nothing.
+  claim if not was_waiting.has(ticket) { result.is_empty() and identical(self, old self) }
+
+  // **Rules 2 and 10.** This request is answered and over, and every other goes on.
+  claim if was_waiting.has(ticket) { is_withdrawal(result, ticket) }
+  claim every other: Ticket {
+    replies_to(other, result) == if other == ticket and was_waiting.has(ticket) { 1 } else { 0 }
+  }
+
+  claim every other: Ticket {
+    if other != ticket and was_waiting.get(other) is some(waiter) {
+      goes_on(other, waiter, self)
+    } else {
+      not @waiters.all.has(other)
+    }
+  }
+
+  // **Rules 3 and 6.** Its job is canceled just when no other request waits for it.
+  claim every id: JobId {
+    result.has(:cancel(id)) == waits_alone(ticket, id, was_waiting)
+  }
+
+  claim every id: JobId {
+    id >= old @jobs.next_id
+      or @jobs.running.get(id) == if result.has(:cancel(id)) { none } else { was_running.get(id) }
+  }
+
+  // **Rule 9.** Decodes start only for the queue, in turn.
+  claim if @limit == 0 {
+    every instruction in result { instruction is not :render(_) }
+  }
+
+  claim renders_the_new_jobs(result, old @jobs.next_id, @jobs.running)
+  claim decodes_in_turn(old @jobs.next_id, self) and @jobs.next_id >= old @jobs.next_id
+
   if not @waiters.all.has(ticket) { return [] }
 
   var instructions: List<Instruction> = [:reply(Reply { ticket, answer: :withdrawn })]
   if @drop_request(ticket) is some(job) { instructions.push(:cancel(job)) }
   instructions + @give_turns()
+}
+
+// The reply comes first, then a cancel if there is one, and then any decodes.
+pub spec fn is_withdrawal(instructions: [Instruction], ticket: Ticket) -> Bool {
+  instructions.first() == :reply(Reply { ticket, answer: :withdrawn })
+    and every i in 1..instructions.size {
+      is_decode(instructions[i]) or (i == 1 and instructions[i] is :cancel(_))
+    }
 }
 
 // Reports that a job has ended. A job that isn't running is ignored, so it's safe to report one
