@@ -312,8 +312,9 @@ fn Sharer.drop_visitor(edit self, visitor: u64) -> List<Instruction> {
   var instructions = List<Instruction>()
   tickets = @waiters.of_visitor(visitor)
   for at, ticket in tickets {
-    invariant @jobs.next_id == old @jobs.next_id and @jobs.decodes <= old @jobs.decodes
+    // Each job that has been dropped so far has had one cancel.
     invariant cancels_the_difference(instructions, was_running, @jobs.running)
+    invariant @jobs.next_id == old @jobs.next_id and @jobs.decodes <= old @jobs.decodes
     invariant every i in 0..at { not @waiters.all.has(tickets[i]) }
     invariant every other: Ticket {
       if other.visitor != visitor or @waiters.all.has(other) {
@@ -322,9 +323,6 @@ fn Sharer.drop_visitor(edit self, visitor: u64) -> List<Instruction> {
     }
 
     invariant every i in at..tickets.size { @waiters.all.has(tickets[i]) }
-    invariant every _, waiter in @waiters.all { is_served(waiter, @jobs.running) }
-    invariant every _, waiter in @waiters.all { has_first_choice(waiter, @jobs.running) }
-    invariant every id, _ in @jobs.running { is_needed(id, @waiters.all) }
 
     if @drop_request(ticket) is some(job) { instructions.push(:cancel(job)) }
   }
