@@ -8,7 +8,7 @@ A library for a C image server. It joins identical requests for resized photogra
     cc -O2 -iquote dist/c hosts/c/demo.c hosts/c/server.c dist/c/librenditions.a -pthread -o dist/demo
     dist/demo
 
-Five visitors open a gallery, and two leave early. Then one of them opens a viewer, on a server with a limit:
+Five visitors open a gallery, and two leave early. Then, on a server with a limit, one of them opens a viewer and another scrolls to the end of a long page:
 
     Di gets 150x150, unmarked, from job 3
     Bo gets 150x150, unmarked, from job 3
@@ -19,6 +19,10 @@ Five visitors open a gallery, and two leave early. Then one of them opens a view
     Ann asks for 48 tiles with a limit of 4 decodes, and 44 are queued
     Jobs: 5 from originals, 44 derived, 0 canceled
     Ann gets 48 tiles
+
+    Bo asks for 240 photos with a limit of 4 decodes, and withdraws 228
+    Jobs: 16 from originals, 0 derived, 4 canceled
+    Bo gets 12 photos
 
 [hosts/c/server.c](hosts/c/server.c) is a small caller to start from. `test/hosts.sh` runs the C tests.
 
@@ -56,6 +60,7 @@ int main(void) {
 | When | Call `renditions_Sharer_…` |
 |-|-|
 | A request arrives | `request(&sharer, &ticket, &wanted)`. It fails only if that ticket is still waiting. |
+| A visitor gives up on one request | `withdraw(&sharer, &ticket)`. A ticket that isn't waiting is ignored. |
 | A connection closes | `disconnect(&sharer, visitor)`. The visitor's number can then be used again. |
 | A job ends | `finish(&sharer, job, outcome)`. One that was canceled or already reported is ignored. |
 
@@ -65,7 +70,7 @@ Each returns a list of instructions:
 |-|-|
 | `render` | Scales the source to the size of `job.rendition`, draws that rendition's watermark if it has one, and calls `finish`, even if it failed. The source is the original's crop, or a `region` of a finished job's picture, whose edges may fall partway through a pixel. |
 | `cancel` | Stops that job, and throws away whatever it makes. |
-| `reply` | Answers that ticket with the finished job's picture, `render_failed`, or `refused` for an empty picture or a crop that's outside the photo. |
+| `reply` | Answers that ticket with the finished job's picture, `render_failed`, `withdrawn`, or `refused` for an empty picture or a crop that's outside the photo. |
 
 - **Render what the instruction says,** which may not be what was requested. A marked picture starts as an unmarked job that others can share, and a second job draws the mark. So send a picture only on a `reply`.
 - **A job's pixels are only named by its own `finish` call.** Free them once those replies and renders are done with them. The library is no cache, so look in your own first.
@@ -91,7 +96,7 @@ renditions_Sharer_with_limit(4, &sharer);  // 0 means no limit, as with renditio
 
 A request that needs a decode when there's no room is *queued*, and its call returns no instructions. It holds its ticket, and counts in both `waiting_requests` and `queued_requests`. Derived jobs and refusals never queue.
 
-Room comes when a decode ends or is canceled, so **`disconnect` can return renders too**. The queued request that arrived first gets its turn, and those decodes come last in the call's instructions, in the order of their turns.
+Room comes when a decode ends or is canceled, so **`disconnect` and `withdraw` can return renders too**. The queued request that arrived first gets its turn, and those decodes come last in the call's instructions, in the order of their turns.
 - An enlargement or a retry starts a decode of its very picture, mark included.
 - Any other request starts a *cover* for all that photo's queued requests, except enlargements and retries. A cover is unmarked, and has the smallest crop and size that serve them all.
 - If a derived job is already making the cover's very picture, the request starts a decode of its own picture, unmarked, instead.
@@ -107,16 +112,34 @@ With a limit of four, 500,000 queued requests are worked off in under 3 s, wheth
 - A derived job is making their cover. Until it ends, a turn takes about 10 ms with 500,000 queued.
 - They're behind retries of that photo, and their crops all differ in size. Each retry's turn takes about 3 ms with 250,000 behind it.
 
+## Withdrawing a request
+When a picture scrolls out of sight, withdraw its request. The visitor stays connected, and its other requests go on. It works with or without a limit.
+
+```c
+renditions_InstructionList next = renditions_Sharer_withdraw(&sharer, &ticket);
+```
+
+The instructions come in this order:
+1. The request's reply, with the answer `withdrawn`. The ticket is then free, and a request that uses it again is a new arrival.
+2. A cancel for the decode or derived job that it was waiting for, **unless another request still waits for that job**, even one of the same visitor's. A queued request just leaves the queue, and a later cover takes no account of it.
+3. Any decodes that there's now room for, in turn.
+
+- **A withdrawal can cross with a reply.** If the ticket isn't waiting, the call returns nothing, and that's no error. But if the ticket has been used again, it's the new request that's withdrawn.
+- **To withdraw several at once, start with the newest.** Otherwise each canceled decode may give its room to a request that's about to be withdrawn too.
+
+Withdrawing 500,000 queued requests one by one takes under 2 s, even if they're all one visitor's.
+
 ## What's proved
 Of any list of calls on a new sharer, with any limit or none, going only by the calls and their instructions (`run` in [proved.stet](proved.stet)):
-- A request gets at most one reply, and none after its visitor disconnects. Until then it always waits for a running job, or is queued if there's a limit. It waits for at most two jobs in all. So if the visitor stays, the end of the second brings the reply.
+- A request gets at most one reply, and none after its visitor disconnects. Until then it always waits for a running job, or is queued if there's a limit. It waits for at most two jobs in all. So unless it's withdrawn or its visitor leaves, the end of the second brings the reply.
+- Withdrawing a waiting request gives it the answer `withdrawn` at once, and that's its only reply. No other request gets that answer. The reply comes first, then at most one cancel, and then only decodes.
 - After each call, no more decodes are running than the limit, and nobody is queued unless that many are.
 - With a limit, nobody jumps the queue. Each decode that starts serves a request, and all the waiting requests that arrived before that one have older jobs.
 - A reply's picture, or its `render_failed`, comes from a job for exactly what was requested, including the watermark. Only a picture that can't exist is refused.
 - A picture is derived only from a job that has just rendered an unmarked picture of the same photo, with the whole crop and enough resolution across and down. That job read the original, unless only a mark is added to its picture.
 - A reply's picture has been scaled at most twice on its way from the original. Every render counts as a scaling, except one that takes all of another job's picture and keeps its size.
 - A derived picture's `region` lies inside its source. Each edge is within a 100,000th of a pixel of the crop's, and is exact if it falls between two pixels.
-- A job is canceled only while it's running, and only when the last visitor who waited for it leaves. No job runs on with nobody waiting for it.
+- A job is canceled only while it's running, and only when the last request that waited for it is withdrawn, or its visitor leaves. No job runs on with nobody waiting for it.
 - No two running jobs make the same picture, and no job's id is used twice.
 
 Of each call, whatever came before it ([renditions.stet](renditions.stet)):
@@ -124,10 +147,11 @@ Of each call, whatever came before it ([renditions.stet](renditions.stet)):
 - A new request starts no job if a running one can serve it. Otherwise, if there's room, it starts one, for its unmarked twin unless it's an enlargement.
 - A chained picture goes back to the original only if its source fails, and then only a job for its very picture serves it.
 - A disconnect cancels each job once.
+- A withdrawal cancels the request's job just when no other request waits for it. Withdrawing a ticket that isn't waiting returns nothing and changes nothing.
 - A picture that can't exist is refused at once, with the right reason. `request` fails only if its ticket is still waiting, and then changes nothing.
 - The call ends, and doesn't panic unless there have been 2^63 jobs or requests, a sorted index of the queue reaches 2^48 entries, or it's aborted as described below.
 
-Of a cover ([picture.stet](picture.stet)): each picture that it's given can be made from it, and it has the smallest crop, width and height that will do. Which pictures it's given is only tested.
+Of a cover ([picture.stet](picture.stet)): each picture that it's given can be made from it, and it has the smallest crop, width and height that will do. Which pictures it's given is only tested, including that a withdrawn request's is left out.
 
 The proofs take the claims of Stet's own libraries as given, and stop at the instructions. The server has to follow them, draw the marks, report every job's end, and make one call at a time. A job stops counting as running once it's canceled, so until the server has stopped it, a later request may have the same picture rendered beside it.
 
@@ -135,7 +159,7 @@ The proofs take the claims of Stet's own libraries as given, and stop at the ins
 Passing a `kind` or an outcome that doesn't exist aborts the process, as does running out of memory. So does a sandbox that refuses `getentropy`, which the library first calls when about nine requests are waiting.
 
 ## What's only tested
-- The C interface and the toy server. Visitors and workers run on several threads, with limits of 0, 1 and 2, once with every job succeeding and once with a quarter of them failing. Each reply's pixels are checked against the original, and each error against the job that failed. A canceled job stops before its next row.
-- Which picture a turn decodes, beyond that it serves the first in the queue, and that those decodes come last in a call, in order.
-- The counts from `running_jobs`, `waiting_requests` and `queued_requests`. Random traffic is compared with a slow model, which checks those and every instruction, with and without a limit, on photos from a few pixels to 2^32 - 1 a side.
+- The C interface and the toy server. Visitors, who ask, withdraw and leave, and workers run on several threads, with limits of 0, 1 and 2, once with every job succeeding and once with a quarter of them failing. Each reply's pixels are checked against the original, and each error against the job that failed. A canceled job stops before its next row.
+- Which picture a turn decodes, beyond that it serves the first in the queue, and that those decodes come in order, and last in a `finish` or a `disconnect`.
+- The counts from `running_jobs`, `waiting_requests` and `queued_requests`. Random traffic is compared with a slow model, which checks those and every instruction, with and without a limit and withdrawals, on photos from a few pixels to 2^32 - 1 a side.
 - The speed, and only loosely: the library's large crowds have to finish within two minutes, and each of the toy server's within 15 s.
