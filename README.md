@@ -130,30 +130,30 @@ The instructions come in this order:
 Withdrawing 500,000 queued requests one by one takes under 2 s, even if they're all one visitor's.
 
 ## What's proved
-Of any list of calls on a new sharer, with any limit or none, going only by the calls and their instructions (`run` in [proved.stet](proved.stet)):
-- A request gets at most one reply, and none after its visitor disconnects. Until then it always waits for a running job, or is queued if there's a limit. It waits for at most two jobs in all. So unless it's withdrawn or its visitor leaves, the end of the second brings the reply.
+These hold for the instructions that the server gets, whatever calls it makes, with any limit or none (`run` in [proved.stet](proved.stet)):
+- A request gets at most one reply, and none after its visitor disconnects. Until then it always waits for a running job, or is queued if there's a limit. It waits for at most two jobs in all. So unless its visitor leaves, it has its reply by the time the second job ends.
 - Withdrawing a waiting request gives it the answer `withdrawn` at once, and that's its only reply. No other request gets that answer. The reply comes first, then at most one cancel, and then only decodes.
 - After each call, no more decodes are running than the limit, and nobody is queued unless that many are.
-- With a limit, nobody jumps the queue. Each decode that starts serves a request, and all the waiting requests that arrived before that one have older jobs.
+- With a limit, nobody jumps the queue: a decode starts for a request only when all those that arrived before it have a job. A later request can still be answered first, by sharing a job.
 - A reply's picture, or its `render_failed`, comes from a job for exactly what was requested, including the watermark. Only a picture that can't exist is refused.
-- A picture is derived only from a job that has just rendered an unmarked picture of the same photo, with the whole crop and enough resolution across and down. That job read the original, unless only a mark is added to its picture.
+- A picture is derived only from a job that has just rendered an unmarked picture of the same photo, with the whole crop and enough resolution across and down. That source was made from the original, unless the new job only draws a mark on it.
 - A reply's picture has been scaled at most twice on its way from the original. Every render counts as a scaling, except one that takes all of another job's picture and keeps its size.
-- A derived picture's `region` lies inside its source. Each edge is within a 100,000th of a pixel of the crop's, and is exact if it falls between two pixels.
-- A job is canceled only while it's running, and only when the last request that waited for it is withdrawn, or its visitor leaves. No job runs on with nobody waiting for it.
+- A derived picture's `region` lies inside its source. Each edge is within a 100,000th of a pixel of where the crop's edge lies in the source, and is exact if that's a whole number.
+- A job is canceled only while it's running, and only when every request that waited for it has been withdrawn or disconnected. No job runs on with nobody waiting for it.
 - No two running jobs make the same picture, and no job's id is used twice.
 
-Of each call, whatever came before it ([renditions.stet](renditions.stet)):
-- Identical requests wait for the same job: the one for their very picture, or else the oldest that can serve them. Or they're all queued, and no running job could serve them.
+These hold for each call, whatever came before it ([renditions.stet](renditions.stet)):
+- Identical requests wait for the same job: the one for their very picture, or else the oldest that can serve them. Or they're all queued, and no running job can serve them. Only a job for its very picture can serve a retry.
 - A new request starts no job if a running one can serve it. Otherwise, if there's room, it starts one, for its unmarked twin unless it's an enlargement.
-- A chained picture goes back to the original only if its source fails, and then only a job for its very picture serves it.
+- A request that waits for a source goes back to the original only if that source fails.
 - A disconnect cancels each job once.
 - A withdrawal cancels the request's job just when no other request waits for it. Withdrawing a ticket that isn't waiting returns nothing and changes nothing.
 - A picture that can't exist is refused at once, with the right reason. `request` fails only if its ticket is still waiting, and then changes nothing.
 - The call ends, and doesn't panic unless there have been 2^63 jobs or requests, a sorted index of the queue reaches 2^48 entries, or it's aborted as described below.
 
-Of a cover ([picture.stet](picture.stet)): each picture that it's given can be made from it, and it has the smallest crop, width and height that will do. Which pictures it's given is only tested, including that a withdrawn request's is left out.
+A cover has the smallest crop, width and height from which all its pictures can be made ([picture.stet](picture.stet)). Choosing those pictures from the queue is only tested, including that a withdrawn request is left out.
 
-The proofs take the claims of Stet's own libraries as given, and stop at the instructions. The server has to follow them, draw the marks, report every job's end, and make one call at a time. A job stops counting as running once it's canceled, so until the server has stopped it, a later request may have the same picture rendered beside it.
+The proofs take the claims of Stet's own libraries as given, and stop at the instructions. The server has to follow them, draw the marks, report every job's end, and make one call at a time. **A job stops counting as running once it's canceled.** So until the server has stopped it, more decodes than the limit may be underway, and the same picture may be rendered twice at once.
 
 ## What's checked at run time
 Passing a `kind` or an outcome that doesn't exist aborts the process, as does running out of memory. So does a sandbox that refuses `getentropy`, which the library first calls when about nine requests are waiting.
