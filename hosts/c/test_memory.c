@@ -55,9 +55,54 @@ static void test_crowds_disconnect(long photos) {
   close_under_30_mb("crowds share a picture and disconnect");
 }
 
+// What all of a crowd's requests have in common, and how most of them end.
+enum { SAME_VISITOR = 1, SAME_PHOTO = 2, SAME_CROP = 4, ENLARGED = 8, LIKENESSES = 16 };
+typedef enum { WITHDRAWN, DISCONNECTED, JOB_ENDED, FATES } Fate;
+
+// Whatever has come and gone, each request that has waited at once accounts for 2 KB at most.
+static void test_memory_follows_the_most_waiting(uint32_t limit, int likeness, Fate fate, long crowds) {
+  enum { MOST = 1000, BYTES_EACH = 2048 };
+  unsigned seed = likeness * FATES + fate;
+  long heap_before = heap_in_use();
+  if (limit) open_busy_sharer();
+  else open_sharer(0);
+
+  for (long crowd = 1; crowd <= crowds; crowd++) {
+    struct { uint64_t visitor; int64_t job; } members[MOST];
+    int size = MOST / 2 + rand_r(&seed) % (MOST / 2), kept = 1 + rand_r(&seed) % 3;
+    for (int i = 0; i < size; i++) {
+      renditions_Crop crop = {likeness & SAME_CROP ? 0 : i, 0, 256, 256};
+      uint32_t side = likeness & ENLARGED ? 512 : 128;
+      int64_t last_job = tally.last_job;
+      members[i].visitor = crowd * MOST + (likeness & SAME_VISITOR ? 0 : i);
+      request(members[i].visitor, i, cropped(photo(crowd * MOST + (likeness & SAME_PHOTO ? 0 : i)), crop, side, side));
+      members[i].job = tally.last_job > last_job ? tally.last_job : 0;
+    }
+
+    // 7,919 is a prime, so its multiples reach each member once.
+    int first = rand_r(&seed) % size, step = (int[]){1, size - 1, 7919}[rand_r(&seed) % 3];
+    for (int n = 0; n < size - kept; n++) {
+      int i = (first + n * step) % size;
+      if (fate == DISCONNECTED && !(likeness & SAME_VISITOR)) disconnect(members[i].visitor);
+      if (fate == JOB_ENDED) (rand_r(&seed) % 2 ? render : fail)(members[i].job);
+      withdraw(members[i].visitor, i);  // This ends it if nothing else has.
+    }
+  }
+
+  EXPECT(heap_in_use() - heap_before <= BYTES_EACH * tally.most_waiting);
+  renditions_drop_Sharer(&sharer);
+}
+
 int main(int argc, char **argv) {
   EXPECT(argc == 2);
   long crowds = atol(argv[1]);
+  for (int likeness = 0; likeness < LIKENESSES; likeness++) {
+    for (Fate fate = 0; fate < FATES; fate++) {
+      test_memory_follows_the_most_waiting(0, likeness, fate, crowds);
+      test_memory_follows_the_most_waiting(LIMIT, likeness, fate, crowds);
+    }
+  }
+
   test_pages_are_withdrawn(crowds, 12);
   test_pages_are_withdrawn(2 * crowds, 1);
   test_pages_are_rendered(crowds);
