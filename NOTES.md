@@ -1,12 +1,12 @@
 # Notes
 
 ## Open questions about the spec
-- **Should a withdrawal cancel a job that other requests still wait for?** The ticket's second step cancels the request's job, and makes no exception. Decided: no, it's canceled only if no other request waits for it, as with a disconnect. Otherwise the others would get no reply, or would have to start again whenever anyone scrolled, against rules 2 and 3. That goes for the same visitor's other requests too. The cost is that a withdrawal frees no room while its decode is shared.
+None.
 
 ## Rules that must always hold
 1. My picture is only derived from a source that has my whole crop, at enough resolution.
 2. While I stay connected, each of my requests gets exactly one reply, after at most two jobs. Time in the queue isn't one of them. Once I've left, I get none.
-3. Another visitor's leaving never cancels work that I'm waiting for. Nor does the withdrawal of another request.
+3. Another visitor's leaving never cancels work that I'm waiting for. Nor does the withdrawal of another request, even one of my own.
 4. I get the very picture that I asked for. If it needs a watermark, it's never an unmarked one.
 5. Among jobs that haven't been canceled, no two render the same picture at once, and no original is decoded for a new request that one of them could serve. A job could serve a request only in the three ways that README.md lists, and a retry only by making its very picture. A new request for the same picture as a queued retry is a retry too.
 6. Work that nobody needs any more is stopped at once.
@@ -15,6 +15,7 @@
 9. Nobody jumps the queue: each decode that starts while requests are queued serves the one that arrived first.
 10. Once I've withdrawn a waiting request, *withdrawn* is its only reply. No other request gets that answer.
 11. Withdrawing a ticket that isn't waiting changes nothing.
+12. The sharer's memory is in proportion to the most requests that have waited at once, whatever has come and gone.
 
 ## Other rules
 - Two photos are the same only if their id, width and height all match.

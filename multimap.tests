@@ -22,3 +22,17 @@ test "a MultiMap agrees with a list of pairs" (steps: List<Step>) {
     }
   }
 }
+
+test "a set that shrinks keeps its members, in the order of one that doesn't" {
+  var map = MultiMap<Int, Int>.new(), plain = Set<Int>()
+  for member in 0..100 {
+    map.add(1, member)
+    plain.add(member)
+  }
+
+  for n in 0..100 {
+    map.remove(1, n * 37 % 100)
+    plain.swap_remove(n * 37 % 100)
+    expect map.members(1) == plain.keys()
+  }
+}
