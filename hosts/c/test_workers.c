@@ -1,0 +1,137 @@
+// Checks which job the toy server's workers begin, and when.
+#include <semaphore.h>
+#include <stdatomic.h>
+#include <unistd.h>
+#include "expect.h"
+#include "server.h"
+
+static Server server;
+static atomic_int pictures, withdrawals;
+
+static void count_reply(const renditions_Reply *reply, const Picture *picture) {
+  if (picture) pictures++;
+  if (reply->answer.kind == renditions_Answer_withdrawn) withdrawals++;
+}
+
+static void open_server(uint32_t limit, bool (*on_begin)(const renditions_Render *)) {
+  pictures = withdrawals = 0;
+  server_open(&server, limit, count_reply);
+  server.should_fail = on_begin;
+}
+
+static renditions_Rendition whole(uint64_t photo, uint32_t width, uint32_t height) {
+  return (renditions_Rendition){{photo, 6000, 4000}, {0, 0, 6000, 4000}, width, height, {.kind = renditions_Watermark_unmarked}};
+}
+
+static void request(uint64_t visitor, uint64_t number, renditions_Rendition wanted) {
+  EXPECT(server_request(&server, (renditions_Ticket){visitor, number}, wanted));
+}
+
+static bool is_decode(const renditions_Render *render) { return render->source.kind == renditions_Source_original; }
+
+// A worker that runs one job, and is held at the start of it, where a cancel can't stop it.
+typedef struct {
+  pthread_t thread;
+  sem_t has_looked, may_go_on;
+  bool has_job, fails;
+  renditions_Render render;
+} Worker;
+
+static _Thread_local Worker *this_worker;
+
+static bool hold_worker(const renditions_Render *render) {
+  this_worker->has_job = true;
+  this_worker->render = *render;
+  sem_post(&this_worker->has_looked);
+  sem_wait(&this_worker->may_go_on);
+  return this_worker->fails;
+}
+
+static void *work_once(void *worker) {
+  this_worker = worker;
+  if (!server_work(&server)) sem_post(&this_worker->has_looked);
+  return NULL;
+}
+
+static void end(Worker *worker) {
+  sem_post(&worker->may_go_on);
+  pthread_join(worker->thread, NULL);
+  worker->has_job = false;
+}
+
+// Returns the id of the job that the worker begins, or 0 if there's none for it.
+static int64_t begin(Worker *worker) {
+  *worker = (Worker){0};
+  sem_init(&worker->has_looked, 0, 0);
+  sem_init(&worker->may_go_on, 0, 0);
+  EXPECT(pthread_create(&worker->thread, NULL, work_once, worker) == 0);
+  sem_wait(&worker->has_looked);
+  if (!worker->has_job) end(worker);
+  return worker->render.job.id;
+}
+
+static void test_a_decode_waits_for_a_canceled_one_to_stop(bool is_withdrawn_too) {
+  Worker first, second;
+  open_server(1, hold_worker);
+  request(1, 1, whole(1, 600, 400));
+  EXPECT(begin(&first) == 1);
+  request(2, 1, whole(2, 600, 400));
+  server_withdraw(&server, (renditions_Ticket){1, 1});
+  EXPECT(server.canceled == 1 && server.decoded == 2);
+  EXPECT(begin(&second) == 0);
+
+  if (is_withdrawn_too) server_withdraw(&server, (renditions_Ticket){2, 1});
+  end(&first);
+  EXPECT(begin(&second) == (is_withdrawn_too ? 0 : 2));
+  if (second.has_job) end(&second);
+  EXPECT(pictures == !is_withdrawn_too && withdrawals == 1 + is_withdrawn_too);
+  server_close(&server);
+}
+
+enum { LIMIT = 4, PHOTOS = 240 };
+
+static atomic_int open_originals;
+static atomic_bool is_done;
+
+static bool open_slowly(const renditions_Render *render) {
+  EXPECT(is_decode(render) && ++open_originals <= LIMIT);
+  usleep(300000);
+  open_originals--;
+  return false;
+}
+
+static void *work_until_done(void *unused) {
+  while (!is_done) if (!server_work(&server)) usleep(1000);
+  return unused;
+}
+
+// On a slow machine, a picture could be sent before it's withdrawn. So none is drawn until then.
+static atomic_int scrolled_past;
+
+static void wait_for_the_scroll(const renditions_Render *render) {
+  while (render->job.rendition.photo.id >= (uint64_t)scrolled_past && scrolled_past < PHOTOS - 12) usleep(1000);
+}
+
+static void test_scrolling_keeps_to_the_limit(void) {
+  pthread_t workers[32];
+  open_server(LIMIT, open_slowly);
+  server.before_row = wait_for_the_scroll;
+  for (int i = 0; i < 32; i++) EXPECT(pthread_create(&workers[i], NULL, work_until_done, NULL) == 0);
+  for (int i = 0; i < PHOTOS; i++) request(1, i, whole(i, 600, 400));
+  for (; scrolled_past < PHOTOS - 12; scrolled_past++) {
+    usleep(8000);
+    server_withdraw(&server, (renditions_Ticket){1, scrolled_past});
+  }
+
+  while (pictures + withdrawals < PHOTOS) usleep(1000);
+  is_done = true;
+  for (int i = 0; i < 32; i++) pthread_join(workers[i], NULL);
+  EXPECT(withdrawals == 228 && pictures == 12);
+  server_close(&server);
+}
+
+int main(void) {
+  test_scrolling_keeps_to_the_limit();
+  test_a_decode_waits_for_a_canceled_one_to_stop(false);
+  test_a_decode_waits_for_a_canceled_one_to_stop(true);
+}
