@@ -1,6 +1,7 @@
 // Checks which job the toy server's workers begin, and when.
 #include <semaphore.h>
 #include <stdatomic.h>
+#include <string.h>
 #include <unistd.h>
 #include "expect.h"
 #include "server.h"
@@ -130,7 +131,97 @@ static void test_scrolling_keeps_to_the_limit(void) {
   server_close(&server);
 }
 
+enum { WORKERS = 6, VISITORS = 3, REQUESTS = 8 };
+
+// A second sharer gets the same calls as the server's, and so says which jobs are waiting to begin.
+static struct {
+  renditions_Sharer sharer;
+  renditions_Render jobs[VISITORS * REQUESTS];  // These are in the order that they were given.
+  int size;
+} model;
+
+static void forget_job(int64_t id) {
+  int kept = 0;
+  for (int i = 0; i < model.size; i++) {
+    if (model.jobs[i].job.id != id) model.jobs[kept++] = model.jobs[i];
+  }
+  model.size = kept;
+}
+
+static void follow(renditions_InstructionList list) {
+  for (size_t i = 0; i < list.size; i++) {
+    if (list.data[i].kind == renditions_Instruction_render) model.jobs[model.size++] = list.data[i].render;
+    if (list.data[i].kind == renditions_Instruction_cancel) forget_job(list.data[i].cancel);
+  }
+  renditions_drop_InstructionList(&list);
+}
+
+// Returns whether a free worker may begin this job. 0 stands for none.
+static bool may_begin(int64_t id, bool has_room) {
+  for (int i = 0; i < model.size; i++) {
+    if (is_decode(&model.jobs[i]) && !has_room) continue;
+    if (id == 0 || id == model.jobs[i].job.id) return id != 0;
+  }
+  return id == 0;
+}
+
+static void end_and_follow(Worker *worker, bool fails) {
+  worker->fails = fails;
+  end(worker);
+  follow(renditions_Sharer_finish(&model.sharer, worker->render.job.id,
+                                  fails ? renditions_Outcome_failed : renditions_Outcome_rendered));
+}
+
+// Visitors ask, withdraw and leave, while workers begin and end their jobs in any order.
+static void test_workers_begin_the_right_jobs(uint32_t limit) {
+  Worker workers[WORKERS] = {0};
+  unsigned seed = limit;
+  int times_held_back = 0, derived_despite_that = 0;
+  memset(&model, 0, sizeof model);
+  renditions_Sharer_with_limit(limit, &model.sharer);
+  open_server(limit, hold_worker);
+
+  for (int step = 0; step < 20000; step++) {
+    renditions_Ticket ticket = {rand_r(&seed) % VISITORS, rand_r(&seed) % REQUESTS};
+    Worker *worker = &workers[rand_r(&seed) % WORKERS];
+    int choice = rand_r(&seed) % 20;
+    if (choice == 0) {
+      server_disconnect(&server, ticket.visitor);
+      follow(renditions_Sharer_disconnect(&model.sharer, ticket.visitor));
+    } else if (choice < 5) {
+      server_withdraw(&server, ticket);
+      follow(renditions_Sharer_withdraw(&model.sharer, &ticket));
+    } else if (choice < 13) {
+      uint32_t size = 1 + rand_r(&seed) % 4;
+      renditions_Rendition wanted = whole(rand_r(&seed) % 6, 3 * size, 2 * size);
+      if (rand_r(&seed) % 2) wanted.watermark = (renditions_Watermark){renditions_Watermark_mark, .mark = 1};
+      if (server_request(&server, ticket, wanted)) follow(renditions_Sharer_request(&model.sharer, &ticket, &wanted).ok);
+    } else if (worker->has_job) {
+      end_and_follow(worker, rand_r(&seed) % 4 == 0);
+    } else {
+      uint32_t open = 0;
+      for (int i = 0; i < WORKERS; i++) open += workers[i].has_job && is_decode(&workers[i].render);
+      bool has_room = limit == 0 || open < limit, is_held_back = false;
+      for (int i = 0; i < model.size; i++) is_held_back |= !has_room && is_decode(&model.jobs[i]);
+
+      int64_t job = begin(worker);
+      EXPECT(may_begin(job, has_room));
+      forget_job(job);
+      times_held_back += is_held_back;
+      derived_despite_that += is_held_back && job;
+    }
+  }
+
+  EXPECT(limit == 0 || (times_held_back > derived_despite_that && derived_despite_that > 0));
+  for (int i = 0; i < WORKERS; i++) {
+    if (workers[i].has_job) end_and_follow(&workers[i], false);
+  }
+  server_close(&server);
+  renditions_drop_Sharer(&model.sharer);
+}
+
 int main(void) {
+  for (uint32_t limit = 0; limit <= 3; limit++) test_workers_begin_the_right_jobs(limit);
   test_scrolling_keeps_to_the_limit();
   test_a_decode_waits_for_a_canceled_one_to_stop(false);
   test_a_decode_waits_for_a_canceled_one_to_stop(true);
