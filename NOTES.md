@@ -16,6 +16,7 @@ None.
 10. Once I've withdrawn a waiting request, *withdrawn* is its only reply. No other request gets that answer.
 11. Withdrawing a ticket that isn't waiting changes nothing.
 12. The sharer's memory is in proportion to the most requests that have waited at once, whatever has come and gone.
+13. With a limit, the small caller never has more originals open than that, even while canceled decodes are stopping.
 
 ## Other rules
 - Two photos are the same only if their id, width and height all match.

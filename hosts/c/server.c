@@ -116,7 +116,7 @@ static void carry_out(Server *server, renditions_InstructionList list, Picture *
 }
 
 void server_open(Server *server, uint32_t limit, Send *send) {
-  *server = (Server){.send = send};
+  *server = (Server){.limit = limit, .send = send};
   pthread_mutex_init(&server->lock, NULL);
   TAILQ_INIT(&server->queue);
   renditions_Sharer_with_limit(limit, &server->sharer);
@@ -149,13 +149,22 @@ void server_withdraw(Server *server, renditions_Ticket ticket) {
   pthread_mutex_unlock(&server->lock);
 }
 
+// The sharer replaces a canceled decode at once, so the new one may have to wait for it to stop.
+static Task *begin_next(Server *server) {
+  bool has_room = server->limit == 0 || server->open_originals < server->limit;
+  Task *task = TAILQ_FIRST(&server->queue);
+  while (task && !task->source && !has_room) task = TAILQ_NEXT(task, link);
+  if (!task) return NULL;
+
+  TAILQ_REMOVE(&server->queue, task, link);
+  task->has_begun = true;
+  if (!task->source) server->open_originals++;
+  return task;
+}
+
 bool server_work(Server *server) {
   pthread_mutex_lock(&server->lock);
-  Task *task = TAILQ_FIRST(&server->queue);
-  if (task) {
-    TAILQ_REMOVE(&server->queue, task, link);
-    task->has_begun = true;
-  }
+  Task *task = begin_next(server);
   pthread_mutex_unlock(&server->lock);
   if (!task) return false;
 
@@ -163,6 +172,7 @@ bool server_work(Server *server) {
   renditions_Outcome outcome = picture ? renditions_Outcome_rendered : renditions_Outcome_failed;
 
   pthread_mutex_lock(&server->lock);
+  if (!task->source) server->open_originals--;
   carry_out(server, renditions_Sharer_finish(&server->sharer, task->render.job.id, outcome), picture);
   release(picture);
   discard(server, task);

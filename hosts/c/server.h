@@ -27,13 +27,15 @@ typedef struct {
   renditions_Sharer sharer;
   TAILQ_HEAD(, Task) queue;
   void *tasks;  // A tree for tsearch, which finds a task by its job's id until it ends.
+  uint32_t limit;
+  uint32_t open_originals;  // Unlike the sharer's count, this has a canceled decode until it stops.
   Send *send;
   bool (*should_fail)(const renditions_Render *render);  // A test may set this, to break jobs.
   void (*before_row)(const renditions_Render *render);   // And this, to act partway through one.
   int decoded, derived, canceled;
 } Server;
 
-// `limit` is the most decodes that may run at once, or 0 for any number.
+// `limit` is the most originals that may be open at once, or 0 for any number.
 void server_open(Server *server, uint32_t limit, Send *send);
 void server_close(Server *server);
 
@@ -44,7 +46,8 @@ void server_disconnect(Server *server, uint64_t visitor);
 // Answers the ticket as withdrawn, or does nothing if it isn't waiting.
 void server_withdraw(Server *server, renditions_Ticket ticket);
 
-// Runs the next job, and returns false if there's none. Any number of threads may call this.
+// Runs the next job, and returns false if none can begin yet. Any number of threads may call this.
+// One that gets true has to call it again, since a decode may have been waiting for that job to end.
 bool server_work(Server *server);
 
 #endif
