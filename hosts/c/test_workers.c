@@ -1,4 +1,5 @@
 // Checks which job the toy server's workers begin, and when.
+#include <malloc.h>
 #include <semaphore.h>
 #include <stdatomic.h>
 #include <string.h>
@@ -8,8 +9,10 @@
 
 static Server server;
 static atomic_int pictures, withdrawals;
+static renditions_Ticket last_answered;
 
 static void count_reply(const renditions_Reply *reply, const Picture *picture) {
+  last_answered = reply->ticket;
   if (picture) pictures++;
   if (reply->answer.kind == renditions_Answer_withdrawn) withdrawals++;
 }
@@ -131,6 +134,23 @@ static void test_scrolling_keeps_to_the_limit(void) {
   server_close(&server);
 }
 
+static void test_a_marked_gallery_is_sent_as_it_is_made(uint32_t limit) {
+  open_server(limit, NULL);
+  for (int i = 0; i < PHOTOS; i++) {
+    renditions_Rendition wanted = whole(i, 1500, 1000);
+    wanted.watermark = (renditions_Watermark){renditions_Watermark_mark, .mark = 1};
+    request(1, i, wanted);
+  }
+
+  for (int jobs = 1; server_work(&server); jobs++) {
+    EXPECT(pictures == jobs / 2 && (jobs < 2 || last_answered.request == (uint64_t)pictures - 1));
+    struct mallinfo2 heap = mallinfo2();
+    EXPECT((heap.uordblks + heap.hblkhd) / (1500 * 1000 * sizeof(Pixel)) <= 1);
+  }
+  EXPECT(pictures == PHOTOS);
+  server_close(&server);
+}
+
 enum { WORKERS = 6, VISITORS = 3, REQUESTS = 8 };
 
 // A second sharer gets the same calls as the server's, and so says which jobs are waiting to begin.
@@ -225,4 +245,6 @@ int main(void) {
   test_scrolling_keeps_to_the_limit();
   test_a_decode_waits_for_a_canceled_one_to_stop(false);
   test_a_decode_waits_for_a_canceled_one_to_stop(true);
+  test_a_marked_gallery_is_sent_as_it_is_made(0);
+  test_a_marked_gallery_is_sent_as_it_is_made(LIMIT);
 }
