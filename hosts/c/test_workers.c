@@ -176,13 +176,12 @@ static void follow(renditions_InstructionList list) {
   renditions_drop_InstructionList(&list);
 }
 
-// Returns whether a free worker may begin this job. 0 stands for none.
-static bool may_begin(int64_t id, bool has_room) {
+// Returns the oldest derived job, or else the oldest decode if there's room for it, or else 0.
+static int64_t next_job(bool has_room) {
   for (int i = 0; i < model.size; i++) {
-    if (is_decode(&model.jobs[i]) && !has_room) continue;
-    if (id == 0 || id == model.jobs[i].job.id) return id != 0;
+    if (!is_decode(&model.jobs[i])) return model.jobs[i].job.id;
   }
-  return id == 0;
+  return has_room && model.size > 0 ? model.jobs[0].job.id : 0;
 }
 
 static void end_and_follow(Worker *worker, bool fails) {
@@ -225,7 +224,7 @@ static void test_workers_begin_the_right_jobs(uint32_t limit) {
       for (int i = 0; i < model.size; i++) is_held_back |= !has_room && is_decode(&model.jobs[i]);
 
       int64_t job = begin(worker);
-      EXPECT(may_begin(job, has_room));
+      EXPECT(job == next_job(has_room));
       forget_job(job);
       times_held_back += is_held_back;
       derived_despite_that += is_held_back && job;
