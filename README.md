@@ -24,7 +24,7 @@ Five visitors open a gallery, and two leave early. Then, on a server with a limi
     Jobs: 16 from originals, 0 derived, 4 canceled
     Bo gets 12 photos
 
-[hosts/c/server.c](hosts/c/server.c) is a small caller to start from. `test/hosts.sh` runs the C tests.
+[hosts/c/server.c](hosts/c/server.c) is a small caller to start from. Its workers take a derived job ahead of any decode that hasn't begun, and each kind in the order that it was given, so a marked gallery is sent as it's made. With a limit, they never have more originals open than that, even while canceled decodes are stopping. The scripts in test/ and slow/ run the C tests.
 
 ## Calling it
 
@@ -105,7 +105,7 @@ Every queued request that the new decode can serve then waits for it, and it's a
 
 When a source fails, the requests that were chained onto it become *retries*, which queue by when they first arrived. Only a job for its very picture serves a retry. A new request for the same picture as a queued retry is one too.
 
-- **A canceled decode gives up its room before the server has stopped it.** Its replacement may start in the same call, so more originals than the limit can be open for a while. If the limit protects memory, have no more threads decoding than that, or hold the new render until the canceled one has stopped.
+- **A canceled decode gives up its room before the server has stopped it.** Its replacement may start in the same call, so more originals than the limit can be open for a while. If the limit protects memory, have no more threads decoding than that, or hold the new render until the canceled one has stopped, as the small caller does.
 - **A cover can be as large as the original,** even if only two small tiles were asked for. If it's too large for the server, report it as failed, and its requests become retries.
 
 With a limit of four, 500,000 queued requests are worked off in under 3 s, whether they're tiles of one photo, retries, all for different photos, or tiles or sizes behind retries of the same photo. Two cases cost more, since each turn goes through all of a photo's queued requests:

@@ -11,9 +11,6 @@ diff hosts/c/demo.expected "$dist/demo.out"
 compile test_server hosts/c/server.c
 timeout 120 "$dist/test_server"
 
-compile test_workers hosts/c/server.c
-timeout 120 "$dist/test_workers"
-
 compile test_load
 timeout 120 "$dist/test_load"
 

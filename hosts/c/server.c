@@ -71,7 +71,16 @@ static void enqueue(Server *server, const renditions_Render *render, Picture *fi
   }
 
   if (!tsearch(task, &server->tasks, compare_ids)) abort();
-  TAILQ_INSERT_TAIL(&server->queue, task, link);
+
+  // A derived job holds its source's pixels, and is all that's left before a reply.
+  if (task->source && server->first_decode) TAILQ_INSERT_BEFORE(server->first_decode, task, link);
+  else TAILQ_INSERT_TAIL(&server->queue, task, link);
+  if (!task->source && !server->first_decode) server->first_decode = task;
+}
+
+static void dequeue(Server *server, Task *task) {
+  if (task == server->first_decode) server->first_decode = TAILQ_NEXT(task, link);
+  TAILQ_REMOVE(&server->queue, task, link);
 }
 
 static void discard(Server *server, Task *task) {
@@ -90,7 +99,7 @@ static void cancel(Server *server, int64_t job) {
   if (task->has_begun) {
     task->is_canceled = true;
   } else {
-    TAILQ_REMOVE(&server->queue, task, link);
+    dequeue(server, task);
     discard(server, task);
   }
 }
@@ -153,10 +162,9 @@ void server_withdraw(Server *server, renditions_Ticket ticket) {
 static Task *begin_next(Server *server) {
   bool has_room = server->limit == 0 || server->open_originals < server->limit;
   Task *task = TAILQ_FIRST(&server->queue);
-  while (task && !task->source && !has_room) task = TAILQ_NEXT(task, link);
-  if (!task) return NULL;
+  if (!task || (!task->source && !has_room)) return NULL;
 
-  TAILQ_REMOVE(&server->queue, task, link);
+  dequeue(server, task);
   task->has_begun = true;
   if (!task->source) server->open_originals++;
   return task;

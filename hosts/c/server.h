@@ -25,7 +25,8 @@ typedef void Send(const renditions_Reply *reply, const Picture *picture);
 typedef struct {
   pthread_mutex_t lock;
   renditions_Sharer sharer;
-  TAILQ_HEAD(, Task) queue;
+  TAILQ_HEAD(, Task) queue;  // The derived jobs come first, and each kind is oldest first.
+  Task *first_decode;        // This is NULL if the queue has none.
   void *tasks;  // A tree for tsearch, which finds a task by its job's id until it ends.
   uint32_t limit;
   uint32_t open_originals;  // Unlike the sharer's count, this has a canceled decode until it stops.

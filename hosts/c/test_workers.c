@@ -92,6 +92,30 @@ static void test_a_decode_waits_for_a_canceled_one_to_stop(bool is_withdrawn_too
   server_close(&server);
 }
 
+static void test_a_derived_job_goes_past_a_decode_that_is_held(void) {
+  Worker first, second;
+  renditions_Rendition small = whole(1, 30, 20);
+  open_server(1, hold_worker);
+  request(1, 1, whole(1, 60, 40));
+  request(1, 2, small);
+  EXPECT(begin(&first) == 1);
+  end(&first);
+  EXPECT(begin(&first) == 2);  // This is derived, and the mark waits for it.
+  small.watermark = (renditions_Watermark){renditions_Watermark_mark, .mark = 1};
+  request(1, 3, small);
+
+  request(2, 1, whole(2, 60, 40));
+  request(3, 1, whole(3, 60, 40));
+  EXPECT(begin(&second) == 3);
+  server_disconnect(&server, 2);  // This cancels job 3, and orders job 4.
+  end(&first);
+  EXPECT(begin(&first) == 5);
+  end(&first);
+  EXPECT(pictures == 3 && begin(&first) == 0);
+  end(&second);
+  server_close(&server);
+}
+
 enum { LIMIT = 4, PHOTOS = 240 };
 
 static atomic_int open_originals;
@@ -213,6 +237,8 @@ static void test_workers_begin_the_right_jobs(uint32_t limit) {
     } else if (choice < 13) {
       uint32_t size = 1 + rand_r(&seed) % 4;
       renditions_Rendition wanted = whole(rand_r(&seed) % 6, 3 * size, 2 * size);
+      // A mark on a derived picture is the one job that can come while the originals stay open.
+      if (worker->has_job && !is_decode(&worker->render)) wanted = worker->render.job.rendition;
       if (rand_r(&seed) % 2) wanted.watermark = (renditions_Watermark){renditions_Watermark_mark, .mark = 1};
       if (server_request(&server, ticket, wanted)) follow(renditions_Sharer_request(&model.sharer, &ticket, &wanted).ok);
     } else if (worker->has_job) {
@@ -244,6 +270,7 @@ int main(void) {
   test_scrolling_keeps_to_the_limit();
   test_a_decode_waits_for_a_canceled_one_to_stop(false);
   test_a_decode_waits_for_a_canceled_one_to_stop(true);
+  test_a_derived_job_goes_past_a_decode_that_is_held();
   test_a_marked_gallery_is_sent_as_it_is_made(0);
   test_a_marked_gallery_is_sent_as_it_is_made(LIMIT);
 }
