@@ -73,7 +73,77 @@ static void test_behind_retries(const char *name, renditions_Rendition (*picture
   finish(name);
 }
 
+// The drawn crowds are smaller, and are timed against one in which no two requests share a photo.
+enum { DRAWN = 60000, TIMES_AS_LONG = 10 };
+
+static const renditions_Photo panorama = {1, 1000000, 1000000};
+static unsigned seed;
+
+static uint32_t between(uint32_t low, uint32_t high) { return low + rand_r(&seed) % (high - low); }
+
+static clock_t time_limit_for_a_drawn_crowd(void) {
+  start(CPU_SECONDS * CLOCKS_PER_SEC);
+  for (long i = 0; i < DRAWN; i++) request(1, i, whole((renditions_Photo){i, 6000, 4000}, 600, 400));
+  render_all();
+  renditions_drop_Sharer(&sharer);
+  return TIMES_AS_LONG * (clock() - started);
+}
+
+// The retries are near the middle of the photo, at about a tenth of its resolution.
+static renditions_Rendition drawn_retry(void) {
+  renditions_Crop crop = {between(400000, 410000), between(400000, 410000), 100000, 100000};
+  return cropped(panorama, crop, between(9000, 10000), between(9000, 10000));
+}
+
+// Each of these is a reason why no retry can make a picture, though all else about it would suit.
+typedef enum { LEFT, ABOVE, RIGHT, BELOW, TOO_WIDE, TOO_TALL, MISSES } Miss;
+
+static renditions_Rendition drawn_miss(Miss miss, bool are_tiles) {
+  renditions_Crop crop = {410000, 410000, 80000, 80000};
+  uint32_t width = between(1, 7000), height = between(1, 7000);
+  if (are_tiles) {
+    crop = (renditions_Crop){between(410000, 490000), between(410000, 490000), 1000, 1000};
+    width = height = 80;
+  }
+
+  uint32_t *start = miss == LEFT || miss == RIGHT ? &crop.x : &crop.y;
+  if (miss == LEFT || miss == ABOVE) *start -= 90000;
+  if (miss == RIGHT || miss == BELOW) *start += 100000;
+  if (miss == TOO_WIDE) width += crop.width / 10;
+  if (miss == TOO_TALL) height += crop.height / 10;
+  return cropped(panorama, crop, width, height);
+}
+
+// `misses` has a bit for each reason that's used. Half of the requests arrive between the turns.
+static void test_drawn_behind_retries(unsigned misses, bool are_tiles, clock_t limit) {
+  start(limit);
+  request(2, 0, whole(panorama, panorama.width, panorama.height));
+  for (long i = 0; i < DRAWN / 2; i++) request(1, i, drawn_retry());
+  fail(1);
+
+  int64_t job = 1;
+  for (long i = 0; i < DRAWN / 2; i++) {
+    Miss miss;
+    do miss = between(0, MISSES); while (!(misses >> miss & 1));
+    request(1, DRAWN / 2 + i, drawn_miss(miss, are_tiles));
+    if (i >= DRAWN / 4) render(++job);
+    check_the_time(i);
+  }
+
+  if (between(0, 2)) withdraw_oldest_first(DRAWN);
+  else render_all();
+  EXPECT(tally.pictures + tally.withdrawals == DRAWN && tally.decodes == DRAWN / 2 + 2);
+  renditions_drop_Sharer(&sharer);
+}
+
 int main(void) {
+  clock_t limit = time_limit_for_a_drawn_crowd();
+  for (int are_tiles = 0; are_tiles <= 1; are_tiles++) {
+    for (Miss miss = 0; miss < MISSES; miss++) test_drawn_behind_retries(1 << miss, are_tiles, limit);
+    for (int n = 0; n < 4; n++) test_drawn_behind_retries(between(1, 1 << MISSES), are_tiles, limit);
+    test_drawn_behind_retries((1 << MISSES) - 1, are_tiles, limit);
+  }
+
   for (int is_turned = 0; is_turned <= 1; is_turned++) {
     for (int withdraws = 0; withdraws <= 1; withdraws++) {
       test_behind_retries("250,000 tiles behind as many retries", crop_or_tile, is_turned, withdraws);
