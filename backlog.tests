@@ -1,6 +1,11 @@
 import random
+import ./picture { Crop }
 
-// The numbers are few, so that runs are long enough to skip, and some are as large as can be.
+const most = u32.max_value()
+const first_ticket = Ticket { visitor: 0, request: 0 }
+const last_ticket = Ticket { visitor: u64.max_value(), request: u64.max_value() }
+
+// The numbers are few, so that many tie, and some are as large as can be.
 fn any_picture(edit rng: random.Rng) -> Rendition {
   numbers: [u32; 5] = [1, 2, 3, most - 1, most]
   n = List.filled_by(6, _ => numbers[rng.below(5)])
@@ -30,7 +35,7 @@ test "a Backlog finds the same requests as a search of them all" (seed: u64) {
     source = any_picture(edit rng)
     expect backlog.served_by(source).sorted()
       == kept.filter((_, it) => source.can_make(it)).keys().sorted()
-    expect Set.of(backlog.pictures_of(source.photo))
-      == Set.of(kept.values().filter(it => it.photo == source.photo))
+    expect backlog.requests_for(source.photo).sorted()
+      == kept.filter((_, it) => it.photo == source.photo).keys().sorted()
   }
 }

@@ -144,11 +144,11 @@ pub fn Waiters.pictures_to_cover(self, photo: Photo) -> List<Rendition> {
     if waiter.awaits is :any_decode and waiter.wanted.photo == photo { result.has(waiter.wanted) }
   }
 
-  @for_any_decode.pictures_of(photo)
+  @for_any_decode.requests_for(photo).map(ticket => @all[ticket].wanted)
 }
 
 // Returns the queued requests that a decode of `made` can serve, in the order that they arrived.
-pub fn Waiters.queued_for(self, made: Rendition) -> List<Ticket> {
+pub fn Waiters.queued_for(edit self, made: Rendition) -> List<Ticket> {
   claim every ticket in result { @all.has(ticket) and is_queued_for(@all[ticket], made) }
   claim every ticket, waiter in @all {
     if is_queued_for(waiter, made) { result.has(ticket) }
