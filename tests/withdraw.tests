@@ -1,7 +1,7 @@
 // Tests withdrawing one request.
 
 import ../renditions { Instruction, Outcome, Sharer }
-import ../samples { decode, derive, marked, reply, whole }
+import ../samples { cropped, decode, derive, marked, reply, whole }
 import ../waiters { Ticket }
 import ./limit { busy, busy_reply, half, large, of_photo, preview, retrying, small, visitor, wait }
 
@@ -127,4 +127,24 @@ test "a withdrawn request isn't retried when its source fails, or dropped again 
   expect sharer.withdraw(visitor(2)) == [withdrawn(visitor(2))]
   expect sharer.disconnect(2) == []
   expect sharer.finish(1, :failed) == [reply(visitor(1), :render_failed)]
+}
+
+test "tiles are decoded alone until a withdrawal leaves a cover that no derived job is making" {
+  var sharer = Sharer.with_limit(1)
+  full = whole(6000, 4000)
+  expect sharer.request(visitor(2), full) == [decode(1, full)]
+  wait(edit sharer, visitor(2, 2), large)
+  expect sharer.finish(1, :rendered) == [reply(visitor(2), :picture(1)), derive(2, large, 1, full)]
+  expect sharer.request(visitor(9), of_photo(9)) == [decode(3, of_photo(9))]
+
+  corners: [(u32, u32); 4] = [(3000, 2000), (0, 0), (5968, 3968), (32, 32)]
+  tiles = corners.map(((x, y)) => cropped(x, y, 32, 32, 16, 16))
+  for n, tile in tiles { wait(edit sharer, visitor(1, u64(n)), tile) }
+  expect sharer.finish(3, :rendered) == [reply(visitor(9), :picture(3)), decode(4, tiles[0])]
+  expect sharer.withdraw(visitor(1, 0))
+    == [withdrawn(visitor(1, 0)), :cancel(4), decode(5, tiles[1])]
+
+  cover = cropped(32, 32, 5968, 3968, 2984, 1984)
+  expect sharer.withdraw(visitor(1, 1)) == [withdrawn(visitor(1, 1)), :cancel(5), decode(6, cover)]
+  expect counts(sharer) == (2, 3, 0)
 }

@@ -73,6 +73,41 @@ static void test_behind_retries(const char *name, renditions_Rendition (*picture
   finish(name);
 }
 
+// Job 2 is then deriving all of the photo at half size, for visitor 2.
+static void derive_half_size(renditions_Photo photo) {
+  request(2, 0, whole(photo, photo.width, photo.height));
+  request(2, 1, whole(photo, photo.width / 2, photo.height / 2));
+  render(1);
+}
+
+static long distance_from_center(int tile) {
+  long x = 2 * (tile % 1000) - 999, y = 2 * (tile / 1000) - 499;
+  return x * x + y * y;
+}
+
+static int compare_distances(const void *a, const void *b) {
+  return distance_from_center(*(const int *)a) - distance_from_center(*(const int *)b);
+}
+
+static void test_a_zoomed_view_is_withdrawn(void) {
+  static int tiles[CROWD];
+  for (int i = 0; i < CROWD; i++) tiles[i] = i;
+  qsort(tiles, CROWD, sizeof *tiles, compare_distances);
+
+  renditions_Photo photo = {1, 32000, 16000};
+  start(CPU_SECONDS * CLOCKS_PER_SEC);
+  derive_half_size(photo);
+  for (long i = 0; i < CROWD; i++) {
+    request(1, i, cropped(photo, (renditions_Crop){tiles[i] % 1000 * 32, tiles[i] / 1000 * 32, 32, 32}, 16, 16));
+  }
+
+  withdraw_oldest_first(CROWD);
+  EXPECT(tally.withdrawals == CROWD && running() == 1 && waiting() == 1);
+  render(2);
+  EXPECT(tally.pictures == 2 && waiting() == 0);
+  finish("500,000 tiles are withdrawn while their cover is being derived");
+}
+
 // The drawn crowds are smaller, and are timed against one in which no two requests share a photo.
 enum { DRAWN = 60000, TIMES_AS_LONG = 10 };
 
@@ -150,4 +185,6 @@ int main(void) {
       test_behind_retries("250,000 sizes behind as many retries", size, is_turned, withdraws);
     }
   }
+
+  test_a_zoomed_view_is_withdrawn();
 }
