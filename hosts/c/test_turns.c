@@ -171,8 +171,43 @@ static void test_drawn_behind_retries(unsigned misses, bool are_tiles, clock_t l
   renditions_drop_Sharer(&sharer);
 }
 
+static void request_two_corners(uint64_t visitor) {
+  request(visitor, 0, cropped(panorama, (renditions_Crop){0, 0, 2, 2}, 1, 1));
+  request(visitor, 1, cropped(panorama, (renditions_Crop){panorama.width - 2, panorama.height - 2, 2, 2}, 1, 1));
+}
+
+// Two corners alone make the cover the derived job's picture, and those are asked for anew at each
+// turn. So neither a cover that's remembered nor the requests that set it would last.
+static void test_drawn_under_a_derived_cover(uint32_t sizes, bool withdraws, clock_t limit) {
+  enum { TILES = DRAWN / 2 };
+  start(limit);
+  derive_half_size(panorama);
+  for (long i = 0; i < TILES; i++) {
+    long cell = 1 + i * 7919 % TILES;
+    renditions_Crop crop = {cell % 200 * 4000, cell / 200 * 4000, 1000 + between(0, sizes), 1000 + between(0, sizes)};
+    request(1, i, cropped(panorama, crop, 1 + between(0, sizes), 1 + between(0, sizes)));
+  }
+
+  request_two_corners(3);
+  for (long i = 0; i < TILES - LIMIT; i++) {
+    request_two_corners(4 + i);
+    disconnect(3 + i);
+    if (withdraws) withdraw(1, i);
+    else render(3 + i);
+    check_the_time(i);
+  }
+
+  EXPECT(tally.decodes == 1 + TILES && queued() == 2);
+  renditions_drop_Sharer(&sharer);
+}
+
 int main(void) {
   clock_t limit = time_limit_for_a_drawn_crowd();
+  for (int withdraws = 0; withdraws <= 1; withdraws++) {
+    test_drawn_under_a_derived_cover(1, withdraws, limit);
+    test_drawn_under_a_derived_cover(400, withdraws, limit);
+  }
+
   for (int are_tiles = 0; are_tiles <= 1; are_tiles++) {
     for (Miss miss = 0; miss < MISSES; miss++) test_drawn_behind_retries(1 << miss, are_tiles, limit);
     for (int n = 0; n < 4; n++) test_drawn_behind_retries(between(1, 1 << MISSES), are_tiles, limit);
