@@ -1,11 +1,12 @@
-// Keeps the queued requests that any source could serve, and finds those that a given one can.
+// Keeps the queued requests that any source could serve. Finds those that a given one can, and
+// those that decide their photo's cover.
 //
-// Each retry's decode is such a source, so going through all of a photo's requests for each would
+// A turn may serve just one of a photo's requests, so going through them all for each turn would
 // take quadratic time. Instead, a picture's needs are a point in its photo's tree, and a source can
 // make just the pictures whose points are below its own.
 
 import ./picture { Photo, Rendition, suits }
-import ./point_tree { Point, PointTree }
+import ./point_tree { Point, PointTree, axes }
 import ./waiters { Ticket }
 
 pub type Backlog {
@@ -51,16 +52,19 @@ pub fn Backlog.remove(edit self, ticket: Ticket, wanted: Rendition) {
   if tree.is_empty() { @trees.swap_remove(wanted.photo) }
 }
 
-pub fn Backlog.requests_for(self, photo: Photo) -> List<Ticket> {
+// Returns a few of the photo's requests, which have the same cover as all of them.
+pub fn Backlog.outermost(self, photo: Photo) -> List<Ticket> {
   claim every ticket in result {
     any it: Rendition { @has(ticket, it) and it.photo == photo }
   }
 
-  claim every ticket: Ticket, it: Rendition {
-    if @has(ticket, it) and it.photo == photo { result.has(ticket) }
+  var tickets = List<Ticket>()
+  tree = @trees.get(photo) else return tickets
+  for axis in 0..axes {
+    if tree.highest(axis) is some(ticket) { tickets.push_unique(ticket) }
   }
 
-  @trees.get(photo)?.tickets() else []
+  tickets
 }
 
 // Returns the requests whose pictures can be made from `source`.

@@ -1,5 +1,5 @@
 import random
-import ./picture { Crop }
+import ./picture { Crop, cover }
 
 const most = u32.max_value()
 const first_ticket = Ticket { visitor: 0, request: 0 }
@@ -35,7 +35,42 @@ test "a Backlog finds the same requests as a search of them all" (seed: u64) {
     source = any_picture(edit rng)
     expect backlog.served_by(source).sorted()
       == kept.filter((_, it) => source.can_make(it)).keys().sorted()
-    expect backlog.requests_for(source.photo).sorted()
-      == kept.filter((_, it) => it.photo == source.photo).keys().sorted()
+    outermost = backlog.outermost(source.photo).map(it => kept[it])
+    expect outermost.all(it => it.photo == source.photo)
+    expect outermost.all(it => source.can_make(it))
+      == kept.all((_, it) => it.photo != source.photo or source.can_make(it))
   }
+}
+
+// The resolutions of these crops differ by as little as any can.
+fn any_possible_picture(edit rng: random.Rng) -> Rendition {
+  n = List.filled_by(6, _ => u32(rng.below(40)))
+  crop = Crop { x: n[0], y: n[1], width: most - n[0] - n[2], height: most - n[1] - n[3] }
+  photo = Photo { id: 1, width: most, height: most }
+  (width, height) = (crop.width - 1 - n[4], crop.height / 2 - n[5])
+  Rendition { photo, crop, width, height, watermark: :unmarked }
+}
+
+test "the outermost requests have the same cover as all of them, as they leave" (seed: u64) {
+  var rng = random.new(seed), backlog = Backlog.new(), kept = Map<Ticket, Rendition>()
+  for n in 0..100 {
+    ticket = Ticket { visitor: u64(n), request: 1 }
+    kept[ticket] = any_possible_picture(edit rng)
+    backlog.add(ticket, kept[ticket])
+  }
+
+  photo = kept.value_at(0).photo
+  while not kept.is_empty() {
+    outermost = backlog.outermost(photo)
+    expect cover(outermost.map(it => kept[it])) == cover(kept.values())
+
+    ticket = outermost[rng.below(outermost.size)]
+    source = kept[ticket]
+    expect backlog.served_by(source).sorted()
+      == kept.filter((_, it) => source.can_make(it)).keys().sorted()
+    backlog.remove(ticket, source)
+    kept.swap_remove(ticket)
+  }
+
+  expect backlog.outermost(photo) == []
 }

@@ -200,6 +200,13 @@ pub spec fn suits(source: Rendition, wanted: Rendition) -> Bool {
     and wanted.height * has.height <= source.height * needs.height
 }
 
+// There's at least one picture, and any source that suits them all suits `wanted` too.
+pub spec fn stand_for(pictures: [Rendition], wanted: Rendition) -> Bool {
+  pictures.size > 0 and every source: Rendition {
+    if every it in pictures { suits(source, it) } { suits(source, wanted) }
+  }
+}
+
 // **Rule 7.** The two have the same photo, crop and size, so drawing the mark scales nothing.
 pub spec fn lacks_only_the_mark(source: Rendition, wanted: Rendition) -> Bool {
   wanted.watermark is :mark(_) and source == Rendition { ..wanted, watermark: :unmarked }

@@ -1,4 +1,5 @@
-// Keeps a point for each ticket, and finds those that are below a corner without visiting them all.
+// Keeps a point for each ticket. Finds those that are below a corner, or highest on an axis,
+// without visiting them all.
 //
 // It's a k-d tree in a list. The points are in buckets, and each node above those knows the box
 // that its points lie in. The answers rely only on the boxes. The order of the points is for speed,
@@ -9,6 +10,7 @@ import ./waiters { Ticket }
 
 pub const axes = 8
 
+pub type Axis = Int where 0 <= it < axes
 pub type Point = [u64; axes]
 
 data Bounds { low: Point, high: Point }
@@ -38,8 +40,6 @@ pub fn PointTree.new(ticket: Ticket, point: Point) -> PointTree {
 }
 
 pub fn PointTree.is_empty(self) -> Bool { @positions.is_empty() }
-
-pub fn PointTree.tickets(self) -> List<Ticket> { @positions.keys() }
 
 pub fn PointTree.add(edit self, ticket: Ticket, point: Point) {
   at = @slots.size
@@ -86,6 +86,24 @@ pub fn PointTree.below(edit self, corner: Point) -> List<Ticket> {
   }
 
   tickets
+}
+
+// Returns a ticket whose point is the highest on this axis, or none if they're all at 0.
+pub fn PointTree.highest(self, axis: Axis) -> Ticket? {
+  var node = 1
+  for _ in 0..@depth {
+    (left, right) = (@bounds[2 * node - 2].high[axis], @bounds[2 * node - 1].high[axis])
+    node = if left < right { 2 * node + 1 } else { 2 * node }
+  }
+
+  var ticket: Ticket? = none, height: u64 = 0
+  for slot in @bucket(node - (1 << @depth)) {
+    if not slot.is_removed and slot.point[axis] > height {
+      (ticket, height) = (slot.ticket, slot.point[axis])
+    }
+  }
+
+  ticket
 }
 
 fn is_below(point: Point, corner: Point) -> Bool {
@@ -159,9 +177,9 @@ fn split(edit slots: [Slot], half: Int, level: Int) {
 
 // The levels take turns among the axes along which the points differ. But if most points share an
 // axis's lowest or highest number, they're parted from the rest first.
-fn axis_to_split(slots: [Slot], level: Int) -> Int? {
+fn axis_to_split(slots: [Slot], level: Int) -> Axis? {
   bounds = bounds_of(slots)
-  var choices = List<Int>()
+  var choices = List<Axis>()
   for axis in 0..axes {
     if bounds.low[axis] >= bounds.high[axis] { continue }
     for end in [bounds.low[axis], bounds.high[axis]] {

@@ -25,10 +25,13 @@ test "a PointTree finds the same tickets as a search of them all" (seed: u64) {
       }
 
       expect tree.is_empty() == kept.is_empty()
+      axis = Axis(rng.below(axes))
+      highest = kept.map((_, it) => it[axis]).filter(it => it > 0).max()
+      expect tree.highest(axis).map(it => kept[it][axis]) == highest
       if not rng.chance(searches) { continue }
 
       corner = any_point(edit rng, lowest: rng.below(5))
-      expected = kept.filter((_, it) => Int(axes).all_below(axis => it[axis] <= corner[axis]))
+      expected = kept.filter((_, it) => Int(axes).all_below(n => it[n] <= corner[n]))
       expect tree.below(corner).sorted() == expected.keys().sorted()
     }
   }

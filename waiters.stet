@@ -5,7 +5,7 @@ import sorted { SortedMap }
 import ./backlog { Backlog }
 import ./jobs { JobId, out_of_ids }
 import ./multimap { MultiMap }
-import ./picture { Photo, Rendition, suits }
+import ./picture { Photo, Rendition, stand_for, suits }
 
 // Names a request. The server chooses both numbers: one for the connection, and one that tells
 // apart the requests that are waiting on it.
@@ -134,17 +134,20 @@ pub fn Waiters.need_own_decode(self, picture: Rendition) -> Bool {
   @for_own_decode.has_key(picture)
 }
 
-// Returns the photo's queued pictures, except for enlargements and retries.
+// Returns enough of the photo's queued pictures that their cover is the cover of them all.
+// Enlargements and retries are left out.
 pub fn Waiters.pictures_to_cover(self, photo: Photo) -> List<Rendition> {
   claim every it in result {
     it.photo == photo and any ticket: Ticket { wants(@all, ticket, it, :any_decode) }
   }
 
   claim every _, waiter in @all {
-    if waiter.awaits is :any_decode and waiter.wanted.photo == photo { result.has(waiter.wanted) }
+    if waiter.awaits is :any_decode and waiter.wanted.photo == photo {
+      stand_for(result, waiter.wanted)
+    }
   }
 
-  @for_any_decode.requests_for(photo).map(ticket => @all[ticket].wanted)
+  @for_any_decode.outermost(photo).map(ticket => @all[ticket].wanted)
 }
 
 // Returns the queued requests that a decode of `made` can serve, in the order that they arrived.

@@ -1,3 +1,4 @@
+import ./picture { cover }
 import ./samples { heron, marked, whole }
 
 const ann = Ticket { visitor: 1, request: 1 }
@@ -31,5 +32,8 @@ test "a decode serves what it can make, but a retry only with its very picture" 
   expect waiters.queued_for(large) == [ann, bo]
   expect waiters.queued_for(medium) == [bo, cy]
   expect waiters.queued_for(marked(large)) == []
-  expect Set.of(waiters.pictures_to_cover(heron)) == Set.of([large, marked(small)])
+  expect cover(waiters.pictures_to_cover(heron)) == large
+
+  _ = waiters.remove(ann)
+  expect waiters.pictures_to_cover(heron) == [marked(small)]
 }
