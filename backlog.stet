@@ -5,13 +5,28 @@
 // take quadratic time. Instead, a picture's needs are a point in its photo's tree, and a source can
 // make just the pictures whose points are below its own.
 
+part proofs/needs
+
+import ./bounds { Axis, Point, axes, lies_below }
 import ./picture { Photo, Rendition, suits }
-import ./point_tree { Point, PointTree, axes }
+import ./point_tree { PointTree }
 import ./waiters { Ticket }
 
 pub type Backlog {
   trees: Map<Photo, PointTree> = Map(),
   pictures: ProofOnly<SpecMap<Ticket, Rendition>> = proof_only(SpecMap()),
+}
+  claim every ticket: Ticket {
+    if @pictures.get(ticket) is some(it) { has_a_point(it) }
+  }
+  claim every photo: Photo, ticket: Ticket {
+    @trees.get(photo)?.get(ticket)
+      == if @pictures.get(ticket) is some(it) and it.photo == photo { needs_of(it) } else { none }
+  }
+
+// The picture has pixels, and isn't an enlargement.
+pub spec fn has_a_point(picture: Rendition) -> Bool {
+  0 < picture.width <= picture.crop.width and 0 < picture.height <= picture.crop.height
 }
 
 pub spec fn Backlog.has(self, ticket: Ticket, wanted: Rendition) -> Bool {
@@ -26,7 +41,7 @@ pub fn Backlog.new() -> Backlog {
 }
 
 pub fn Backlog.add(edit self, ticket: Ticket, wanted: Rendition) {
-  proved require every it: Rendition { not @has(ticket, it) }
+  proved require has_a_point(wanted), every it: Rendition { not @has(ticket, it) }
   claim every other: Ticket, it: Rendition {
     @has(other, it) == ((old self).has(other, it) or (other == ticket and it == wanted))
   }
@@ -58,13 +73,39 @@ pub fn Backlog.outermost(self, photo: Photo) -> List<Ticket> {
     any it: Rendition { @has(ticket, it) and it.photo == photo }
   }
 
+  claim every ticket: Ticket, wanted: Rendition {
+    if @has(ticket, wanted) and wanted.photo == photo { @are_enough_for(result, wanted) }
+  }
+
   var tickets = List<Ticket>()
   tree = @trees.get(photo) else return tickets
   for axis in 0..axes {
+    invariant every ticket in tickets { tree.get(ticket) is not none }
+    invariant every ticket: Ticket {
+      every done in 0..axis {
+        if tree.get(ticket) is some(point) { reach(tree, tickets, done, point[done]) }
+      }
+    }
+
     if tree.highest(axis) is some(ticket) { tickets.push_unique(ticket) }
   }
 
+  prove every ticket: Ticket, wanted: Rendition {
+    if @has(ticket, wanted) and wanted.photo == photo { @are_enough_for(tickets, wanted) }
+  } by {
+    prove tree.get(ticket) == needs_of(wanted)
+    highest_are_enough(self, tree, tickets, wanted)
+  }
+
   tickets
+}
+
+// There's at least one request, and any source that suits them all suits `wanted` too.
+pub spec fn Backlog.are_enough_for(self, tickets: [Ticket], wanted: Rendition) -> Bool {
+  tickets.size > 0 and every source: Rendition {
+    suits(source, wanted)
+      or any ticket in tickets { @pictures.get(ticket) is some(it) and not suits(source, it) }
+  }
 }
 
 // Returns the requests whose pictures can be made from `source`.
@@ -81,6 +122,14 @@ pub fn Backlog.served_by(edit self, source: Rendition) -> List<Ticket> {
 
   if not source.is_source() or source.width == 0 or source.height == 0 { return [] }
 
+  prove every it: Rendition {
+    if has_a_point(it) and it.photo == source.photo {
+      suits(source, it) == lies_below(needs_of(it), needs_of(source))
+    }
+  } by {
+    suits_just_what_lies_below(source, it)
+  }
+
   edit tree = @trees.get(source.photo) else return []
   tree.below(needs_of(source))
 }
@@ -88,6 +137,8 @@ pub fn Backlog.served_by(edit self, source: Rendition) -> List<Ticket> {
 // The crop's four edges, each counted outward, and then the resolution across and down. The crop's
 // size follows from its edges, but lets a search skip many crops that are too large at once.
 fn needs_of(picture: Rendition) -> Point {
+  proved require has_a_point(picture)
+
   crop = picture.crop
   [
     u64(u32.max_value() - crop.x),
@@ -103,4 +154,9 @@ fn needs_of(picture: Rendition) -> Point {
 
 // Returns a number that's in the same order as the fraction `pixels / span`. Two such fractions
 // that differ do so by more than 2^-64, so none is rounded onto another.
-fn resolution(pixels: u32, span: u32) -> u64 { u64(((i128(pixels) << 64) - 1) / span) }
+fn resolution(pixels: u32, span: u32) -> u64 {
+  proved require 0 < pixels <= span
+  claim result * span < pixels * (1 << 64) <= (result + 1) * span
+
+  u64(((i128(pixels) << 64) - 1) / span)
+}

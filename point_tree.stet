@@ -1,87 +1,184 @@
 // Keeps a point for each ticket. Finds those that are below a corner, or highest on an axis,
 // without visiting them all.
 //
-// It's a k-d tree in a list. The points are in buckets, and each node above those knows the box
-// that its points lie in. The answers rely only on the boxes. The order of the points is for speed,
-// so it's left alone until a search needs it.
+// It's a k-d tree in a list. The points are in buckets, whose boxes are the leaves of a BoundsTree.
+// The answers rely only on the boxes. The order of the points is for speed, so it's left alone
+// until a search needs it.
+
+part proofs/slots
 
 import sorted
+import ./bounds { Axis, Bounds, BoundsTree, Point, axes, is_below, lies_below, no_bounds }
 import ./waiters { Ticket }
-
-pub const axes = 8
-
-pub type Axis = Int where 0 <= it < axes
-pub type Point = [u64; axes]
-
-data Bounds { low: Point, high: Point }
-
-const no_bounds = Bounds { low: [u64.max_value(); axes], high: [0; axes] }
 
 // A point that's removed keeps its slot, so that the others stay in order.
 data Slot { ticket: Ticket, point: Point, is_removed: Bool = false }
 
 const bucket_size = 8
 
-// The root is node 1, and node n has the children 2n and 2n + 1. Bucket b is node 2^depth + b.
 pub type PointTree {
   slots: List<Slot>,
   positions: Map<Ticket, Size>,
-  depth: Int = 0,
-  bounds: List<Bounds> = [],  // These start at node 2, since every search visits the root.
-  arranged: Size = 0,         // How many slots there were when they were last put in order.
+  boxes: BoundsTree,
+  arranged: Size = 0,  // How many slots there were when they were last put in order.
+}
+  claim are_the_positions(@positions, @slots)
+  claim are_the_boxes(@boxes, @slots)
+  claim @arranged <= @slots.size
+
+spec fn are_the_positions(positions: Map<Ticket, Size>, slots: [Slot]) -> Bool {
+  every ticket, at in positions {
+    at < slots.size and slots[at].ticket == ticket and not slots[at].is_removed
+  } and every at, slot in slots { slot.is_removed or positions.get(slot.ticket) == at }
+}
+
+spec fn are_the_boxes(boxes: BoundsTree, slots: [Slot]) -> Bool {
+  slots.size <= boxes.leaves * bucket_size
+    and every bucket in 0..boxes.leaves { has_its_box(boxes, slots, bucket) }
+}
+
+spec fn has_its_box(boxes: BoundsTree, slots: [Slot], bucket: Int) -> Bool {
+  bounds = boxes.leaf(bucket) else return true
+  encloses(bounds, slots, bucket * bucket_size, (bucket + 1) * bucket_size)
+}
+
+// The box has all the points from `start` to `end`, and is no higher than they are.
+spec fn encloses(bounds: Bounds, slots: [Slot], start: Int, end: Int) -> Bool {
+  every at, slot in slots {
+    if start <= at < end and not slot.is_removed {
+      lies_below(bounds.low, slot.point) and lies_below(slot.point, bounds.high)
+    }
+  }
+    and every axis in 0..axes {
+      bounds.high[axis] == 0 or any at, slot in slots {
+        start <= at < end and not slot.is_removed and slot.point[axis] == bounds.high[axis]
+      }
+    }
+}
+
+pub spec fn PointTree.get(self, ticket: Ticket) -> Point? {
+  @slots.get(try @positions.get(ticket))?.point
 }
 
 // Most trees only ever have one point, so a new one has no room to spare.
 pub fn PointTree.new(ticket: Ticket, point: Point) -> PointTree {
-  var tree = PointTree { slots: [Slot { ticket, point }], positions: Map() }
-  tree.positions[ticket] = 0
-  tree.positions.shrink_to_fit()
-  tree
+  claim every it: Ticket {
+    result.get(it) == if it == ticket { point } else { none }
+  }
+
+  var positions = Map<Ticket, Size>()
+  positions[ticket] = 0
+  positions.shrink_to_fit()
+  slots: List<Slot> = [Slot { ticket, point }]
+  PointTree { slots, positions, boxes: boxes_for(slots) }
 }
 
-pub fn PointTree.is_empty(self) -> Bool { @positions.is_empty() }
+pub fn PointTree.is_empty(self) -> Bool {
+  claim if result {
+    every it: Ticket { @get(it) is none }
+  }
+
+  @positions.is_empty()
+}
 
 pub fn PointTree.add(edit self, ticket: Ticket, point: Point) {
+  proved require @get(ticket) is none
+  claim every it: Ticket {
+    @get(it) == if it == ticket { point } else { (old self).get(it) }
+  }
+
   at = @slots.size
   @positions[ticket] = at
   @slots.push(Slot { ticket, point })
-  if at < bucket_size << @depth { @update_bounds(at / bucket_size) } else { @resize() }
+  if at < @boxes.leaves * bucket_size {
+    proof other_boxes_stay(@boxes, old @slots, @slots, at, at + 1)
+    update_boxes(edit @boxes, @slots, at, at + 1)
+  } else {
+    @boxes = boxes_for(@slots)
+  }
 }
 
 pub fn PointTree.remove(edit self, ticket: Ticket) {
+  claim every it: Ticket {
+    @get(it) == if it == ticket { none } else { (old self).get(it) }
+  }
+
   at = @positions.swap_remove(ticket) else return
   @slots[at].is_removed = true
-  if @positions.size >= @slots.size / 4 { return @update_bounds(at / bucket_size) }
+  proof other_boxes_stay(@boxes, old @slots, @slots, at, at + 1)
+  update_boxes(edit @boxes, @slots, at, at + 1)
+  if @positions.size < @slots.size / 4 { @compact() }
+}
 
-  @slots.retain(slot => not slot.is_removed)
-  @slots.shrink_to_fit()
+// Frees the room that was kept for the points that have been removed.
+fn PointTree.compact(edit self) {
+  claim every it: Ticket { @get(it) == (old self).get(it) }
+
+  var slots = List<Slot>()
+  slots.reserve(@positions.size)
+  for at, slot in @slots {
+    invariant slots.size <= at
+    invariant every it: Ticket { @positions.has(it) == (old @positions).has(it) }
+    invariant every it, was in old @positions {
+      if was < at { slots.get(@positions[it]) == @slots[was] } else { @positions[it] == was }
+    }
+
+    invariant every i, it in slots {
+      not it.is_removed and @positions.get(it.ticket) == i and (old @positions)[it.ticket] < at
+    }
+
+    if slot.is_removed { continue }
+    @positions[slot.ticket] = slots.size
+    slots.push(slot)
+  }
+
   @positions.shrink_to_fit()
-  @update_positions(0)
-  @resize()
+  @boxes = boxes_for(slots)
+  @slots = slots
   @arranged = 0
 }
 
 // Returns the tickets whose points are at or below `corner` on every axis.
 pub fn PointTree.below(edit self, corner: Point) -> List<Ticket> {
-  @arrange()
+  claim terminates
+  claim every it: Ticket { @get(it) == (old self).get(it) }
+  claim every it: Ticket {
+    result.has(it) == (@get(it) is some(point) and lies_below(point, corner))
+  }
 
-  var nodes: List<Int> = [1]
-  for _ in 0..@depth {
-    var children = List<Int>()
-    children.reserve(2 * nodes.size)
-    for node in nodes {
-      for child in [2 * node, 2 * node + 1] {
-        if is_below(@bounds[child - 2].low, corner) { children.push(child) }
+  @arrange()
+  var tickets = List<Ticket>()
+  buckets = @boxes.reaching_below(corner)
+  for done, bucket in buckets {
+    invariant every it in tickets { @get(it) is some(point) and lies_below(point, corner) }
+    invariant every i, slot in @slots {
+      if buckets[..done].has(i / bucket_size)
+          and not slot.is_removed
+          and lies_below(slot.point, corner) {
+        tickets.has(slot.ticket)
       }
     }
 
-    nodes = children
+    spec before = tickets
+    for at in bucket * bucket_size..min((bucket + 1) * bucket_size, @slots.size) {
+      invariant every it in tickets { @get(it) is some(point) and lies_below(point, corner) }
+      invariant every it in before { tickets.has(it) }
+      invariant every i, slot in @slots {
+        if bucket * bucket_size <= i < at
+            and not slot.is_removed
+            and lies_below(slot.point, corner) {
+          tickets.has(slot.ticket)
+        }
+      }
+
+      slot = @slots[at]
+      if not slot.is_removed and is_below(slot.point, corner) { tickets.push(slot.ticket) }
+    }
   }
 
-  var tickets = List<Ticket>()
-  for node in nodes {
-    for slot in @bucket(node - (1 << @depth)) {
-      if not slot.is_removed and is_below(slot.point, corner) { tickets.push(slot.ticket) }
+  prove every i, slot in @slots {
+    if not slot.is_removed and lies_below(slot.point, corner) {
+      has_its_box(@boxes, @slots, i / bucket_size) and buckets.has(i / bucket_size)
     }
   }
 
@@ -90,79 +187,93 @@ pub fn PointTree.below(edit self, corner: Point) -> List<Ticket> {
 
 // Returns a ticket whose point is the highest on this axis, or none if they're all at 0.
 pub fn PointTree.highest(self, axis: Axis) -> Ticket? {
-  var node = 1
-  for _ in 0..@depth {
-    (left, right) = (@bounds[2 * node - 2].high[axis], @bounds[2 * node - 1].high[axis])
-    node = if left < right { 2 * node + 1 } else { 2 * node }
+  claim if result is some(top) { @get(top) is not none }
+  claim every it: Ticket {
+    if @get(it) is some(point) and point[axis] > 0 {
+      result is some(top) and @get(top) is some(peak) and point[axis] <= peak[axis]
+    }
   }
 
+  bucket = @boxes.highest(axis)
   var ticket: Ticket? = none, height: u64 = 0
-  for slot in @bucket(node - (1 << @depth)) {
+  for at in bucket * bucket_size..min((bucket + 1) * bucket_size, @slots.size) {
+    invariant if ticket is some(top) {
+      @get(top) is some(peak) and peak[axis] == height
+    } else {
+      height == 0
+    }
+
+    invariant every i, slot in @slots {
+      if bucket * bucket_size <= i < at and not slot.is_removed { slot.point[axis] <= height }
+    }
+
+    slot = @slots[at]
     if not slot.is_removed and slot.point[axis] > height {
       (ticket, height) = (slot.ticket, slot.point[axis])
     }
   }
 
+  prove has_its_box(@boxes, @slots, bucket)
+  prove if @boxes.leaf(bucket) is some(bounds) { bounds.high[axis] <= height }
+  prove every i, slot in @slots {
+    has_its_box(@boxes, @slots, i / bucket_size) and (slot.is_removed or slot.point[axis] <= height)
+  }
+
   ticket
-}
-
-fn is_below(point: Point, corner: Point) -> Bool {
-  for axis in 0..axes {
-    if point[axis] > corner[axis] { return false }
-  }
-
-  true
-}
-
-fn PointTree.bucket(self, number: Int) -> [Slot] {
-  @slots[min(number * bucket_size, @slots.size)..min((number + 1) * bucket_size, @slots.size)]
-}
-
-fn PointTree.resize(edit self) {
-  @depth = 0
-  while bucket_size << @depth < @slots.size { @depth += 1 }
-  @bounds = List.filled((2 << @depth) - 2, no_bounds)
-  for number in 0..@slots.size.ceil_div(bucket_size) { @update_bounds(number) }
-}
-
-fn PointTree.update_bounds(edit self, number: Int) {
-  var node = (1 << @depth) + number
-  if node == 1 { return }
-  var bounds = bounds_of(@bucket(number))
-  while node > 1 and @bounds[node - 2] != bounds {
-    @bounds[node - 2] = bounds
-    node /= 2
-    bounds = joined(@bounds[2 * node - 2], @bounds[2 * node - 1])
-  }
-}
-
-fn PointTree.update_positions(edit self, start: Int) {
-  for at in start..@slots.size {
-    if not @slots[at].is_removed { @positions[@slots[at].ticket] = at }
-  }
 }
 
 // Puts in order the smallest subtree that has the new slots and the one before them. If they come
 // one at a time, that's each subtree once, as it gets its second half.
 fn PointTree.arrange(edit self) {
+  claim terminates
+  claim every it: Ticket { @get(it) == (old self).get(it) }
+
   last = max(@arranged - 1, 0)
   var span = bucket_size
-  while last - last % span + span < @slots.size { span *= 2 }
+  while last - last % span + span < @slots.size {
+    invariant bucket_size <= span <= 1 << 50
+    decreases (1 << 50) - span
+
+    span *= 2
+  }
+
   start = last - last % span
   @arranged = @slots.size
   if span == bucket_size { return }
 
   split_all(edit @slots[start..], span)
-  @update_positions(start)
-  for number in start / bucket_size..@slots.size.ceil_div(bucket_size) { @update_bounds(number) }
+  proof tickets_stay_apart(@positions, old @slots, @slots, start)
+  for at in start..@slots.size {
+    invariant every it: Ticket { @positions.has(it) == (old @positions).has(it) }
+    invariant every i in 0..at {
+      @slots[i].is_removed or @positions.get(@slots[i].ticket) == i
+    }
+
+    if not @slots[at].is_removed { @positions[@slots[at].ticket] = at }
+  }
+
+  prove every _, was in old @positions { @slots.has((old @slots)[was]) }
+  proof other_boxes_stay(@boxes, old @slots, @slots, start, @slots.size)
+  update_boxes(edit @boxes, @slots, start, @slots.size)
 }
 
 // Splits a subtree's points between its two halves, and so on down to its buckets.
 fn split_all(edit slots: [Slot], span: Int) {
+  proved require span <= 1 << 50
+  claim terminates
+  claim is_permutation(slots, old slots) and slots.size == (old slots).size
+
   var half = span / 2, level = 0
   while half >= bucket_size {
+    invariant is_permutation(slots, old slots) and 0 <= level and level + half <= 1 << 50
+
     for start in 0..slots.size - half by 2 * half {
-      split(edit slots[start..min(start + 2 * half, slots.size)], half, level)
+      invariant is_permutation(slots, old slots)
+
+      end = min(start + 2 * half, slots.size)
+      if axis_to_split(slots[start..end], level) is some(axis) {
+        split(edit slots[start..end], half, axis)
+      }
     }
 
     half /= 2
@@ -170,15 +281,43 @@ fn split_all(edit slots: [Slot], span: Int) {
   }
 }
 
-fn split(edit slots: [Slot], half: Int, level: Int) {
-  axis = axis_to_split(slots, level) else return
-  sorted.select_nth(edit slots, half, (a, b) => a.point[axis] < b.point[axis])
+// Moves the points that are lowest on this axis into the first `half` slots.
+fn split(edit slots: [Slot], half: Int, axis: Axis) {
+  proved require 0 <= half < slots.size
+  claim terminates
+  claim is_permutation(slots, old slots)
+
+  // select_nth is only proved to keep a list's items if they're Ints, so it just finds the median.
+  var heights = slots.map(slot => slot.point[axis])
+  sorted.select_nth(edit heights, half, (a, b) => a < b)
+  median = heights[half]
+
+  var low = 0, at = 0, high = slots.size
+  while at < high {
+    invariant 0 <= low <= at <= high <= slots.size and is_permutation(slots, old slots)
+    decreases high - at
+
+    if slots[at].point[axis] > median {
+      high -= 1
+      slots.swap(at, high)
+      continue
+    }
+
+    if slots[at].point[axis] < median {
+      slots.swap(at, low)
+      low += 1
+    }
+
+    at += 1
+  }
 }
 
 // The levels take turns among the axes along which the points differ. But if most points share an
 // axis's lowest or highest number, they're parted from the rest first.
 fn axis_to_split(slots: [Slot], level: Int) -> Axis? {
-  bounds = bounds_of(slots)
+  proved require level >= 0
+
+  bounds = bounds_of(slots, 0, slots.size)
   var choices = List<Axis>()
   for axis in 0..axes {
     if bounds.low[axis] >= bounds.high[axis] { continue }
@@ -192,23 +331,52 @@ fn axis_to_split(slots: [Slot], level: Int) -> Axis? {
   if choices.is_empty() { none } else { choices[level % choices.size] }
 }
 
-fn bounds_of(slots: [Slot]) -> Bounds {
+fn boxes_for(slots: [Slot]) -> BoundsTree {
+  proved require slots.size <= 1 << 48
+  claim are_the_boxes(result, slots)
+
+  var boxes = BoundsTree.new(slots.size.ceil_div(bucket_size))
+  update_boxes(edit boxes, slots, 0, slots.size)
+  boxes
+}
+
+// Works out the boxes again after the slots from `start` to `end` have changed.
+fn update_boxes(edit boxes: BoundsTree, slots: [Slot], start: Int, end: Int) {
+  proved require 0 <= start <= end <= slots.size <= boxes.leaves * bucket_size
+  proved require are_the_other_boxes(boxes, slots, start, end)
+  claim are_the_boxes(boxes, slots)
+
+  for bucket in start / bucket_size..end.ceil_div(bucket_size) {
+    invariant boxes.leaves == old boxes.leaves
+    invariant every it in 0..boxes.leaves {
+      (bucket <= it and it * bucket_size < end) or has_its_box(boxes, slots, it)
+    }
+
+    first = bucket * bucket_size
+    boxes.set(bucket, bounds_of(slots, first, min(first + bucket_size, slots.size)))
+  }
+}
+
+fn bounds_of(slots: [Slot], start: Int, end: Int) -> Bounds {
+  proved require 0 <= start <= end <= slots.size
+  claim encloses(result, slots, start, end)
+
   var bounds = no_bounds
-  for slot in slots {
+  for at in start..end {
+    invariant encloses(bounds, slots, start, at)
+
+    slot = slots[at]
     if not slot.is_removed {
-      bounds = joined(bounds, Bounds { low: slot.point, high: slot.point })
+      bounds = bounds.joined(Bounds { low: slot.point, high: slot.point })
     }
   }
 
   bounds
 }
 
-fn joined(a: Bounds, b: Bounds) -> Bounds {
-  var both = a
-  for axis in 0..axes {
-    both.low[axis] = min(a.low[axis], b.low[axis])
-    both.high[axis] = max(a.high[axis], b.high[axis])
+spec fn are_the_other_boxes(boxes: BoundsTree, slots: [Slot], start: Int, end: Int) -> Bool {
+  every bucket in 0..boxes.leaves {
+    (start / bucket_size <= bucket and bucket * bucket_size < end)
+      or has_its_box(boxes, slots, bucket)
   }
-
-  both
 }

@@ -5,7 +5,7 @@ import sorted { SortedMap }
 import ./backlog { Backlog }
 import ./jobs { JobId, out_of_ids }
 import ./multimap { MultiMap }
-import ./picture { Photo, Rendition, stand_for, suits }
+import ./picture { Photo, Rendition, can_be_derived, stand_for, suits }
 
 // Names a request. The server chooses both numbers: one for the connection, and one that tells
 // apart the requests that are waiting on it.
@@ -147,7 +147,27 @@ pub fn Waiters.pictures_to_cover(self, photo: Photo) -> List<Rendition> {
     }
   }
 
-  @for_any_decode.outermost(photo).map(ticket => @all[ticket].wanted)
+  tickets = @for_any_decode.outermost(photo)
+  pictures = tickets.map(ticket => @all[ticket].wanted)
+  prove every ticket, waiter in @all {
+    if waiter.awaits is :any_decode { @for_any_decode.has(ticket, waiter.wanted) }
+  }
+
+  prove every i, ticket in tickets {
+    every it: Rendition {
+      if @for_any_decode.has(ticket, it) { pictures[i] == it }
+    }
+  }
+
+  prove every _, waiter in @all {
+    if waiter.awaits is :any_decode and waiter.wanted.photo == photo {
+      stand_for(pictures, waiter.wanted)
+    }
+  } by {
+    pictures_are_enough(@for_any_decode, tickets, pictures, waiter.wanted)
+  }
+
+  pictures
 }
 
 // Returns the queued requests that a decode of `made` can serve, in the order that they arrived.
@@ -164,7 +184,7 @@ pub fn Waiters.queued_for(edit self, made: Rendition) -> List<Ticket> {
 
 // Adds a request that has just arrived.
 pub fn Waiters.add(edit self, ticket: Ticket, wanted: Rendition, awaits: Wait) {
-  proved require not @all.has(ticket)
+  proved require not @all.has(ticket), if awaits is :any_decode { can_be_derived(wanted) }
   claim @all.get(ticket) == Waiter { wanted, arrival: old @next_arrival, awaits }
   claim every other: Ticket { other == ticket or @all.get(other) == (old @all).get(other) }
 
@@ -175,7 +195,7 @@ pub fn Waiters.add(edit self, ticket: Ticket, wanted: Rendition, awaits: Wait) {
 
 // Has a request wait for something else. If it's queued again, it goes by when it first arrived.
 pub fn Waiters.move(edit self, ticket: Ticket, awaits: Wait) {
-  proved require @all.has(ticket)
+  proved require @all.has(ticket), awaits is not :any_decode
   claim @all.get(ticket) == Waiter { ..(old @all)[ticket], awaits }
   claim if awaits is :job(_) {
     @queue_size() == (old self).queue_size() - if is_queued((old @all)[ticket]) { 1 } else { 0 }
@@ -189,6 +209,7 @@ pub fn Waiters.move(edit self, ticket: Ticket, awaits: Wait) {
 
 fn Waiters.insert(edit self, ticket: Ticket, waiter: Waiter) {
   proved require not @all.has(ticket)
+  proved require if waiter.awaits is :any_decode { can_be_derived(waiter.wanted) }
   proved require waiter.arrival < @next_arrival,
     every _, it in @all { it.arrival != waiter.arrival }
   claim @all.get(ticket) == waiter and @next_arrival == old @next_arrival
@@ -222,4 +243,24 @@ pub fn Waiters.remove(edit self, ticket: Ticket) -> Waiter {
   }
 
   waiter
+}
+
+proof fn pictures_are_enough(
+  backlog: Backlog,
+  tickets: [Ticket],
+  pictures: [Rendition],
+  wanted: Rendition,
+) {
+  require backlog.are_enough_for(tickets, wanted), pictures.size == tickets.size
+  require every i, ticket in tickets {
+    every it: Rendition {
+      if backlog.has(ticket, it) { pictures[i] == it }
+    }
+  }
+
+  claim stand_for(pictures, wanted)
+
+  prove every source: Rendition {
+    suits(source, wanted) or any it in pictures { not suits(source, it) }
+  }
 }

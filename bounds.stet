@@ -1,0 +1,182 @@
+// Keeps a row of boxes under a binary tree, in which each node is the smallest box around its
+// children. A search can then skip all that's under a node.
+
+pub const axes = 8
+
+pub type Axis = Int where 0 <= it < axes
+pub type Point = [u64; axes]
+
+pub data Bounds { low: Point, high: Point }
+
+pub const no_bounds = Bounds { low: [u64.max_value(); axes], high: [0; axes] }
+
+pub fn Bounds.joined(self, other: Bounds) -> Bounds {
+  claim is_join(result, self, other)
+
+  var both = self
+  for axis in 0..axes {
+    both.low[axis] = min(@low[axis], other.low[axis])
+    both.high[axis] = max(@high[axis], other.high[axis])
+  }
+
+  both
+}
+
+pub spec fn is_join(both: Bounds, a: Bounds, b: Bounds) -> Bool {
+  every axis in 0..axes {
+    both.low[axis] == min(a.low[axis], b.low[axis])
+      and both.high[axis] == max(a.high[axis], b.high[axis])
+  }
+}
+
+pub fn is_below(point: Point, corner: Point) -> Bool {
+  claim result == lies_below(point, corner)
+
+  for axis in 0..axes {
+    if point[axis] > corner[axis] { return false }
+  }
+
+  true
+}
+
+pub spec fn lies_below(point: Point, corner: Point) -> Bool {
+  every axis in 0..axes { point[axis] <= corner[axis] }
+}
+
+// The root is node 1, node n has the children 2n and 2n + 1, and the leaves come last. Every search
+// visits the root, so it isn't kept, and a tree of one leaf takes no memory.
+pub type BoundsTree {
+  pub readonly leaves: Size,
+  depth: Int,
+  nodes: List<Bounds>,  // These start at node 2.
+}
+  claim 0 <= @depth <= 48 and @leaves == 1 << @depth and @nodes.size == 2 * @leaves - 2
+  claim every node in 2..@leaves { is_up_to_date(@nodes, node) }
+
+spec fn is_up_to_date(nodes: [Bounds], node: Int) -> Bool {
+  2 <= node <= nodes.size / 2 and is_join(nodes[node - 2], nodes[2 * node - 2], nodes[2 * node - 1])
+}
+
+// Returns a leaf's box, or none if it's the root.
+pub spec fn BoundsTree.leaf(self, number: Int) -> Bounds? {
+  if 0 <= number < @leaves { @nodes.get(@leaves + number - 2) } else { none }
+}
+
+// Returns a tree with at least this many leaves, which are all empty.
+pub fn BoundsTree.new(least: Int) -> BoundsTree {
+  proved require least <= 1 << 46
+  claim terminates
+  claim result.leaves >= max(least, 1)
+  claim every number: Int {
+    result.leaf(number) is none or result.leaf(number) == no_bounds
+  }
+
+  var leaves: Size = 1, depth = 0
+  while leaves < least {
+    invariant 0 <= depth <= 46 and leaves == 1 << depth
+    decreases 46 - depth
+
+    leaves *= 2
+    depth += 1
+  }
+
+  BoundsTree { leaves, depth, nodes: List.filled(2 * leaves - 2, no_bounds) }
+}
+
+pub fn BoundsTree.set(edit self, number: Int, bounds: Bounds) {
+  proved require 0 <= number < @leaves
+  claim terminates
+  claim @leaves == old @leaves
+  claim @leaf(number) is none or @leaf(number) == bounds
+  claim every other: Int { other == number or @leaf(other) == (old self).leaf(other) }
+
+  var node = @leaves + number
+  if node == 1 { return }
+
+  @nodes[node - 2] = bounds
+  while node >= 4 {
+    invariant 2 <= node < 2 * @leaves and @nodes.size == old @nodes.size
+    invariant every it in 2..@leaves { it == node / 2 or is_up_to_date(@nodes, it) }
+    invariant every it in @leaves..2 * @leaves {
+      @nodes[it - 2] == if it == @leaves + number { bounds } else { (old @nodes)[it - 2] }
+    }
+
+    node /= 2
+    both = @nodes[2 * node - 2].joined(@nodes[2 * node - 1])
+    if @nodes[node - 2] == both { return }
+    @nodes[node - 2] = both
+  }
+}
+
+// Returns the leaves that could hold a point that's below `corner`.
+pub fn BoundsTree.reaching_below(self, corner: Point) -> List<Int> {
+  claim every number in result { 0 <= number < @leaves }
+  claim every number in 0..@leaves {
+    result.has(number) or (@leaf(number) is some(it) and not lies_below(it.low, corner))
+  }
+
+  // `first` is the first node of a level, and the numbers count from it.
+  var numbers: List<Int> = [0], first = 1
+  for level in 0..@depth {
+    invariant first == 1 << level
+    invariant every number in numbers { 0 <= number < first }
+    invariant every number in 0..first {
+      numbers.has(number) or misses(@nodes, first + number, corner)
+    }
+
+    prove 2 * first <= @leaves
+    first *= 2
+    var children = List<Int>()
+    children.reserve(min(2 * numbers.size, first))
+    for at, number in numbers {
+      invariant every it in children { 0 <= it < first }
+      invariant every it in 0..first {
+        if numbers[..at].has(it / 2) { children.has(it) or misses(@nodes, first + it, corner) }
+      }
+
+      (left, right) = (2 * number, 2 * number + 1)
+      if is_below(@nodes[first + left - 2].low, corner) { children.push(left) }
+      if is_below(@nodes[first + right - 2].low, corner) { children.push(right) }
+    }
+
+    prove every it in 0..first {
+      if misses(@nodes, (first + it) / 2, corner) { misses(@nodes, first + it, corner) }
+    }
+
+    numbers = children
+  }
+
+  numbers
+}
+
+spec fn misses(nodes: [Bounds], node: Int, corner: Point) -> Bool {
+  nodes.get(node - 2) is some(it) and not lies_below(it.low, corner)
+}
+
+// Returns the leaf that reaches highest on this axis.
+pub fn BoundsTree.highest(self, axis: Axis) -> Int {
+  claim 0 <= result < @leaves
+  claim every number in 0..@leaves {
+    number == result
+      or (@leaf(number) is some(it)
+        and @leaf(result) is some(top)
+        and it.high[axis] <= top.high[axis])
+  }
+
+  var node = 1
+  spec var first = 1
+  for level in 0..@depth {
+    invariant first == 1 << level and first <= node < 2 * first
+    invariant every it in first..2 * first {
+      it == node or @nodes[it - 2].high[axis] <= @nodes[node - 2].high[axis]
+    }
+
+    prove 2 * first <= @leaves
+    prove every it in 2 * first..4 * first { first == 1 or is_up_to_date(@nodes, it / 2) }
+    (left, right) = (@nodes[2 * node - 2].high[axis], @nodes[2 * node - 1].high[axis])
+    node = if left < right { 2 * node + 1 } else { 2 * node }
+    spec first *= 2
+  }
+
+  node - @leaves
+}
