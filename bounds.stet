@@ -73,7 +73,6 @@ pub fn BoundsTree.new(least: Int) -> BoundsTree {
 
   var leaves: Size = 1, depth = 0
   while leaves < least {
-    invariant 0 <= depth <= 46 and leaves == 1 << depth
     decreases 46 - depth
 
     leaves *= 2
@@ -95,11 +94,7 @@ pub fn BoundsTree.set(edit self, number: Int, bounds: Bounds) {
 
   @nodes[node - 2] = bounds
   while node >= 4 {
-    invariant 2 <= node < 2 * @leaves and @nodes.size == old @nodes.size
     invariant every it in 2..@leaves { it == node / 2 or is_up_to_date(@nodes, it) }
-    invariant every it in @leaves..2 * @leaves {
-      @nodes[it - 2] == if it == @leaves + number { bounds } else { (old @nodes)[it - 2] }
-    }
 
     node /= 2
     both = @nodes[2 * node - 2].joined(@nodes[2 * node - 1])
@@ -124,12 +119,10 @@ pub fn BoundsTree.reaching_below(self, corner: Point) -> List<Int> {
       numbers.has(number) or misses(@nodes, first + number, corner)
     }
 
-    prove 2 * first <= @leaves
     first *= 2
     var children = List<Int>()
     children.reserve(min(2 * numbers.size, first))
     for at, number in numbers {
-      invariant every it in children { 0 <= it < first }
       invariant every it in 0..first {
         if numbers[..at].has(it / 2) { children.has(it) or misses(@nodes, first + it, corner) }
       }
@@ -171,8 +164,6 @@ pub fn BoundsTree.highest(self, axis: Axis) -> Int {
       it == node or @nodes[it - 2].high[axis] <= @nodes[node - 2].high[axis]
     }
 
-    prove 2 * first <= @leaves
-    prove every it in 2 * first..4 * first { first == 1 or is_up_to_date(@nodes, it / 2) }
     (left, right) = (@nodes[2 * node - 2].high[axis], @nodes[2 * node - 1].high[axis])
     node = if left < right { 2 * node + 1 } else { 2 * node }
     spec first *= 2

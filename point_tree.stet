@@ -91,7 +91,6 @@ pub fn PointTree.add(edit self, ticket: Ticket, point: Point) {
   @positions[ticket] = at
   @slots.push(Slot { ticket, point })
   if at < @boxes.leaves * bucket_size {
-    proof other_boxes_stay(@boxes, old @slots, @slots, at, at + 1)
     update_boxes(edit @boxes, @slots, at, at + 1)
   } else {
     @boxes = boxes_for(@slots)
@@ -105,7 +104,6 @@ pub fn PointTree.remove(edit self, ticket: Ticket) {
 
   at = @positions.swap_remove(ticket) else return
   @slots[at].is_removed = true
-  proof other_boxes_stay(@boxes, old @slots, @slots, at, at + 1)
   update_boxes(edit @boxes, @slots, at, at + 1)
   if @positions.size < @slots.size / 4 { @compact() }
 }
@@ -150,7 +148,6 @@ pub fn PointTree.below(edit self, corner: Point) -> List<Ticket> {
   var tickets = List<Ticket>()
   buckets = @boxes.reaching_below(corner)
   for done, bucket in buckets {
-    invariant every it in tickets { @get(it) is some(point) and lies_below(point, corner) }
     invariant every i, slot in @slots {
       if buckets[..done].has(i / bucket_size)
           and not slot.is_removed
@@ -213,7 +210,6 @@ pub fn PointTree.highest(self, axis: Axis) -> Ticket? {
     }
   }
 
-  prove has_its_box(@boxes, @slots, bucket)
   prove if @boxes.leaf(bucket) is some(bounds) { bounds.high[axis] <= height }
   prove every i, slot in @slots {
     has_its_box(@boxes, @slots, i / bucket_size) and (slot.is_removed or slot.point[axis] <= height)
@@ -231,7 +227,6 @@ fn PointTree.arrange(edit self) {
   last = max(@arranged - 1, 0)
   var span = bucket_size
   while last - last % span + span < @slots.size {
-    invariant bucket_size <= span <= 1 << 50
     decreases (1 << 50) - span
 
     span *= 2
@@ -265,11 +260,7 @@ fn split_all(edit slots: [Slot], span: Int) {
 
   var half = span / 2, level = 0
   while half >= bucket_size {
-    invariant is_permutation(slots, old slots) and 0 <= level and level + half <= 1 << 50
-
     for start in 0..slots.size - half by 2 * half {
-      invariant is_permutation(slots, old slots)
-
       end = min(start + 2 * half, slots.size)
       if axis_to_split(slots[start..end], level) is some(axis) {
         split(edit slots[start..end], half, axis)
@@ -294,7 +285,6 @@ fn split(edit slots: [Slot], half: Int, axis: Axis) {
 
   var low = 0, at = 0, high = slots.size
   while at < high {
-    invariant 0 <= low <= at <= high <= slots.size and is_permutation(slots, old slots)
     decreases high - at
 
     if slots[at].point[axis] > median {
@@ -347,7 +337,6 @@ fn update_boxes(edit boxes: BoundsTree, slots: [Slot], start: Int, end: Int) {
   claim are_the_boxes(boxes, slots)
 
   for bucket in start / bucket_size..end.ceil_div(bucket_size) {
-    invariant boxes.leaves == old boxes.leaves
     invariant every it in 0..boxes.leaves {
       (bucket <= it and it * bucket_size < end) or has_its_box(boxes, slots, it)
     }
@@ -363,8 +352,6 @@ fn bounds_of(slots: [Slot], start: Int, end: Int) -> Bounds {
 
   var bounds = no_bounds
   for at in start..end {
-    invariant encloses(bounds, slots, start, at)
-
     slot = slots[at]
     if not slot.is_removed {
       bounds = bounds.joined(Bounds { low: slot.point, high: slot.point })

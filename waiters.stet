@@ -149,15 +149,6 @@ pub fn Waiters.pictures_to_cover(self, photo: Photo) -> List<Rendition> {
 
   tickets = @for_any_decode.outermost(photo)
   pictures = tickets.map(ticket => @all[ticket].wanted)
-  prove every ticket, waiter in @all {
-    if waiter.awaits is :any_decode { @for_any_decode.has(ticket, waiter.wanted) }
-  }
-
-  prove every i, ticket in tickets {
-    every it: Rendition {
-      if @for_any_decode.has(ticket, it) { pictures[i] == it }
-    }
-  }
 
   prove every _, waiter in @all {
     if waiter.awaits is :any_decode and waiter.wanted.photo == photo {
@@ -259,8 +250,4 @@ proof fn pictures_are_enough(
   }
 
   claim stand_for(pictures, wanted)
-
-  prove every source: Rendition {
-    suits(source, wanted) or any it in pictures { not suits(source, it) }
-  }
 }

@@ -10,7 +10,6 @@ proof fn resolutions_keep_their_order(a: u32, b: u32, c: u32, d: u32) {
   (k, l) = (resolution(a, b), resolution(c, d))
   prove k * b * d < a * d * (1 << 64) <= (k + 1) * b * d
   prove l * b * d < c * b * (1 << 64) <= (l + 1) * b * d
-  prove b * d < 1 << 64
   prove if k <= l { k * b * d <= l * b * d } else { (l + 1) * b * d <= k * b * d }
 }
 
@@ -45,8 +44,8 @@ proof fn highest_are_enough(
 
   claim backlog.are_enough_for(tickets, wanted)
 
+  // A crop's width is never 0, so that axis has a highest ticket.
   prove needs_of(wanted)[6] > 0
-  prove tickets.size > 0
   prove every source: Rendition {
     if every ticket in tickets {
       backlog.pictures.get(ticket) is some(it) and suits(source, it)
@@ -55,17 +54,13 @@ proof fn highest_are_enough(
     }
   } by {
     prove backlog.pictures.get(tickets[0]) is some(it) and suits(source, it) and has_a_point(it)
-    prove has_a_point(source) and source.photo == wanted.photo and source.watermark is :unmarked
     prove every it: Rendition {
       if has_a_point(it) and suits(source, it) { lies_below(needs_of(it), needs_of(source)) }
     } by {
       suits_just_what_lies_below(source, it)
     }
 
-    prove every ticket in tickets {
-      tree.get(ticket) is some(peak) and lies_below(peak, needs_of(source))
-    }
-
+    // On each axis, one of the tickets is between the wanted picture and the source.
     prove lies_below(needs_of(wanted), needs_of(source))
     suits_just_what_lies_below(source, wanted)
   }

@@ -23,10 +23,6 @@ proof fn tickets_stay_apart(
   claim every slot in before { after.has(slot) }
   claim every slot in after { before.has(slot) }
   claim every i in 0..after.size, j in 0..i { are_apart(after[i], after[j]) }
-
-  prove is_permutation(after, before)
-
-  permutation_all_pairs(after, before, (a, b) => are_apart(a, b))
 }
 
 spec fn are_apart(a: Slot, b: Slot) -> Bool { a.is_removed or b.is_removed or a.ticket != b.ticket }
