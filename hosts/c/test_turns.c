@@ -2,7 +2,7 @@
 #include <time.h>
 #include "crowd.h"
 
-// The largest crowds take a few seconds of processor time, or minutes if it does.
+// The largest crowds take a few seconds of processor time, or minutes if each turn does that.
 enum { LIMIT = 4, CROWD = 500000, CPU_SECONDS = 30 };
 
 static clock_t started, time_limit;
@@ -116,12 +116,13 @@ static unsigned seed;
 
 static uint32_t between(uint32_t low, uint32_t high) { return low + rand_r(&seed) % (high - low); }
 
-static clock_t time_limit_for_a_drawn_crowd(void) {
+// That one is timed afresh for each, since the machine's load changes.
+static void start_drawn_crowd(void) {
   start(CPU_SECONDS * CLOCKS_PER_SEC);
   for (long i = 0; i < DRAWN; i++) request(1, i, whole((renditions_Photo){i, 6000, 4000}, 600, 400));
   render_all();
   renditions_drop_Sharer(&sharer);
-  return TIMES_AS_LONG * (clock() - started);
+  start(TIMES_AS_LONG * (clock() - started));
 }
 
 // The retries are near the middle of the photo, at about a tenth of its resolution.
@@ -150,8 +151,8 @@ static renditions_Rendition drawn_miss(Miss miss, bool are_tiles) {
 }
 
 // `misses` has a bit for each reason that's used. Half of the requests arrive between the turns.
-static void test_drawn_behind_retries(unsigned misses, bool are_tiles, clock_t limit) {
-  start(limit);
+static void test_drawn_behind_retries(unsigned misses, bool are_tiles) {
+  start_drawn_crowd();
   request(2, 0, whole(panorama, panorama.width, panorama.height));
   for (long i = 0; i < DRAWN / 2; i++) request(1, i, drawn_retry());
   fail(1);
@@ -178,9 +179,9 @@ static void request_two_corners(uint64_t visitor) {
 
 // Two corners alone make the cover the derived job's picture, and those are asked for anew at each
 // turn. So neither a cover that's remembered nor the requests that set it would last.
-static void test_drawn_under_a_derived_cover(uint32_t sizes, bool withdraws, clock_t limit) {
+static void test_drawn_under_a_derived_cover(uint32_t sizes, bool withdraws) {
   enum { TILES = DRAWN / 2 };
-  start(limit);
+  start_drawn_crowd();
   derive_half_size(panorama);
   for (long i = 0; i < TILES; i++) {
     long cell = 1 + i * 7919 % TILES;
@@ -202,16 +203,15 @@ static void test_drawn_under_a_derived_cover(uint32_t sizes, bool withdraws, clo
 }
 
 int main(void) {
-  clock_t limit = time_limit_for_a_drawn_crowd();
   for (int withdraws = 0; withdraws <= 1; withdraws++) {
-    test_drawn_under_a_derived_cover(1, withdraws, limit);
-    test_drawn_under_a_derived_cover(400, withdraws, limit);
+    test_drawn_under_a_derived_cover(1, withdraws);
+    test_drawn_under_a_derived_cover(400, withdraws);
   }
 
   for (int are_tiles = 0; are_tiles <= 1; are_tiles++) {
-    for (Miss miss = 0; miss < MISSES; miss++) test_drawn_behind_retries(1 << miss, are_tiles, limit);
-    for (int n = 0; n < 4; n++) test_drawn_behind_retries(between(1, 1 << MISSES), are_tiles, limit);
-    test_drawn_behind_retries((1 << MISSES) - 1, are_tiles, limit);
+    for (Miss miss = 0; miss < MISSES; miss++) test_drawn_behind_retries(1 << miss, are_tiles);
+    for (int n = 0; n < 4; n++) test_drawn_behind_retries(between(1, 1 << MISSES), are_tiles);
+    test_drawn_behind_retries((1 << MISSES) - 1, are_tiles);
   }
 
   for (int is_turned = 0; is_turned <= 1; is_turned++) {
