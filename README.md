@@ -85,7 +85,9 @@ A running job can serve a request in three ways:
 
 A request joins the job for its very picture, or else waits for the oldest one that can serve it, or else starts a job, if there's room. A derived job is never a source for another size or crop, so **a picture is scaled at most twice** on its way from the original. [NOTES.md](NOTES.md) has the finer points.
 
-A call takes about a microsecond for each request that it touches, with 500,000 waiting. A new request is also compared with each running source that reads the same original, so with no limit on decodes, 10,000 tiles of one photo at once take 0.15 s in all, and 160,000 take a minute. So limit how many requests can wait.
+A call takes about a microsecond for each request that it touches, with 500,000 waiting. A new request is also compared with each running source that reads the same original, so with no limit on decodes, 10,000 tiles of one photo at once take 0.15 s in all, and 160,000 take a minute. A limit of many thousands is much like none. So limit how many requests can wait.
+
+That bounds the sharer's memory too, which is in proportion to the most requests that have waited at once, whatever has come and gone. It's usually under 1 KB for each, and 500,000 queued photos take 250 MB.
 
 ## Limiting the decodes
 A *decode* is a job that reads an original. To run at most four at once, create the sharer like this:
@@ -108,9 +110,10 @@ When a source fails, the requests that were chained onto it become *retries*, wh
 - **A canceled decode gives up its room before the server has stopped it.** Its replacement may start in the same call, so more originals than the limit can be open for a while. If the limit protects memory, have no more threads decoding than that, or hold the new render until the canceled one has stopped, as the small caller does.
 - **A cover can be as large as the original,** even if only two small tiles were asked for. If it's too large for the server, report it as failed, and its requests become retries.
 
-With a limit of four, 500,000 queued requests are worked off in under 3 s, whether they're tiles of one photo, retries, all for different photos, or tiles or sizes behind retries of the same photo. Two cases cost more, since each turn goes through all of a photo's queued requests:
-- A derived job is making their cover. Until it ends, a turn takes about 10 ms with 500,000 queued.
-- They're behind retries of that photo, and their crops all differ in size. Each retry's turn takes about 3 ms with 250,000 behind it.
+With a limit of four, 500,000 queued requests are worked off in a few seconds, whether they're tiles of one photo, retries, all for different photos, or tiles, sizes or crops behind retries of the same photo. So are tiles whose cover a derived job is making. Each photo's queued requests are in a tree ([point_tree.stet](point_tree.stet)), and a turn skips the parts that it can't serve. It costs more when many requests only just miss its picture, or miss it in different ways. With 250,000 of them behind as many retries:
+- If the retries are long strips that fall between the tiles' columns or rows, they take about 10 s in all, or 20 s if those tiles come at several resolutions.
+- If tiles and sizes surround the retries, and others among them need more resolution, they take about 10 s.
+- Crops of many different sizes took under 5 s when they were drawn at random, but ones that are chosen to only just miss could take much longer.
 
 ## Withdrawing a request
 When a picture scrolls out of sight, withdraw its request. The visitor stays connected, and its other requests go on. It works with or without a limit.
@@ -127,7 +130,7 @@ The instructions come in this order:
 - **A withdrawal can cross with a reply.** If the ticket isn't waiting, the call returns nothing, and that's no error. But if the ticket has been used again, it's the new request that's withdrawn.
 - **To withdraw several at once, start with the newest.** Otherwise each canceled decode may give its room to a request that's about to be withdrawn too.
 
-Withdrawing 500,000 queued requests one by one takes under 2 s, even if they're all one visitor's.
+Withdrawing 500,000 queued requests one by one takes a few seconds, even if they're all one visitor's. A withdrawal that cancels a decode also gives the next request its turn, so the slower cases above are as slow to withdraw oldest first.
 
 ## What's proved
 These hold for the instructions that the server gets, whatever calls it makes, with any limit or none (`run` in [proved.stet](proved.stet)):
@@ -160,6 +163,8 @@ Passing a `kind` or an outcome that doesn't exist aborts the process, as does ru
 
 ## What's only tested
 - The C interface and the toy server. Visitors, who ask, withdraw and leave, and workers run on several threads, with limits of 0, 1 and 2, once with every job succeeding and once with a quarter of them failing. Each reply's pixels are checked against the original, and each error against the job that failed. A canceled job stops before its next row.
+- The order of the toy server's jobs, and its limit on open originals. Workers are held inside their jobs and let go at random, and each job that one begins is compared with a model.
+- The memory. Crowds come one after another, with every mix of a shared visitor, photo and picture, and each leaves a few requests behind. The sharer may hold 2 KB for each request that has waited at once. `slow/memory.sh` has the longest runs.
 - Which picture a turn decodes, beyond that it serves the first in the queue, and that those decodes come in order, and last in a `finish` or a `disconnect`.
 - The counts from `running_jobs`, `waiting_requests` and `queued_requests`. Random traffic is compared with a slow model, which checks those and every instruction, with and without a limit and withdrawals, on photos from a few pixels to 2^32 - 1 a side.
-- The speed, and only loosely: the library's large crowds have to finish within two minutes, and each of the toy server's within 15 s.
+- The speed, and only loosely: the library's large crowds have to finish within two minutes, and each of the toy server's within 15 s. Crowds behind retries, or whose cover is being derived, get 30 s each, and smaller drawn ones get ten times as long as a crowd that shares nothing.
