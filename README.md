@@ -77,6 +77,7 @@ Each returns a list of instructions:
 - **Make one call at a time,** and carry out its instructions before the next. With threads, hold a lock around both. A render can be queued, as long as a `cancel` can find it.
 - **Find a reply's connection before the next call.** To send it later, queue it on that connection, and never under its ticket. By then the ticket may be a new visitor's, who would get the wrong picture, perhaps an unmarked one.
 - **Give a photo a new id** when its pixels change, and a watermark a new number.
+- **Limit how many requests can wait, and how large a picture may be.** The library limits neither.
 
 A running job can serve a request in three ways:
 - It makes the very picture.
@@ -105,7 +106,7 @@ Room comes when a decode ends or is canceled, so **`disconnect` and `withdraw` c
 
 Every queued request that the new decode can serve then waits for it, and it's a source like any other. So with a limit of four, 40 photos in four sizes, smallest first, take 44 decodes in place of 160, and 48 tiles take 5.
 
-When a source fails, the requests that were chained onto it become *retries*, which queue by when they first arrived. Only a job for its very picture serves a retry. A new request for the same picture as a queued retry is one too.
+When a source fails, the requests that were chained onto it become *retries*. Each is made straight from the original, in one job, mark included, so 40 chained sizes become 40 decodes. They queue by when they first arrived. Only a job for its very picture serves a retry. A new request for the same picture as a queued retry is one too.
 
 - **A canceled decode gives up its room before the server has stopped it.** Its replacement may start in the same call, so more originals than the limit can be open for a while. If the limit protects memory, have no more threads decoding than that, or hold the new render until the canceled one has stopped, as the small caller does.
 - **A cover can be as large as the original,** even if only two small tiles were asked for. If it's too large for the server, report it as failed, and its requests become retries.

@@ -11,7 +11,7 @@ pub data Job { id: JobId, rendition: Rendition }
 // What a job makes, and whether that's from the original or from another job's picture.
 pub data Work { rendition: Rendition, reads_original: Bool }
 
-// **Rules 1 and 7.** Each scaling loses detail, so a derived picture is never scaled again.
+// **Rules 1 and 6.** Each scaling loses detail, so a derived picture is never scaled again.
 pub spec fn feeds(source: Work, wanted: Rendition) -> Bool {
   suits(source.rendition, wanted)
     and (source.reads_original or lacks_only_the_mark(source.rendition, wanted))
@@ -32,7 +32,7 @@ pub type Jobs {
     (@by_rendition.get(rendition) == id) == (@running.get(id)?.rendition == rendition)
   }
 
-  // **Rule 7.** Only a job that reads the original is a source for other sizes and crops.
+  // **Rule 6.** Only a job that reads the original is a source for other sizes and crops.
   claim every photo: Photo, job: Job {
     @sources_by_photo.has(photo, job)
       == (@running.get(job.id) == Work { rendition: job.rendition, reads_original: true }

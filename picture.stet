@@ -207,7 +207,7 @@ pub spec fn stand_for(pictures: [Rendition], wanted: Rendition) -> Bool {
   }
 }
 
-// **Rule 7.** The two have the same photo, crop and size, so drawing the mark scales nothing.
+// **Rule 6.** The two have the same photo, crop and size, so drawing the mark scales nothing.
 pub spec fn lacks_only_the_mark(source: Rendition, wanted: Rendition) -> Bool {
   wanted.watermark is :mark(_) and source == Rendition { ..wanted, watermark: :unmarked }
 }

@@ -26,32 +26,32 @@ pub data Step { call: Call, instructions: List<Instruction> }
 pub fn run(limit: u32, calls: [Call]) -> List<Step> {
   claim result.size == calls.size and every n, step in result { step.call == calls[n] }
 
-  // **Rules 2, 4 and 10.** A request gets at most one reply, none once its visitor has left, and no
+  // **Rules 2, 4 and 9.** A request gets at most one reply, none once its visitor has left, and no
   // picture but its own. It's told that it's withdrawn only if it was.
   claim every n, step in result { replies_rightly(result[..n], step) }
 
-  // **Rules 10 and 11.** A withdrawal is answered at once, or does nothing if no reply is owed.
+  // **Rule 9.** A withdrawal is answered at once, or does nothing if no reply is owed.
   claim every n, step in result { withdraws_rightly(result[..n], step) }
 
   // **Rules 2 and 3.** Until its reply, a request waits for a running job or is queued, and it
   // outlasts at most one job. So the end of its second brings the reply, whoever comes and goes.
   claim every n in 0..=result.size { nobody_is_stranded(result[..n], limit) }
 
-  // **Rules 1, 3 and 7.** A source is a suitable job that has just rendered, from the original
+  // **Rules 1, 3 and 6.** A source is a suitable job that has just rendered, from the original
   // unless only a mark is added. A job is canceled only when all who waited for it have left or
   // withdrawn.
   claim every n, step in result { directs_rightly(result[..n], step) }
 
-  // **Rules 5 and 6.** Each running job has a request waiting for it, and no two make one picture.
+  // **Rules 3 and 5.** Each running job has a request waiting for it, and no two make one picture.
   claim every n in 0..=result.size { nothing_is_wasted(result[..n]) }
 
-  // **Rule 7.** No picture is scaled more than twice on its way from the original.
+  // **Rule 6.** No picture is scaled more than twice on its way from the original.
   claim every n, step in result { sends_sharp_pictures(result[..n], step) }
 
-  // **Rule 8.** No more decodes run than the limit, and nobody is queued while there's room.
+  // **Rule 7.** No more decodes run than the limit, and nobody is queued while there's room.
   claim every n in 0..=result.size { keeps_the_limit(result[..n], limit) }
 
-  // **Rule 9.** Nobody jumps the queue.
+  // **Rule 8.** Nobody jumps the queue.
   claim every n, step in result { limit == 0 or keeps_the_order(result[..n], step) }
 
   // A job's id is never used again, so a job that ends late can't be taken for another.

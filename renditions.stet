@@ -47,7 +47,7 @@ pub type Sharer {
   pub readonly jobs: Jobs = Jobs.new(),
   pub readonly waiters: Waiters = Waiters.new(),
 }
-  // **Rules 1 to 3, and 7.** Every request that isn't queued has a running job that serves it.
+  // **Rules 1 to 3, and 6.** Every request that isn't queued has a running job that serves it.
   claim every _, waiter in @waiters.all { is_served(waiter, @jobs.running) }
 
   // **Rule 5.** Which job that is depends only on the picture that it wants.
@@ -57,10 +57,10 @@ pub type Sharer {
   claim every _, waiter in @waiters.all { is_rightly_queued(waiter, @jobs.running) }
   claim retries_are_alike(@waiters.all)
 
-  // **Rule 6.** Every running job has a request that's waiting for it.
+  // **Rule 3.** Every running job has a request that's waiting for it.
   claim every job, _ in @jobs.running { is_needed(job, @waiters.all) }
 
-  // **Rule 8.** No more decodes run than the limit, and between calls nobody is queued while
+  // **Rule 7.** No more decodes run than the limit, and between calls nobody is queued while
   // there's room.
   claim if @limit == 0 { nobody_is_queued(@waiters.all) } else { @jobs.decodes <= @limit }
   claim every pub method {
@@ -175,7 +175,7 @@ export fn Sharer.request(edit self, ticket: Ticket, wanted: Rendition) -> List<I
     other == ticket or @waiters.all.get(other) == (old @waiters.all).get(other)
   }
 
-  // **Rules 8 and 9.** It's queued if it follows a retry, or needs a decode and can't have one yet.
+  // **Rules 7 and 8.** It's queued if it follows a retry, or needs a decode and can't have one yet.
   spec has_a_job = any _, work in was_running { serves(work, wanted) }
   spec follows = any other: Ticket { wants(old @waiters.all, other, wanted, :own_decode) }
   spec is_busy = is_full(old self) or not nobody_is_queued(old @waiters.all)
@@ -271,7 +271,7 @@ export fn Sharer.disconnect(edit self, visitor: u64) -> List<Instruction> {
     if ticket.visitor != visitor and waiter.awaits is :job(id) { not result.has(:cancel(id)) }
   }
 
-  // **Rule 6.** The server is told to cancel exactly the jobs that are dropped, each of them once.
+  // **Rule 3.** The server is told to cancel exactly the jobs that are dropped, each of them once.
   claim every id: JobId {
     id >= old @jobs.next_id
       or @jobs.running.get(id) == if result.has(:cancel(id)) { none } else { was_running.get(id) }
@@ -281,7 +281,7 @@ export fn Sharer.disconnect(edit self, visitor: u64) -> List<Instruction> {
     if result[i] is :cancel(_) { result[i] != result[j] }
   }
 
-  // **Rule 9.** Its only other instructions start decodes for the queue, in turn.
+  // **Rule 8.** Its only other instructions start decodes for the queue, in turn.
   claim every instruction in result {
     (instruction is :cancel(id) and was_running.has(id)) or (@limit > 0 and is_decode(instruction))
   }
@@ -376,10 +376,10 @@ export fn Sharer.withdraw(edit self, ticket: Ticket) -> List<Instruction> {
   claim never panics except [out_of_ids, sorted.SortedMap.count_one_more]
   claim terminates
 
-  // **Rule 11.** A ticket that isn't waiting changes nothing.
+  // **Rule 9.** A ticket that isn't waiting changes nothing.
   claim if not was_waiting.has(ticket) { result.is_empty() and identical(self, old self) }
 
-  // **Rules 2 and 10.** This request is answered and over, and every other goes on.
+  // **Rules 2 and 9.** This request is answered and over, and every other goes on.
   claim if was_waiting.has(ticket) { is_withdrawal(result, ticket) }
   claim every other: Ticket {
     replies_to(other, result) == if other == ticket and was_waiting.has(ticket) { 1 } else { 0 }
@@ -393,7 +393,7 @@ export fn Sharer.withdraw(edit self, ticket: Ticket) -> List<Instruction> {
     }
   }
 
-  // **Rules 3 and 6.** Its job is canceled just when no other request waits for it.
+  // **Rule 3.** Its job is canceled just when no other request waits for it.
   claim every id: JobId {
     result.has(:cancel(id)) == waits_alone(ticket, id, was_waiting)
   }
@@ -403,7 +403,7 @@ export fn Sharer.withdraw(edit self, ticket: Ticket) -> List<Instruction> {
       or @jobs.running.get(id) == if result.has(:cancel(id)) { none } else { was_running.get(id) }
   }
 
-  // **Rule 9.** Decodes start only for the queue, in turn.
+  // **Rule 8.** Decodes start only for the queue, in turn.
   claim if @limit == 0 {
     every instruction in result { instruction is not :render(_) }
   }
@@ -456,14 +456,14 @@ export fn Sharer.finish(edit self, job: JobId, outcome: Outcome) -> List<Instruc
     }
   }
 
-  // **Rules 1, 4 and 7.** A picture is only sent or derived from if this job has made it, and a
+  // **Rules 1, 4 and 6.** A picture is only sent or derived from if this job has made it, and a
   // derived one is taken from the part that shows its crop.
   claim every instruction in result {
     (@limit > 0 and is_decode(instruction))
       or follows_from(instruction, job, was_running[job], outcome)
   }
 
-  // **Rule 9.** With a limit, decodes start in turn.
+  // **Rule 8.** With a limit, decodes start in turn.
   claim if @limit > 0 { decodes_in_turn(old @jobs.next_id, self) }
 
   // The server is told to start exactly the jobs that are added, and they have new ids.
