@@ -3,11 +3,11 @@
 #define CROWD_H
 
 #include "expect.h"
-#include "renditions.h"
+#include "samples.h"
 
 static renditions_Sharer sharer;
 static struct Tally {
-  long decodes, cancels, pictures, withdrawals, most_waiting;
+  long decodes, cancels, replies, pictures, withdrawals, most_waiting;
   int64_t last_job;  // Jobs are numbered from 1, in the order that they start.
 } tally;
 
@@ -17,7 +17,8 @@ static inline long running(void) { return renditions_Sharer_running_jobs(&sharer
 
 static inline void open_sharer(uint32_t limit) {
   tally = (struct Tally){0};
-  renditions_Sharer_with_limit(limit, &sharer);
+  if (limit) renditions_Sharer_with_limit(limit, &sharer);
+  else renditions_Sharer_new(&sharer);
 }
 
 static inline void count(renditions_InstructionList list) {
@@ -31,6 +32,7 @@ static inline void count(renditions_InstructionList list) {
       tally.cancels++;
       break;
     case renditions_Instruction_reply:
+      tally.replies++;
       tally.pictures += next->reply.answer.kind == renditions_Answer_picture;
       tally.withdrawals += next->reply.answer.kind == renditions_Answer_withdrawn;
       break;
@@ -55,12 +57,20 @@ static inline void disconnect(uint64_t visitor) { count(renditions_Sharer_discon
 static inline void render(int64_t job) { count(renditions_Sharer_finish(&sharer, job, renditions_Outcome_rendered)); }
 static inline void fail(int64_t job) { count(renditions_Sharer_finish(&sharer, job, renditions_Outcome_failed)); }
 
-static inline renditions_Rendition cropped(renditions_Photo photo, renditions_Crop crop, uint32_t width, uint32_t height) {
-  return (renditions_Rendition){photo, crop, width, height, {.kind = renditions_Watermark_unmarked}};
+// Returns what a crowd's nth request asks for.
+typedef renditions_Rendition NthPicture(int n);
+
+// On a new sharer, chains visitor 1's first requests onto the full-size photo, which then fails.
+static inline void make_retries(renditions_Photo original, int size, NthPicture *retry) {
+  request(0, 0, whole(original, original.width, original.height));
+  for (int i = 0; i < size; i++) request(1, i, retry(i));
+  fail(1);
 }
 
-static inline renditions_Rendition whole(renditions_Photo photo, uint32_t width, uint32_t height) {
-  return cropped(photo, (renditions_Crop){0, 0, photo.width, photo.height}, width, height);
+// Half of the crowd are retries, and the others queue behind them. They're all visitor 1's.
+static inline void queue_behind_retries(renditions_Photo original, int size, NthPicture *retry, NthPicture *other) {
+  make_retries(original, size / 2, retry);
+  for (int i = 0; i < size / 2; i++) request(1, size / 2 + i, other(i));
 }
 
 #endif

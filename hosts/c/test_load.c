@@ -1,128 +1,90 @@
 // Runs large crowds through the library alone, and prints how long each takes.
 #include <time.h>
-#include "expect.h"
-#include "renditions.h"
+#include "crowd.h"
 
 enum { CROWD = 500000, TILES = 10000, LIMIT = 4 };
 
-static renditions_Sharer sharer;
-static long renders, cancels, replies;
+static const renditions_Photo panorama = {1, 1000000, 1000000};
 
-static void count(renditions_InstructionList list) {
-  for (size_t i = 0; i < list.size; i++) {
-    renders += list.data[i].kind == renditions_Instruction_render;
-    cancels += list.data[i].kind == renditions_Instruction_cancel;
-    replies += list.data[i].kind == renditions_Instruction_reply;
-  }
-  renditions_drop_InstructionList(&list);
-}
-
-static renditions_Rendition square(uint64_t photo, renditions_Crop crop, uint32_t size) {
-  return (renditions_Rendition){{photo, 1000000, 1000000}, crop, size, size, {.kind = renditions_Watermark_unmarked}};
-}
-
-static void request(uint64_t visitor, uint64_t number, renditions_Rendition wanted) {
-  renditions_Ticket ticket = {visitor, number};
-  renditions_InstructionListOrMisuse result = renditions_Sharer_request(&sharer, &ticket, &wanted);
-  EXPECT(result.kind == renditions_InstructionListOrMisuse_ok);
-  count(result.ok);
-}
-
-static const renditions_Crop whole = {0, 0, 1000000, 1000000};
+static renditions_Rendition square(uint32_t side) { return whole(panorama, side, side); }
+static renditions_Rendition nth_photo(int n) { return whole((renditions_Photo){n, panorama.width, panorama.height}, 100, 100); }
+static renditions_Rendition tile_at(int column, int row) { return unscaled(panorama, (renditions_Crop){column * 256, row * 256, 256, 256}); }
+static renditions_Rendition tile(int n) { return tile_at(n % 1000, n / 1000); }
 
 static void one_picture(void) {
-  for (int i = 0; i < CROWD; i++) request(i, 0, square(1, whole, 100));
-  for (int i = 0; i < CROWD; i += 2) count(renditions_Sharer_disconnect(&sharer, i));
+  for (int i = 0; i < CROWD; i++) request(i, 0, square(100));
+  for (int i = 0; i < CROWD; i += 2) disconnect(i);
 }
 
 static void one_source(void) {
-  for (int i = 0; i < CROWD; i++) request(1, i, square(1, whole, CROWD - i));
+  for (int i = 0; i < CROWD; i++) request(1, i, square(CROWD - i));
 }
 
 // Each marked picture has to find its own twin among all the derived jobs, and starts no other.
 static void derived_twins(void) {
   one_source();
-  count(renditions_Sharer_finish(&sharer, 1, renditions_Outcome_rendered));
-  for (int i = 1; i < CROWD; i++) {
-    renditions_Rendition wanted = square(1, whole, CROWD - i);
-    wanted.watermark = (renditions_Watermark){renditions_Watermark_mark, .mark = 5};
-    request(2, i, wanted);
-  }
-  EXPECT(renders == CROWD);
+  render(1);
+  for (int i = 1; i < CROWD; i++) request(2, i, marked(square(CROWD - i), 5));
+  EXPECT(tally.last_job == CROWD);
 }
 
 static void many_photos(void) {
-  for (int i = 0; i < CROWD; i++) request(i % 2, i, square(i, whole, 100));
-  count(renditions_Sharer_disconnect(&sharer, 0));
+  for (int i = 0; i < CROWD; i++) request(i % 2, i, nth_photo(i));
+  disconnect(0);
 }
 
 // This is the slowest case, since each tile is compared with all the others that are running.
 static void tiles(void) {
-  for (int i = 0; i < TILES; i++) request(1, i, square(1, (renditions_Crop){i % 100 * 256, i / 100 * 256, 256, 256}, 256));
+  for (int i = 0; i < TILES; i++) request(1, i, tile_at(i % 100, i / 100));
 }
-
-static renditions_Rendition tile(int n) {
-  return square(1, (renditions_Crop){n % 1000 * 256, n / 1000 * 256, 256, 256}, 256);
-}
-
-// 7,919 is a prime, so its multiples reach each number once.
-static int scattered(int n) { return (int64_t)n * 7919 % CROWD; }
 
 static void queued_tiles(void) {
-  for (int i = 0; i < CROWD; i++) request(i, 0, tile(scattered(i)));
-  EXPECT(renditions_Sharer_queued_requests(&sharer) == CROWD - LIMIT);
+  for (int i = 0; i < CROWD; i++) request(i, 0, tile(scattered(i, CROWD)));
+  EXPECT(queued() == CROWD - LIMIT);
 }
 
 static void queued_photos(void) {
-  for (int i = 0; i < CROWD; i++) request(i, 0, square(scattered(i), whole, 100));
-  EXPECT(renditions_Sharer_queued_requests(&sharer) == CROWD - LIMIT);
+  for (int i = 0; i < CROWD; i++) request(i, 0, nth_photo(scattered(i, CROWD)));
+  EXPECT(queued() == CROWD - LIMIT);
 }
 
 static void queued_retries(void) {
   one_source();
-  count(renditions_Sharer_finish(&sharer, 1, renditions_Outcome_failed));
-  EXPECT(renditions_Sharer_queued_requests(&sharer) == CROWD - 1 - LIMIT);
+  fail(1);
+  EXPECT(queued() == CROWD - 1 - LIMIT);
 }
 
 static void queued_leavers(void) {
   queued_photos();
   for (int i = 0; i < CROWD; i++) {
-    if (scattered(i) >= LIMIT) count(renditions_Sharer_disconnect(&sharer, scattered(i)));
+    if (scattered(i, CROWD) >= LIMIT) disconnect(scattered(i, CROWD));
   }
 }
 
-static renditions_Rendition even_tile(int n) { return tile(scattered(2 * n)); }
-static renditions_Rendition odd_tile(int n) { return tile(scattered(2 * n + 1)); }
-static renditions_Rendition small_size(int n) { return square(1, whole, 1 + n); }
-static renditions_Rendition large_size(int n) { return square(1, whole, CROWD - n); }
+static renditions_Rendition even_tile(int n) { return tile(scattered(2 * n, CROWD)); }
+static renditions_Rendition odd_tile(int n) { return tile(scattered(2 * n + 1, CROWD)); }
+static renditions_Rendition small_size(int n) { return square(1 + n); }
+static renditions_Rendition large_size(int n) { return square(CROWD - n); }
 
 // Each retry's decode has to look among the photo's other queued requests, and can serve none.
-static void mix(renditions_Rendition (*retry)(int), renditions_Rendition (*other)(int)) {
-  request(0, 0, square(1, whole, whole.width));
-  for (int i = 0; i < CROWD / 2; i++) request(1, i, retry(i));
-  count(renditions_Sharer_finish(&sharer, 1, renditions_Outcome_failed));
-  for (int i = 0; i < CROWD / 2; i++) request(2, i, other(i));
-  EXPECT(renditions_Sharer_queued_requests(&sharer) == CROWD - LIMIT);
+static void behind_retries(NthPicture *retry, NthPicture *other) {
+  queue_behind_retries(panorama, CROWD, retry, other);
+  EXPECT(queued() == CROWD - LIMIT);
 }
 
-static void tiles_behind_tiles(void) { mix(even_tile, odd_tile); }
-static void tiles_behind_sizes(void) { mix(small_size, odd_tile); }
-static void sizes_behind_tiles(void) { mix(even_tile, large_size); }
-static void sizes_behind_sizes(void) { mix(small_size, large_size); }
+static void tiles_behind_tiles(void) { behind_retries(even_tile, odd_tile); }
+static void tiles_behind_sizes(void) { behind_retries(small_size, odd_tile); }
+static void sizes_behind_tiles(void) { behind_retries(even_tile, large_size); }
+static void sizes_behind_sizes(void) { behind_retries(small_size, large_size); }
 
-static void withdraw(uint64_t visitor, uint64_t number) {
-  count(renditions_Sharer_withdraw(&sharer, &(renditions_Ticket){visitor, number}));
-}
-
-static renditions_Rendition nth_photo(int n) { return square(n, whole, 100); }
 static renditions_Rendition one_tile(int n) { (void)n; return tile(0); }
 
 // One visitor's requests all queue behind another's, and are withdrawn in no order.
-static void withdraw_from_the_queue(renditions_Rendition (*wanted)(int)) {
+static void withdraw_from_the_queue(NthPicture *wanted) {
   for (int i = 0; i < LIMIT; i++) request(0, i, nth_photo(CROWD + i));
   for (int i = 0; i < CROWD; i++) request(1, i, wanted(i));
-  EXPECT(renditions_Sharer_queued_requests(&sharer) == CROWD);
-  for (int i = 0; i < CROWD; i++) withdraw(1, scattered(i));
+  EXPECT(queued() == CROWD);
+  for (int i = 0; i < CROWD; i++) withdraw(1, scattered(i, CROWD));
 }
 
 static void withdrawn_photos(void) { withdraw_from_the_queue(nth_photo); }
@@ -147,14 +109,12 @@ static void withdrawn_from_one_source(void) {
 
 static void run(const char *name, uint32_t limit, void (*arrive)(void), long want_renders, long want_cancels, long want_replies) {
   clock_t start = clock();
-  renders = cancels = replies = 0;
-  if (limit) renditions_Sharer_with_limit(limit, &sharer);
-  else renditions_Sharer_new(&sharer);
+  open_sharer(limit);
   arrive();
-  for (long job = 1; job <= renders; job++) count(renditions_Sharer_finish(&sharer, job, renditions_Outcome_rendered));
+  for (long job = 1; job <= tally.last_job; job++) render(job);
 
-  EXPECT(renders == want_renders && cancels == want_cancels && replies == want_replies);
-  EXPECT(renditions_Sharer_running_jobs(&sharer) == 0 && renditions_Sharer_waiting_requests(&sharer) == 0);
+  EXPECT(tally.last_job == want_renders && tally.cancels == want_cancels && tally.replies == want_replies);
+  EXPECT(running() == 0 && waiting() == 0);
   renditions_drop_Sharer(&sharer);
   printf("%s: %.2f s\n", name, (double)(clock() - start) / CLOCKS_PER_SEC);
 }

@@ -10,7 +10,6 @@ static long heap_in_use(void) {
   return info.uordblks + info.hblkhd;
 }
 
-static renditions_Photo photo(uint64_t id) { return (renditions_Photo){id, 6000, 4000}; }
 static renditions_Rendition preview(uint64_t id) { return whole(photo(id), 600, 400); }
 
 static void open_busy_sharer(void) {
@@ -79,10 +78,10 @@ static void test_memory_follows_the_most_waiting(uint32_t limit, int likeness, F
       members[i].job = tally.last_job > last_job ? tally.last_job : 0;
     }
 
-    // 7,919 is a prime, so its multiples reach each member once.
-    int first = rand_r(&seed) % size, step = (int[]){1, size - 1, 7919}[rand_r(&seed) % 3];
+    int first = rand_r(&seed) % size;
+    Order order = rand_r(&seed) % ORDERS;
     for (int n = 0; n < size - kept; n++) {
-      int i = (first + n * step) % size;
+      int i = (first + nth_in(order, n, size)) % size;
       if (fate == DISCONNECTED && !(likeness & SAME_VISITOR)) disconnect(members[i].visitor);
       if (fate == JOB_ENDED) (rand_r(&seed) % 2 ? render : fail)(members[i].job);
       withdraw(members[i].visitor, i);  // This ends it if nothing else has.

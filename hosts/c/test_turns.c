@@ -36,47 +36,37 @@ static void finish(const char *name) {
   printf("%s: %.2f s\n", name, (double)(clock() - started) / CLOCKS_PER_SEC);
 }
 
-static const renditions_Photo heron = {1, 6000, 4000};
+// The large crowds behind retries are each tried a second time, with across and down swapped.
+static bool is_portrait;
 
-static renditions_Rendition unscaled(renditions_Photo photo, renditions_Crop crop) {
-  return cropped(photo, crop, crop.width, crop.height);
-}
-
-static renditions_Rendition crop_or_tile(uint32_t i, bool is_retry) {
-  if (is_retry) return unscaled(heron, (renditions_Crop){i % 4000, i / 4000, 1920, 1080});
-  return unscaled(heron, (renditions_Crop){i % 4000, 3000 + i / 4000, 256, 256});
-}
-
-static renditions_Rendition size(uint32_t i, bool is_retry) {
-  return whole(heron, 100 + i % 2000, (is_retry ? 100 : 1000) + i / 2000);
-}
-
-static renditions_Rendition turned(renditions_Rendition it, bool is_turned) {
-  renditions_Photo photo = {it.photo.id, it.photo.height, it.photo.width};
+static renditions_Rendition oriented(renditions_Rendition it) {
+  renditions_Photo original = {it.photo.id, it.photo.height, it.photo.width};
   renditions_Crop crop = {it.crop.y, it.crop.x, it.crop.height, it.crop.width};
-  return is_turned ? cropped(photo, crop, it.height, it.width) : it;
+  return is_portrait ? cropped(original, crop, it.height, it.width) : it;
 }
 
-static void test_behind_retries(const char *name, renditions_Rendition (*picture)(uint32_t, bool), bool is_turned, bool withdraws) {
+static renditions_Rendition upper_crop(int n) { return oriented(unscaled(photo(1), (renditions_Crop){n % 4000, n / 4000, 1920, 1080})); }
+static renditions_Rendition lower_tile(int n) { return oriented(unscaled(photo(1), (renditions_Crop){n % 4000, 3000 + n / 4000, 256, 256})); }
+static renditions_Rendition short_size(int n) { return oriented(whole(photo(1), 100 + n % 2000, 100 + n / 2000)); }
+static renditions_Rendition tall_size(int n) { return oriented(whole(photo(1), 100 + n % 2000, 1000 + n / 2000)); }
+
+static void test_behind_retries(const char *name, NthPicture *retry, NthPicture *other, bool withdraws) {
   start(CPU_SECONDS * CLOCKS_PER_SEC);
-  request(2, 0, turned(whole(heron, 6000, 4000), is_turned));
-  for (long i = 0; i < CROWD / 2; i++) request(1, i, turned(picture(i, true), is_turned));
-  fail(1);
-  for (long i = 0; i < CROWD / 2; i++) request(1, CROWD / 2 + i, turned(picture(i, false), is_turned));
+  queue_behind_retries(retry(0).photo, CROWD, retry, other);
 
   if (withdraws) withdraw_oldest_first(CROWD);
   else render_all();
   EXPECT(tally.decodes == CROWD / 2 + 2 && waiting() == 0);
   EXPECT((withdraws ? tally.withdrawals : tally.pictures) == CROWD);
   EXPECT(tally.cancels == (withdraws ? CROWD / 2 + 1 : 0));
-  printf("%s, %s, ", is_turned ? "portrait" : "landscape", withdraws ? "withdrawn" : "rendered");
+  printf("%s, %s, ", is_portrait ? "portrait" : "landscape", withdraws ? "withdrawn" : "rendered");
   finish(name);
 }
 
 // Job 2 is then deriving all of the photo at half size, for visitor 2.
-static void derive_half_size(renditions_Photo photo) {
-  request(2, 0, whole(photo, photo.width, photo.height));
-  request(2, 1, whole(photo, photo.width / 2, photo.height / 2));
+static void derive_half_size(renditions_Photo original) {
+  request(2, 0, whole(original, original.width, original.height));
+  request(2, 1, whole(original, original.width / 2, original.height / 2));
   render(1);
 }
 
@@ -94,11 +84,11 @@ static void test_a_zoomed_view_is_withdrawn(void) {
   for (int i = 0; i < CROWD; i++) tiles[i] = i;
   qsort(tiles, CROWD, sizeof *tiles, compare_distances);
 
-  renditions_Photo photo = {1, 32000, 16000};
+  renditions_Photo original = {1, 32000, 16000};
   start(CPU_SECONDS * CLOCKS_PER_SEC);
-  derive_half_size(photo);
+  derive_half_size(original);
   for (long i = 0; i < CROWD; i++) {
-    request(1, i, cropped(photo, (renditions_Crop){tiles[i] % 1000 * 32, tiles[i] / 1000 * 32, 32, 32}, 16, 16));
+    request(1, i, cropped(original, (renditions_Crop){tiles[i] % 1000 * 32, tiles[i] / 1000 * 32, 32, 32}, 16, 16));
   }
 
   withdraw_oldest_first(CROWD);
@@ -126,7 +116,8 @@ static void start_drawn_crowd(void) {
 }
 
 // The retries are near the middle of the photo, at about a tenth of its resolution.
-static renditions_Rendition drawn_retry(void) {
+static renditions_Rendition drawn_retry(int n) {
+  (void)n;
   renditions_Crop crop = {between(400000, 410000), between(400000, 410000), 100000, 100000};
   return cropped(panorama, crop, between(9000, 10000), between(9000, 10000));
 }
@@ -153,9 +144,7 @@ static renditions_Rendition drawn_miss(Miss miss, bool are_tiles) {
 // `misses` has a bit for each reason that's used. Half of the requests arrive between the turns.
 static void test_drawn_behind_retries(unsigned misses, bool are_tiles) {
   start_drawn_crowd();
-  request(2, 0, whole(panorama, panorama.width, panorama.height));
-  for (long i = 0; i < DRAWN / 2; i++) request(1, i, drawn_retry());
-  fail(1);
+  make_retries(panorama, DRAWN / 2, drawn_retry);
 
   int64_t job = 1;
   for (long i = 0; i < DRAWN / 2; i++) {
@@ -184,7 +173,7 @@ static void test_drawn_under_a_derived_cover(uint32_t sizes, bool withdraws) {
   start_drawn_crowd();
   derive_half_size(panorama);
   for (long i = 0; i < TILES; i++) {
-    long cell = 1 + i * 7919 % TILES;
+    long cell = 1 + scattered(i, TILES);
     renditions_Crop crop = {cell % 200 * 4000, cell / 200 * 4000, 1000 + between(0, sizes), 1000 + between(0, sizes)};
     request(1, i, cropped(panorama, crop, 1 + between(0, sizes), 1 + between(0, sizes)));
   }
@@ -214,10 +203,11 @@ int main(void) {
     test_drawn_behind_retries((1 << MISSES) - 1, are_tiles);
   }
 
-  for (int is_turned = 0; is_turned <= 1; is_turned++) {
+  for (int pass = 0; pass <= 1; pass++) {
+    is_portrait = pass;
     for (int withdraws = 0; withdraws <= 1; withdraws++) {
-      test_behind_retries("250,000 tiles behind as many retries", crop_or_tile, is_turned, withdraws);
-      test_behind_retries("250,000 sizes behind as many retries", size, is_turned, withdraws);
+      test_behind_retries("250,000 tiles behind as many retries", upper_crop, lower_tile, withdraws);
+      test_behind_retries("250,000 sizes behind as many retries", short_size, tall_size, withdraws);
     }
   }
 
