@@ -57,6 +57,11 @@ static inline void disconnect(uint64_t visitor) { count(renditions_Sharer_discon
 static inline void render(int64_t job) { count(renditions_Sharer_finish(&sharer, job, renditions_Outcome_rendered)); }
 static inline void fail(int64_t job) { count(renditions_Sharer_finish(&sharer, job, renditions_Outcome_failed)); }
 
+// Reports each job as rendered, in the order that they start, until none is left.
+static inline void render_all(void) {
+  for (int64_t job = 1; job <= tally.last_job; job++) render(job);
+}
+
 // Returns what a crowd's nth request asks for.
 typedef renditions_Rendition NthPicture(int n);
 

@@ -1,8 +1,8 @@
 // Runs large crowds through the library alone, and prints how long each takes.
-#include <time.h>
 #include "crowd.h"
+#include "timer.h"
 
-enum { CROWD = 500000, TILES = 10000, LIMIT = 4 };
+enum { CROWD = 500000, TILES = 10000, LIMIT = 4, CPU_SECONDS = 30 };
 
 static const renditions_Photo panorama = {1, 1000000, 1000000};
 
@@ -108,15 +108,15 @@ static void withdrawn_from_one_source(void) {
 }
 
 static void run(const char *name, uint32_t limit, void (*arrive)(void), long want_renders, long want_cancels, long want_replies) {
-  clock_t start = clock();
+  start_timer(name, CPU_SECONDS);
   open_sharer(limit);
   arrive();
-  for (long job = 1; job <= tally.last_job; job++) render(job);
+  render_all();
 
   EXPECT(tally.last_job == want_renders && tally.cancels == want_cancels && tally.replies == want_replies);
   EXPECT(running() == 0 && waiting() == 0);
   renditions_drop_Sharer(&sharer);
-  printf("%s: %.2f s\n", name, (double)(clock() - start) / CLOCKS_PER_SEC);
+  printf("%s: %.2f s\n", name, stop_timer());
 }
 
 int main(void) {

@@ -1,9 +1,7 @@
 // Runs large crowds through the toy server, whose lock holds up everyone while a call is slow.
-#include <signal.h>
-#include <sys/time.h>
-#include <unistd.h>
 #include "expect.h"
 #include "server.h"
+#include "timer.h"
 
 // A crowd takes under a second, or many minutes if each call goes through the whole queue.
 enum { CROWD = 200000, CPU_SECONDS = 15 };
@@ -14,17 +12,6 @@ static long pictures;
 static void count_picture(const renditions_Reply *reply, const Picture *picture) {
   EXPECT(reply->answer.kind == renditions_Answer_picture && picture);
   pictures++;
-}
-
-static void give_up(int signal) {
-  static const char message[] = "failed: a crowd ran out of time\n";
-  (void)!write(STDERR_FILENO, message, sizeof message - 1);
-  _exit(128 + signal);
-}
-
-static void restart_time_limit(void) {
-  signal(SIGPROF, give_up);
-  EXPECT(setitimer(ITIMER_PROF, &(struct itimerval){.it_value.tv_sec = CPU_SECONDS}, NULL) == 0);
 }
 
 // In each crowd, every visitor's picture needs a job of its own.
@@ -44,7 +31,7 @@ static uint64_t leaver(Departure departure, uint64_t n) {
 }
 
 static void test_crowd(Crowd crowd, Departure departure) {
-  restart_time_limit();
+  start_timer(crowd == A_PHOTO_EACH ? "a photo each" : "a mark each", CPU_SECONDS);
   pictures = 0;
   server_open(&server, 0, count_picture);
   for (uint64_t i = 0; i < CROWD; i++) EXPECT(server_request(&server, (renditions_Ticket){i, 1}, thumbnail(crowd, i)));
@@ -56,6 +43,7 @@ static void test_crowd(Crowd crowd, Departure departure) {
 
   EXPECT(server.canceled == leavers && jobs == CROWD - leavers && pictures == jobs);
   server_close(&server);
+  stop_timer();
 }
 
 int main(void) {

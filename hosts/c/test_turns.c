@@ -1,39 +1,23 @@
 // Checks that a turn doesn't have to go through all of its photo's queued requests.
-#include <time.h>
 #include "crowd.h"
+#include "timer.h"
 
 // The largest crowds take a few seconds of processor time, or minutes if each turn does that.
 enum { LIMIT = 4, CROWD = 500000, CPU_SECONDS = 30 };
 
-static clock_t started, time_limit;
-
-static void start(clock_t limit) {
+static void open_timed_sharer(const char *name, double seconds) {
   open_sharer(LIMIT);
-  started = clock();
-  time_limit = limit;
+  start_timer(name, seconds);
 }
 
-static void check_the_time(long calls) {
-  if (calls % 256 == 0) EXPECT(clock() - started < time_limit);
-}
-
-static void render_all(void) {
-  for (int64_t job = 1; job <= tally.last_job; job++) {
-    render(job);
-    check_the_time(job);
-  }
+// Returns the seconds of processor time that were taken while it was open.
+static double close_timed_sharer(void) {
+  renditions_drop_Sharer(&sharer);
+  return stop_timer();
 }
 
 static void withdraw_oldest_first(long requests) {
-  for (long i = 0; i < requests; i++) {
-    withdraw(1, i);
-    check_the_time(i);
-  }
-}
-
-static void finish(const char *name) {
-  renditions_drop_Sharer(&sharer);
-  printf("%s: %.2f s\n", name, (double)(clock() - started) / CLOCKS_PER_SEC);
+  for (long i = 0; i < requests; i++) withdraw(1, i);
 }
 
 // The large crowds behind retries are each tried a second time, with across and down swapped.
@@ -51,7 +35,7 @@ static renditions_Rendition short_size(int n) { return oriented(whole(photo(1), 
 static renditions_Rendition tall_size(int n) { return oriented(whole(photo(1), 100 + n % 2000, 1000 + n / 2000)); }
 
 static void test_behind_retries(const char *name, NthPicture *retry, NthPicture *other, bool withdraws) {
-  start(CPU_SECONDS * CLOCKS_PER_SEC);
+  open_timed_sharer(name, CPU_SECONDS);
   queue_behind_retries(retry(0).photo, CROWD, retry, other);
 
   if (withdraws) withdraw_oldest_first(CROWD);
@@ -59,8 +43,8 @@ static void test_behind_retries(const char *name, NthPicture *retry, NthPicture 
   EXPECT(tally.decodes == CROWD / 2 + 2 && waiting() == 0);
   EXPECT((withdraws ? tally.withdrawals : tally.pictures) == CROWD);
   EXPECT(tally.cancels == (withdraws ? CROWD / 2 + 1 : 0));
-  printf("%s, %s, ", is_portrait ? "portrait" : "landscape", withdraws ? "withdrawn" : "rendered");
-  finish(name);
+  printf("%s, %s, %s: %.2f s\n", is_portrait ? "portrait" : "landscape", withdraws ? "withdrawn" : "rendered", name,
+         close_timed_sharer());
 }
 
 // Job 2 is then deriving all of the photo at half size, for visitor 2.
@@ -84,8 +68,9 @@ static void test_a_zoomed_view_is_withdrawn(void) {
   for (int i = 0; i < CROWD; i++) tiles[i] = i;
   qsort(tiles, CROWD, sizeof *tiles, compare_distances);
 
+  const char *name = "500,000 tiles are withdrawn while their cover is being derived";
   renditions_Photo original = {1, 32000, 16000};
-  start(CPU_SECONDS * CLOCKS_PER_SEC);
+  open_timed_sharer(name, CPU_SECONDS);
   derive_half_size(original);
   for (long i = 0; i < CROWD; i++) {
     request(1, i, cropped(original, (renditions_Crop){tiles[i] % 1000 * 32, tiles[i] / 1000 * 32, 32, 32}, 16, 16));
@@ -95,7 +80,7 @@ static void test_a_zoomed_view_is_withdrawn(void) {
   EXPECT(tally.withdrawals == CROWD && running() == 1 && waiting() == 1);
   render(2);
   EXPECT(tally.pictures == 2 && waiting() == 0);
-  finish("500,000 tiles are withdrawn while their cover is being derived");
+  printf("%s: %.2f s\n", name, close_timed_sharer());
 }
 
 // The drawn crowds are smaller, and are timed against one in which no two requests share a photo.
@@ -107,12 +92,12 @@ static unsigned seed;
 static uint32_t between(uint32_t low, uint32_t high) { return low + rand_r(&seed) % (high - low); }
 
 // That one is timed afresh for each, since the machine's load changes.
-static void start_drawn_crowd(void) {
-  start(CPU_SECONDS * CLOCKS_PER_SEC);
-  for (long i = 0; i < DRAWN; i++) request(1, i, whole((renditions_Photo){i, 6000, 4000}, 600, 400));
+static void open_for_a_drawn_crowd(const char *name) {
+  open_timed_sharer("a crowd that shares nothing", CPU_SECONDS);
+  for (long i = 0; i < DRAWN; i++) request(1, i, whole(photo(i), 600, 400));
   render_all();
-  renditions_drop_Sharer(&sharer);
-  start(TIMES_AS_LONG * (clock() - started));
+  double seconds = close_timed_sharer();
+  open_timed_sharer(name, TIMES_AS_LONG * seconds);
 }
 
 // The retries are near the middle of the photo, at about a tenth of its resolution.
@@ -143,7 +128,7 @@ static renditions_Rendition drawn_miss(Miss miss, bool are_tiles) {
 
 // `misses` has a bit for each reason that's used. Half of the requests arrive between the turns.
 static void test_drawn_behind_retries(unsigned misses, bool are_tiles) {
-  start_drawn_crowd();
+  open_for_a_drawn_crowd(__func__);
   make_retries(panorama, DRAWN / 2, drawn_retry);
 
   int64_t job = 1;
@@ -152,13 +137,12 @@ static void test_drawn_behind_retries(unsigned misses, bool are_tiles) {
     do miss = between(0, MISSES); while (!(misses >> miss & 1));
     request(1, DRAWN / 2 + i, drawn_miss(miss, are_tiles));
     if (i >= DRAWN / 4) render(++job);
-    check_the_time(i);
   }
 
   if (between(0, 2)) withdraw_oldest_first(DRAWN);
   else render_all();
   EXPECT(tally.pictures + tally.withdrawals == DRAWN && tally.decodes == DRAWN / 2 + 2);
-  renditions_drop_Sharer(&sharer);
+  close_timed_sharer();
 }
 
 static void request_two_corners(uint64_t visitor) {
@@ -170,7 +154,7 @@ static void request_two_corners(uint64_t visitor) {
 // turn. So neither a cover that's remembered nor the requests that set it would last.
 static void test_drawn_under_a_derived_cover(uint32_t sizes, bool withdraws) {
   enum { TILES = DRAWN / 2 };
-  start_drawn_crowd();
+  open_for_a_drawn_crowd(__func__);
   derive_half_size(panorama);
   for (long i = 0; i < TILES; i++) {
     long cell = 1 + scattered(i, TILES);
@@ -184,11 +168,10 @@ static void test_drawn_under_a_derived_cover(uint32_t sizes, bool withdraws) {
     disconnect(3 + i);
     if (withdraws) withdraw(1, i);
     else render(3 + i);
-    check_the_time(i);
   }
 
   EXPECT(tally.decodes == 1 + TILES && queued() == 2);
-  renditions_drop_Sharer(&sharer);
+  close_timed_sharer();
 }
 
 int main(void) {
