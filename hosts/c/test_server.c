@@ -7,8 +7,7 @@
 #include <sys/resource.h>
 #include <sys/wait.h>
 #include <unistd.h>
-#include "expect.h"
-#include "server.h"
+#include "visitors.h"
 
 enum { VISITORS = 4, WORKERS = 3, REQUESTS = 5000 };
 
@@ -18,7 +17,6 @@ typedef struct {
   bool was_abandoned;
 } Request;
 
-static Server server;
 static Request requests[VISITORS][REQUESTS];
 static atomic_bool visitors_are_done;
 
@@ -35,8 +33,14 @@ static atomic_int failed_decodes, failed_derivations, error_replies;
 static bool fail_some_jobs(const renditions_Render *render) {
   latest.job = render->job;
   latest.has_failed = fail_every && (render->job.id - 1) % fail_every == 0;
-  if (latest.has_failed) ++*(render->source.kind == renditions_Source_original ? &failed_decodes : &failed_derivations);
+  if (latest.has_failed) ++*(is_decode(render) ? &failed_decodes : &failed_derivations);
   return latest.has_failed;
+}
+
+// Makes a request, and notes what it wants so that its reply can be checked.
+static void request_checked(uint64_t visitor, uint64_t number, renditions_Rendition wanted) {
+  requests[visitor][number].wanted = wanted;
+  request(visitor, number, wanted);
 }
 
 // A withdrawal's reply is sent by the thread that makes it, before its call returns.
@@ -44,9 +48,9 @@ static _Thread_local Request *withdrawing;
 static atomic_int withdrawn_replies;
 
 // Whether or not this crosses with another reply, the request ends up with just one.
-static void withdraw(uint64_t visitor, uint64_t number) {
+static void withdraw_checked(uint64_t visitor, uint64_t number) {
   withdrawing = &requests[visitor][number];
-  server_withdraw(&server, (renditions_Ticket){visitor, number});
+  withdraw(visitor, number);
   EXPECT(withdrawing->replies == 1);
   withdrawing = NULL;
 }
@@ -63,11 +67,11 @@ static bool same_rendition(const renditions_Rendition *a, const renditions_Rendi
 // A request gets an error only if the job for its very picture fails, and not if a source does.
 // However a picture was made, it has to be the same as one that's made straight from the original.
 static void check_reply(const renditions_Reply *reply, const Picture *picture) {
-  Request *request = &requests[reply->ticket.visitor][reply->ticket.request];
-  const renditions_Rendition *wanted = &request->wanted;
-  EXPECT(!request->was_abandoned && ++request->replies == 1);
+  Request *asked = &requests[reply->ticket.visitor][reply->ticket.request];
+  const renditions_Rendition *wanted = &asked->wanted;
+  EXPECT(!asked->was_abandoned && ++asked->replies == 1);
   if (withdrawing) {
-    EXPECT(request == withdrawing && reply->answer.kind == renditions_Answer_withdrawn && !picture);
+    EXPECT(asked == withdrawing && reply->answer.kind == renditions_Answer_withdrawn && !picture);
     withdrawn_replies++;
     return;
   }
@@ -100,7 +104,7 @@ static renditions_Rendition random_rendition(unsigned *seed) {
   wanted.crop = crops[rand_r(seed) % 3];
   wanted.width = sizes[rand_r(seed) % 5];
   wanted.height = wanted.width * 2 / 3;
-  if (rand_r(seed) % 2) wanted.watermark = (renditions_Watermark){renditions_Watermark_mark, .mark = rand_r(seed) % 2};
+  if (rand_r(seed) % 2) wanted = marked(wanted, rand_r(seed) % 2);
   return wanted;
 }
 
@@ -111,12 +115,9 @@ static void *visit(void *argument) {
   unsigned seed = visitor;
   Request *mine = requests[visitor];
   for (int first = 0; first < REQUESTS; first += 10) {
-    for (int i = first; i < first + 10; i++) {
-      mine[i].wanted = random_rendition(&seed);
-      EXPECT(server_request(&server, (renditions_Ticket){visitor, i}, mine[i].wanted));
-    }
+    for (int i = first; i < first + 10; i++) request_checked(visitor, i, random_rendition(&seed));
 
-    for (int left = rand_r(&seed) % 4; left > 0; left--) withdraw(visitor, first + rand_r(&seed) % 10);
+    for (int left = rand_r(&seed) % 4; left > 0; left--) withdraw_checked(visitor, first + rand_r(&seed) % 10);
 
     bool leaves = rand_r(&seed) % 3 == 0;
     if (leaves) server_disconnect(&server, visitor);
@@ -161,11 +162,8 @@ static void test_visitors_and_workers_at_once(uint32_t limit, int64_t one_failur
 static void test_a_picture_outlives_its_failed_source(void) {
   Request *large = &requests[0][0], *small = &requests[1][0];
   open_checked_server(0, 2);  // Job 1 fails, and job 2 doesn't.
-  large->wanted = small->wanted = thumbnail;
-  small->wanted.width = 6;
-  small->wanted.watermark = (renditions_Watermark){renditions_Watermark_mark, .mark = 7};
-  EXPECT(server_request(&server, (renditions_Ticket){0, 0}, large->wanted));
-  EXPECT(server_request(&server, (renditions_Ticket){1, 0}, small->wanted));
+  request_checked(0, 0, thumbnail);
+  request_checked(1, 0, marked(whole(thumbnail.photo, 6, 8), 7));
   EXPECT(server.decoded == 1);
 
   while (server_work(&server)) {}
@@ -178,10 +176,7 @@ static void test_a_picture_outlives_its_failed_source(void) {
 static void test_tiles_outlive_a_cover_that_is_too_large(void) {
   static const renditions_Crop crops[] = {{50, 50, 10, 10}, {0, 0, 10, 10}, {5990, 3990, 10, 10}};
   open_checked_server(1, 0);
-  for (int i = 0; i < 3; i++) {
-    requests[i][0].wanted = (renditions_Rendition){{1, 6000, 4000}, crops[i], 10, 10, thumbnail.watermark};
-    EXPECT(server_request(&server, (renditions_Ticket){i, 0}, requests[i][0].wanted));
-  }
+  for (int i = 0; i < 3; i++) request_checked(i, 0, unscaled(photo(1), crops[i]));
 
   while (server_work(&server)) {}
   for (int i = 0; i < 3; i++) EXPECT(requests[i][0].replies == 1);
@@ -195,14 +190,13 @@ static void reload_during_the_third_row(const renditions_Render *render) {
   if (render->job.id != 1 || ++rows != 3) return;
   server_disconnect(&server, 0);
   requests[0][0].was_abandoned = true;
-  EXPECT(server_request(&server, (renditions_Ticket){0, 1}, thumbnail));
+  request_checked(0, 1, thumbnail);
 }
 
 static void test_a_canceled_job_stops_partway(void) {
   open_checked_server(0, 0);
   server.before_row = reload_during_the_third_row;
-  requests[0][0].wanted = requests[0][1].wanted = thumbnail;
-  EXPECT(server_request(&server, (renditions_Ticket){0, 0}, thumbnail));
+  request_checked(0, 0, thumbnail);
   while (server_work(&server)) {}
   EXPECT(rows == 3 && requests[0][1].replies == 1);
   server_close(&server);
@@ -211,40 +205,38 @@ static void test_a_canceled_job_stops_partway(void) {
 // Here each visitor has one request at a time, and asks, withdraws or leaves while jobs are drawn.
 static struct {
   unsigned seed;
-  int asked[VISITORS];
+  int requests_made[VISITORS];
   int abandoned_decodes, abandoned_derivations;
 } traffic;
 
 static Request *waiting_request(int visitor) {
-  if (traffic.asked[visitor] == 0) return NULL;
-  Request *request = &requests[visitor][traffic.asked[visitor] - 1];
-  return request->was_abandoned || request->replies ? NULL : request;
+  if (traffic.requests_made[visitor] == 0) return NULL;
+  Request *asked = &requests[visitor][traffic.requests_made[visitor] - 1];
+  return asked->was_abandoned || asked->replies ? NULL : asked;
 }
 
 // A job is only of use to someone who waits for its very picture, or a smaller one of its photo.
 static bool may_be_needed(const renditions_Rendition *made) {
   for (int visitor = 0; visitor < VISITORS; visitor++) {
-    const Request *request = waiting_request(visitor);
-    if (!request) continue;
-    if (same_rendition(made, &request->wanted)) return true;
-    if (made->watermark.kind == renditions_Watermark_unmarked && made->photo.id == request->wanted.photo.id &&
-        made->width >= request->wanted.width) return true;
+    const Request *asked = waiting_request(visitor);
+    if (!asked) continue;
+    if (same_rendition(made, &asked->wanted)) return true;
+    if (made->watermark.kind == renditions_Watermark_unmarked && made->photo.id == asked->wanted.photo.id &&
+        made->width >= asked->wanted.width) return true;
   }
   return false;
 }
 
 static void come_or_go(void) {
   int visitor = rand_r(&traffic.seed) % VISITORS;
-  Request *request = waiting_request(visitor);
-  if (request && rand_r(&traffic.seed) % 2) {
-    withdraw(visitor, traffic.asked[visitor] - 1);
-  } else if (request) {
+  Request *asked = waiting_request(visitor);
+  if (asked && rand_r(&traffic.seed) % 2) {
+    withdraw_checked(visitor, traffic.requests_made[visitor] - 1);
+  } else if (asked) {
     server_disconnect(&server, visitor);
-    request->was_abandoned = true;
-  } else if (traffic.asked[visitor] < REQUESTS) {
-    int number = traffic.asked[visitor]++;
-    requests[visitor][number].wanted = random_rendition(&traffic.seed);
-    EXPECT(server_request(&server, (renditions_Ticket){visitor, number}, requests[visitor][number].wanted));
+    asked->was_abandoned = true;
+  } else if (traffic.requests_made[visitor] < REQUESTS) {
+    request_checked(visitor, traffic.requests_made[visitor]++, random_rendition(&traffic.seed));
   }
 }
 
@@ -252,7 +244,7 @@ static void check_row(const renditions_Render *render) {
   EXPECT(may_be_needed(&render->job.rendition));
   if (rand_r(&traffic.seed) % 20 == 0) come_or_go();
   if (may_be_needed(&render->job.rendition)) return;
-  ++*(render->source.kind == renditions_Source_original ? &traffic.abandoned_decodes : &traffic.abandoned_derivations);
+  ++*(is_decode(render) ? &traffic.abandoned_decodes : &traffic.abandoned_derivations);
 }
 
 static void test_no_row_is_drawn_for_nobody(uint32_t limit, int64_t one_failure_in) {
@@ -282,7 +274,7 @@ static void test_a_forgotten_watermark_is_mark_zero(void) {
   renditions_Rendition wanted = {.photo = thumbnail.photo, .crop = thumbnail.crop, .width = 12, .height = 8};
   last_watermark = thumbnail.watermark;
   server_open(&server, 0, keep_reply);
-  EXPECT(server_request(&server, (renditions_Ticket){1, 1}, wanted));
+  request(1, 1, wanted);
   while (server_work(&server)) {}
   EXPECT(last_watermark.kind == renditions_Watermark_mark && last_watermark.mark == 0);
   server_close(&server);
@@ -293,7 +285,7 @@ static void test_an_unused_mark_does_not_keep_requests_apart(void) {
   server_open(&server, 0, keep_reply);
   for (uint64_t visitor = 0; visitor < 100; visitor++) {
     wanted.watermark.mark = visitor;
-    EXPECT(server_request(&server, (renditions_Ticket){visitor, 1}, wanted));
+    request(visitor, 1, wanted);
   }
   while (server_work(&server)) {}
   EXPECT(server.decoded == 1 && server.derived == 0);
@@ -301,21 +293,20 @@ static void test_an_unused_mark_does_not_keep_requests_apart(void) {
 }
 
 static void test_bad_requests_get_answers(void) {
-  renditions_Ticket ticket = {1, 1};
   renditions_Rendition wanted = thumbnail;
   server_open(&server, 0, keep_reply);
 
-  EXPECT(server_request(&server, ticket, (renditions_Rendition){0}));
+  request(1, 1, (renditions_Rendition){0});
   EXPECT(last_answer.kind == renditions_Answer_refused && last_answer.refused == renditions_Flaw_no_pixels);
 
   wanted.crop.x = UINT32_MAX;
-  EXPECT(server_request(&server, ticket, wanted));
+  request(1, 1, wanted);
   EXPECT(last_answer.kind == renditions_Answer_refused && last_answer.refused == renditions_Flaw_crop_outside_photo);
 
   wanted = thumbnail;
   wanted.width = wanted.height = UINT32_MAX;
-  EXPECT(server_request(&server, ticket, wanted));
-  EXPECT(!server_request(&server, ticket, thumbnail));
+  request(1, 1, wanted);
+  EXPECT(!server_request(&server, (renditions_Ticket){1, 1}, thumbnail));
   while (server_work(&server)) {}
   EXPECT(last_answer.kind == renditions_Answer_render_failed);
   server_close(&server);
@@ -325,11 +316,11 @@ static void test_bad_requests_get_answers(void) {
 static void ask_for_an_unknown_watermark(void) {
   renditions_Rendition wanted = thumbnail;
   wanted.watermark.kind = 2;
-  server_request(&server, (renditions_Ticket){1, 1}, wanted);
+  request(1, 1, wanted);
 }
 
 static void report_an_unknown_outcome(void) {
-  server_request(&server, (renditions_Ticket){1, 1}, thumbnail);
+  request(1, 1, thumbnail);
   renditions_InstructionList list = renditions_Sharer_finish(&server.sharer, 1, 2);
   renditions_drop_InstructionList(&list);
 }

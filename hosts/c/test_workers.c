@@ -4,10 +4,8 @@
 #include <stdatomic.h>
 #include <string.h>
 #include <unistd.h>
-#include "expect.h"
-#include "server.h"
+#include "visitors.h"
 
-static Server server;
 static atomic_int pictures, withdrawals;
 static renditions_Ticket last_answered;
 
@@ -22,16 +20,6 @@ static void open_server(uint32_t limit, bool (*on_begin)(const renditions_Render
   server_open(&server, limit, count_reply);
   server.should_fail = on_begin;
 }
-
-static renditions_Rendition whole(uint64_t photo, uint32_t width, uint32_t height) {
-  return (renditions_Rendition){{photo, 6000, 4000}, {0, 0, 6000, 4000}, width, height, {.kind = renditions_Watermark_unmarked}};
-}
-
-static void request(uint64_t visitor, uint64_t number, renditions_Rendition wanted) {
-  EXPECT(server_request(&server, (renditions_Ticket){visitor, number}, wanted));
-}
-
-static bool is_decode(const renditions_Render *render) { return render->source.kind == renditions_Source_original; }
 
 // A worker that runs one job, and is held at the start of it, where a cancel can't stop it.
 typedef struct {
@@ -77,14 +65,14 @@ static int64_t begin(Worker *worker) {
 static void test_a_decode_waits_for_a_canceled_one_to_stop(bool is_withdrawn_too) {
   Worker first, second;
   open_server(1, hold_worker);
-  request(1, 1, whole(1, 600, 400));
+  request(1, 1, whole(photo(1), 600, 400));
   EXPECT(begin(&first) == 1);
-  request(2, 1, whole(2, 600, 400));
-  server_withdraw(&server, (renditions_Ticket){1, 1});
+  request(2, 1, whole(photo(2), 600, 400));
+  withdraw(1, 1);
   EXPECT(server.canceled == 1 && server.decoded == 2);
   EXPECT(begin(&second) == 0);
 
-  if (is_withdrawn_too) server_withdraw(&server, (renditions_Ticket){2, 1});
+  if (is_withdrawn_too) withdraw(2, 1);
   end(&first);
   EXPECT(begin(&second) == (is_withdrawn_too ? 0 : 2));
   if (second.has_job) end(&second);
@@ -94,18 +82,17 @@ static void test_a_decode_waits_for_a_canceled_one_to_stop(bool is_withdrawn_too
 
 static void test_a_derived_job_goes_past_a_decode_that_is_held(void) {
   Worker first, second;
-  renditions_Rendition small = whole(1, 30, 20);
+  renditions_Rendition small = whole(photo(1), 30, 20);
   open_server(1, hold_worker);
-  request(1, 1, whole(1, 60, 40));
+  request(1, 1, whole(photo(1), 60, 40));
   request(1, 2, small);
   EXPECT(begin(&first) == 1);
   end(&first);
   EXPECT(begin(&first) == 2);  // This is derived, and the mark waits for it.
-  small.watermark = (renditions_Watermark){renditions_Watermark_mark, .mark = 1};
-  request(1, 3, small);
+  request(1, 3, marked(small, 1));
 
-  request(2, 1, whole(2, 60, 40));
-  request(3, 1, whole(3, 60, 40));
+  request(2, 1, whole(photo(2), 60, 40));
+  request(3, 1, whole(photo(3), 60, 40));
   EXPECT(begin(&second) == 3);
   server_disconnect(&server, 2);  // This cancels job 3, and orders job 4.
   end(&first);
@@ -145,10 +132,10 @@ static void test_scrolling_keeps_to_the_limit(void) {
   open_server(LIMIT, open_slowly);
   server.before_row = wait_for_the_scroll;
   for (int i = 0; i < 32; i++) EXPECT(pthread_create(&workers[i], NULL, work_until_done, NULL) == 0);
-  for (int i = 0; i < PHOTOS; i++) request(1, i, whole(i, 600, 400));
+  for (int i = 0; i < PHOTOS; i++) request(1, i, whole(photo(i), 600, 400));
   for (; scrolled_past < PHOTOS - 12; scrolled_past++) {
     usleep(8000);
-    server_withdraw(&server, (renditions_Ticket){1, scrolled_past});
+    withdraw(1, scrolled_past);
   }
 
   while (pictures + withdrawals < PHOTOS) usleep(1000);
@@ -160,11 +147,7 @@ static void test_scrolling_keeps_to_the_limit(void) {
 
 static void test_a_marked_gallery_is_sent_as_it_is_made(uint32_t limit) {
   open_server(limit, NULL);
-  for (int i = 0; i < PHOTOS; i++) {
-    renditions_Rendition wanted = whole(i, 1500, 1000);
-    wanted.watermark = (renditions_Watermark){renditions_Watermark_mark, .mark = 1};
-    request(1, i, wanted);
-  }
+  for (int i = 0; i < PHOTOS; i++) request(1, i, marked(whole(photo(i), 1500, 1000), 1));
 
   for (int jobs = 1; server_work(&server); jobs++) {
     EXPECT(pictures == jobs / 2 && (jobs < 2 || last_answered.request == (uint64_t)pictures - 1));
@@ -236,10 +219,10 @@ static void test_workers_begin_the_right_jobs(uint32_t limit) {
       follow(renditions_Sharer_withdraw(&model.sharer, &ticket));
     } else if (choice < 13) {
       uint32_t size = 1 + rand_r(&seed) % 4;
-      renditions_Rendition wanted = whole(rand_r(&seed) % 6, 3 * size, 2 * size);
+      renditions_Rendition wanted = whole(photo(rand_r(&seed) % 6), 3 * size, 2 * size);
       // A mark on a derived picture is the one job that can come while the originals stay open.
       if (worker->has_job && !is_decode(&worker->render)) wanted = worker->render.job.rendition;
-      if (rand_r(&seed) % 2) wanted.watermark = (renditions_Watermark){renditions_Watermark_mark, .mark = 1};
+      if (rand_r(&seed) % 2) wanted = marked(wanted, 1);
       if (server_request(&server, ticket, wanted)) follow(renditions_Sharer_request(&model.sharer, &ticket, &wanted).ok);
     } else if (worker->has_job) {
       end_and_follow(worker, rand_r(&seed) % 4 == 0);
