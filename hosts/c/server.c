@@ -176,6 +176,7 @@ bool server_work(Server *server) {
   pthread_mutex_unlock(&server->lock);
   if (!task) return false;
 
+  if (server->before_job) server->before_job(&task->render);
   Picture *picture = server->should_fail && server->should_fail(&task->render) ? NULL : draw(server, task);
   renditions_Outcome outcome = picture ? renditions_Outcome_rendered : renditions_Outcome_failed;
 

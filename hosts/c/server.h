@@ -31,9 +31,12 @@ typedef struct {
   uint32_t limit;
   uint32_t open_originals;  // Unlike the sharer's count, this has a canceled decode until it stops.
   Send *send;
-  bool (*should_fail)(const renditions_Render *render);  // A test may set this, to break jobs.
-  void (*before_row)(const renditions_Render *render);   // And this, to act partway through one.
   int decoded, derived, canceled;
+
+  // A test may set these. A job's worker calls them in this order, without the lock.
+  void (*before_job)(const renditions_Render *render);
+  bool (*should_fail)(const renditions_Render *render);
+  void (*before_row)(const renditions_Render *render);
 } Server;
 
 // `limit` is the most originals that may be open at once, or 0 for any number.

@@ -15,10 +15,10 @@ static void count_reply(const renditions_Reply *reply, const Picture *picture) {
   if (reply->answer.kind == renditions_Answer_withdrawn) withdrawals++;
 }
 
-static void open_server(uint32_t limit, bool (*on_begin)(const renditions_Render *)) {
+static void open_server(uint32_t limit, void (*before_job)(const renditions_Render *)) {
   pictures = withdrawals = 0;
   server_open(&server, limit, count_reply);
-  server.should_fail = on_begin;
+  server.before_job = before_job;
 }
 
 // A worker that runs one job, and is held at the start of it, where a cancel can't stop it.
@@ -31,11 +31,15 @@ typedef struct {
 
 static _Thread_local Worker *this_worker;
 
-static bool hold_worker(const renditions_Render *render) {
+static void hold_worker(const renditions_Render *render) {
   this_worker->has_job = true;
   this_worker->render = *render;
   sem_post(&this_worker->has_looked);
   sem_wait(&this_worker->may_go_on);
+}
+
+static bool worker_was_told_to_fail(const renditions_Render *render) {
+  (void)render;
   return this_worker->fails;
 }
 
@@ -108,11 +112,10 @@ enum { LIMIT = 4, PHOTOS = 240 };
 static atomic_int open_originals;
 static atomic_bool is_done;
 
-static bool open_slowly(const renditions_Render *render) {
+static void open_slowly(const renditions_Render *render) {
   EXPECT(is_decode(render) && ++open_originals <= LIMIT);
   usleep(300000);
   open_originals--;
-  return false;
 }
 
 static void *work_until_done(void *unused) {
@@ -206,6 +209,7 @@ static void test_workers_begin_the_right_jobs(uint32_t limit) {
   memset(&model, 0, sizeof model);
   renditions_Sharer_with_limit(limit, &model.sharer);
   open_server(limit, hold_worker);
+  server.should_fail = worker_was_told_to_fail;
 
   for (int step = 0; step < 20000; step++) {
     renditions_Ticket ticket = {rand_r(&seed) % VISITORS, rand_r(&seed) % REQUESTS};
