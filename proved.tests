@@ -1,9 +1,8 @@
-import ./samples { marked, whole }
+import ./samples { ann, marked, small }
 
 // The claims on `run` are about the calls of it that return.
 test "a run logs each call with its instructions, and goes on after a ticket is misused" {
-  ann = Ticket { visitor: 1, request: 1 }
-  ask = Call.request(ann, marked(whole(300, 200)))
+  ask = Call.request(ann, marked(small))
   log = run(each(0, 1), [
     ask,
     ask,

@@ -1,12 +1,7 @@
-import ./picture { Photo }
-import ./samples { cropped, decode, derive, heron, marked, reply, whole }
-
-const ann = Ticket { visitor: 1, request: 1 }
-const bo = Ticket { visitor: 2, request: 1 }
-const cy = Ticket { visitor: 3, request: 1 }
-const large = whole(3000, 2000)
-const medium = whole(1200, 800)
-const small = whole(300, 200)
+import ./samples {
+  ann, bo, cropped, cy, decode, derive, full, half, large, marked, medium, of_photo, preview, reply,
+  small, whole,
+}
 
 fn Sharer.is_idle(self) -> Bool { @running_jobs() == 0 and @waiting_requests() == 0 }
 
@@ -20,7 +15,7 @@ test "identical requests share a job, and each gets a reply" {
 }
 
 test "requests for another photo or another watermark don't join" {
-  other = each(Rendition { ..large, photo: Photo { ..heron, id: 2 } }, marked(large))
+  other = each(of_photo(2, large), marked(large))
   var sharer = Sharer.new()
   _ = sharer.request(ann, large)
   _ = sharer.request(bo, other)
@@ -204,7 +199,6 @@ test "a marked enlargement is made in one job, since its twin would be no source
 }
 
 const nearly_large = whole(2997, 1998)
-const preview = whole(600, 400)
 
 // Only job 2 is running. It's deriving `nearly_large` for Ann.
 fn deriving() -> Sharer {
@@ -226,7 +220,6 @@ test "a derived picture is no source for another size" {
 
 test "a derived picture is no source for another crop, even if nothing would be scaled" {
   var sharer = Sharer.new()
-  full = whole(6000, 4000)
   quarter = cropped(0, 0, 3000, 2000, 3000, 2000)
   corner = cropped(0, 0, 1000, 1000, 1000, 1000)
   expect sharer.request(ann, full) == [decode(1, full)]
@@ -274,7 +267,6 @@ test "an older job that's derived is passed over for one that reads the original
 
 test "a job that went back to the original is a source" {
   var sharer = Sharer.new()
-  half = whole(1500, 1000)
   expect sharer.request(ann, large) == [decode(1, large)]
   expect sharer.request(bo, half) == []
   expect sharer.finish(1, :failed) == [reply(ann, :render_failed), decode(2, half)]

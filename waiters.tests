@@ -1,12 +1,5 @@
 import ./picture { cover }
-import ./samples { heron, marked, whole }
-
-const ann = Ticket { visitor: 1, request: 1 }
-const bo = Ticket { visitor: 2, request: 1 }
-const cy = Ticket { visitor: 3, request: 1 }
-const large = whole(3000, 2000)
-const medium = whole(1200, 800)
-const small = whole(300, 200)
+import ./samples { ann, bo, cy, heron, large, marked, medium, small }
 
 test "a request that's queued late goes by when it first arrived" {
   var waiters = Waiters.new()

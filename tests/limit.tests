@@ -1,36 +1,14 @@
 // Tests the limit on decodes, and the queue behind it.
 
 import ../jobs { Job }
-import ../picture { Photo, Region, Rendition }
+import ../picture { Region, Rendition }
 import ../renditions { Cutout, Instruction, Outcome, Render, Sharer }
-import ../samples { cropped, decode, derive, heron, marked, reply, whole }
-import ../waiters { Ticket }
+import ../samples {
+  busy, busy_reply, cropped, decode, derive, deriving_a_cover, half, large, marked, medium,
+  of_photo, preview, reply, retrying, small, visitor, wait, whole,
+}
 
-pub const large = whole(3000, 2000)
-pub const half = whole(1500, 1000)
-pub const preview = whole(600, 400)
-pub const small = whole(300, 200)
 const zoomed = cropped(0, 0, 100, 100, 200, 200)
-
-pub fn visitor(number: u64, request: u64 = 1) -> Ticket { Ticket { visitor: number, request } }
-
-pub fn of_photo(id: u64, picture: Rendition = preview) -> Rendition {
-  Rendition { ..picture, photo: Photo { ..heron, id } }
-}
-
-// Makes a request that starts nothing.
-pub fn wait(edit sharer: Sharer, ticket: Ticket, wanted: Rendition) {
-  expect sharer.request(ticket, wanted) == []
-}
-
-// The limit is 1, and job 1 is decoding photo 9 for visitor 9.
-pub fn busy() -> Sharer {
-  var sharer = Sharer.with_limit(1)
-  expect sharer.request(visitor(9), of_photo(9)) == [decode(1, of_photo(9))]
-  sharer
-}
-
-pub const busy_reply = reply(visitor(9), :picture(1))
 
 test "a photo's queued requests share a cover, and derived jobs need no room" {
   var sharer = busy()
@@ -69,7 +47,7 @@ test "a cover may be a picture that nobody asked for" {
 
 test "an enlargement is left out of the cover, and has its own turn" {
   var sharer = busy()
-  (medium, enlargement) = (whole(1200, 800), each(zoomed, marked(zoomed)))
+  enlargement = each(zoomed, marked(zoomed))
   wait(edit sharer, visitor(1), preview)
   wait(edit sharer, visitor(2), enlargement)
   wait(edit sharer, visitor(3), medium)
@@ -107,13 +85,7 @@ test "retries are queued by when they first arrived" {
 }
 
 test "a cover that a derived job is already making gives way to the request's own picture" {
-  var sharer = Sharer.with_limit(1)
-  full = whole(6000, 4000)
-  expect sharer.request(visitor(1), full) == [decode(1, full)]
-  wait(edit sharer, visitor(2), large)
-  expect sharer.finish(1, :rendered) == [reply(visitor(1), :picture(1)), derive(2, large, 1, full)]
-  expect sharer.request(visitor(9), of_photo(9)) == [decode(3, of_photo(9))]
-
+  var sharer = deriving_a_cover()
   left = cropped(0, 0, 3000, 4000, 1500, 2000)
   wait(edit sharer, visitor(3), each(left, marked(left)))
   wait(edit sharer, visitor(4), cropped(3000, 0, 3000, 4000, 1500, 2000))
@@ -179,16 +151,6 @@ test "a retry's decode comes last under a limit, and keeps its place among the r
   wait(edit sharer, visitor(2), large)
   (retry, failure) = (decode(2, marked(large)), reply(visitor(2), :render_failed))
   expect sharer.finish(1, :failed) == if limit == 0 { [retry, failure] } else { [failure, retry] }
-}
-
-// The limit is 1, and job 2 is decoding photo 2. Visitor 3's retry for `half` is queued.
-pub fn retrying() -> Sharer {
-  var sharer = Sharer.with_limit(1)
-  expect sharer.request(visitor(1), large) == [decode(1, large)]
-  wait(edit sharer, visitor(2), of_photo(2))
-  wait(edit sharer, visitor(3), half)
-  expect sharer.finish(1, :failed) == [reply(visitor(1), :render_failed), decode(2, of_photo(2))]
-  sharer
 }
 
 test "a retry's decode takes along the queued requests that it can serve" {

@@ -1,9 +1,11 @@
 // Tests withdrawing one request.
 
 import ../renditions { Instruction, Outcome, Sharer }
-import ../samples { cropped, decode, derive, marked, reply, whole }
+import ../samples {
+  busy, busy_reply, cropped, decode, derive, deriving_a_cover, half, large, marked, of_photo,
+  preview, reply, retrying, small, visitor, wait, whole,
+}
 import ../waiters { Ticket }
-import ./limit { busy, busy_reply, half, large, of_photo, preview, retrying, small, visitor, wait }
 
 fn withdrawn(ticket: Ticket) -> Instruction { reply(ticket, :withdrawn) }
 
@@ -130,13 +132,7 @@ test "a withdrawn request isn't retried when its source fails, or dropped again 
 }
 
 test "tiles are decoded alone until a withdrawal leaves a cover that no derived job is making" {
-  var sharer = Sharer.with_limit(1)
-  full = whole(6000, 4000)
-  expect sharer.request(visitor(2), full) == [decode(1, full)]
-  wait(edit sharer, visitor(2, 2), large)
-  expect sharer.finish(1, :rendered) == [reply(visitor(2), :picture(1)), derive(2, large, 1, full)]
-  expect sharer.request(visitor(9), of_photo(9)) == [decode(3, of_photo(9))]
-
+  var sharer = deriving_a_cover()
   corners: [(u32, u32); 4] = [(3000, 2000), (0, 0), (5968, 3968), (32, 32)]
   tiles = corners.map(((x, y)) => cropped(x, y, 32, 32, 16, 16))
   for n, tile in tiles { wait(edit sharer, visitor(1, u64(n)), tile) }
