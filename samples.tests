@@ -50,6 +50,11 @@ pub fn derive(id: JobId, rendition: Rendition, source_id: JobId, source: Renditi
 
 pub fn reply(ticket: Ticket, answer: Answer) -> Instruction { :reply(Reply { ticket, answer }) }
 
+// Returns how many jobs run, how many requests wait, and how many of those are queued.
+pub fn counts(sharer: Sharer) -> (Int, Int, Int) {
+  (sharer.running_jobs(), sharer.waiting_requests(), sharer.queued_requests())
+}
+
 // Makes a request that starts nothing.
 pub fn wait(edit sharer: Sharer, ticket: Ticket, wanted: Rendition) {
   expect sharer.request(ticket, wanted) == []

@@ -1,11 +1,11 @@
 // Tests the limit on decodes, and the queue behind it.
 
 import ../jobs { Job }
-import ../picture { Region, Rendition }
+import ../picture { Photo, Region, Rendition }
 import ../renditions { Cutout, Instruction, Outcome, Render, Sharer }
 import ../samples {
-  busy, busy_reply, cropped, decode, derive, deriving_a_cover, half, large, marked, medium,
-  of_photo, preview, reply, retrying, small, visitor, wait, whole,
+  busy, busy_reply, counts, cropped, decode, derive, deriving_a_cover, full, half, heron, large,
+  marked, medium, of_photo, preview, reply, retrying, small, visitor, wait, whole,
 }
 
 const zoomed = cropped(0, 0, 100, 100, 200, 200)
@@ -57,6 +57,39 @@ test "an enlargement is left out of the cover, and has its own turn" {
     == [derive(3, preview, 2, medium), reply(visitor(3), :picture(2)), decode(4, enlargement)]
 }
 
+test "an enlargement isn't derived from the full-size photo, but identical ones share a decode" {
+  var sharer = Sharer.with_limit(1)
+  expect sharer.request(visitor(1), full) == [decode(1, full)]
+  wait(edit sharer, visitor(2), zoomed)
+  wait(edit sharer, visitor(3), of_photo(2))
+  wait(edit sharer, visitor(4), zoomed)
+  expect sharer.queued_requests() == 3
+  expect sharer.finish(1, :rendered) == [reply(visitor(1), :picture(1)), decode(2, zoomed)]
+  expect sharer.queued_requests() == 1
+  expect sharer.finish(2, :rendered)
+    == [reply(visitor(2), :picture(2)), reply(visitor(4), :picture(2)), decode(3, of_photo(2))]
+}
+
+test "a picture that's enlarged in just one direction is left out of the cover" {
+  var sharer = busy()
+  stretched = each(whole(6001, 100), whole(100, 4001))
+  wait(edit sharer, visitor(1), preview)
+  wait(edit sharer, visitor(2), stretched)
+  expect sharer.finish(1, :rendered) == [busy_reply, decode(2, preview)]
+  expect sharer.queued_requests() == 1
+  expect sharer.finish(2, :rendered) == [reply(visitor(1), :picture(2)), decode(3, stretched)]
+}
+
+test "photos with the same id but different sizes don't share a cover" {
+  var sharer = busy()
+  other = Rendition { ..preview, photo: Photo { ..heron, height: 4001 } }
+  wait(edit sharer, visitor(1), large)
+  wait(edit sharer, visitor(2), other)
+  expect sharer.finish(1, :rendered) == [busy_reply, decode(2, large)]
+  expect sharer.queued_requests() == 1
+  expect sharer.finish(2, :rendered) == [reply(visitor(1), :picture(2)), decode(3, other)]
+}
+
 test "a disconnect drops the visitor's queued requests before anyone gets a turn" {
   var sharer = busy()
   wait(edit sharer, visitor(9, 2), large)
@@ -82,6 +115,24 @@ test "retries are queued by when they first arrived" {
   expect sharer.finish(3, :rendered) == [reply(visitor(3), :picture(3)), decode(4, signed)]
   expect sharer.finish(4, :rendered)
     == [reply(visitor(4), :picture(4)), reply(visitor(5), :picture(4))]
+}
+
+test "a marked picture whose derived twin fails is queued as a retry, since that makes no room" {
+  var sharer = Sharer.with_limit(1)
+  signed = marked(preview, 5)
+  expect sharer.request(visitor(1), large) == [decode(1, large)]
+  wait(edit sharer, visitor(2), preview)
+  expect sharer.finish(1, :rendered)
+    == [reply(visitor(1), :picture(1)), derive(2, preview, 1, large)]
+  expect sharer.request(visitor(9), of_photo(9)) == [decode(3, of_photo(9))]
+  wait(edit sharer, visitor(3), signed)
+  wait(edit sharer, visitor(4), of_photo(2))
+  expect sharer.queued_requests() == 1
+
+  expect sharer.finish(2, :failed) == [reply(visitor(2), :render_failed)]
+  expect counts(sharer) == (1, 3, 2)
+  expect sharer.finish(3, :rendered) == [reply(visitor(9), :picture(3)), decode(4, signed)]
+  expect sharer.queued_requests() == 1
 }
 
 test "a cover that a derived job is already making gives way to the request's own picture" {

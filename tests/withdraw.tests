@@ -2,17 +2,12 @@
 
 import ../renditions { Instruction, Outcome, Sharer }
 import ../samples {
-  busy, busy_reply, cropped, decode, derive, deriving_a_cover, half, large, marked, of_photo,
-  preview, reply, retrying, small, visitor, wait, whole,
+  busy, busy_reply, counts, cropped, decode, derive, deriving_a_cover, half, large, marked,
+  of_photo, preview, reply, retrying, small, visitor, wait, whole,
 }
 import ../waiters { Ticket }
 
 fn withdrawn(ticket: Ticket) -> Instruction { reply(ticket, :withdrawn) }
-
-// Returns how many jobs run, how many requests wait, and how many of those are queued.
-fn counts(sharer: Sharer) -> (Int, Int, Int) {
-  (sharer.running_jobs(), sharer.waiting_requests(), sharer.queued_requests())
-}
 
 test "a withdrawn request's job is canceled, and doesn't answer the ticket's next request" {
   var sharer = Sharer.new()
@@ -143,4 +138,24 @@ test "tiles are decoded alone until a withdrawal leaves a cover that no derived 
   cover = cropped(32, 32, 5968, 3968, 2984, 1984)
   expect sharer.withdraw(visitor(1, 1)) == [withdrawn(visitor(1, 1)), :cancel(5), decode(6, cover)]
   expect counts(sharer) == (2, 3, 0)
+}
+
+test "a cover keeps its size when its largest request is withdrawn, and serves a later one" {
+  var sharer = busy()
+  wait(edit sharer, visitor(1), preview)
+  wait(edit sharer, visitor(2), large)
+  expect sharer.finish(1, :rendered) == [busy_reply, decode(2, large)]
+  expect sharer.withdraw(visitor(2)) == [withdrawn(visitor(2))]
+  wait(edit sharer, visitor(3), half)
+  expect sharer.queued_requests() == 0
+  expect sharer.finish(2, :rendered) == [derive(3, preview, 2, large), derive(4, half, 2, large)]
+}
+
+test "a picture with both flaws is refused for having no pixels, and leaves its ticket free" {
+  var sharer = busy()
+  expect sharer.request(visitor(1), cropped(0, 0, 6001, 4000, 0, 400))
+    == [reply(visitor(1), :refused(:no_pixels))]
+  expect sharer.withdraw(visitor(1)) == []
+  wait(edit sharer, visitor(1), preview)
+  expect sharer.queued_requests() == 1
 }
