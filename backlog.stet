@@ -10,7 +10,7 @@ part proofs/needs
 import ./bounds { Axis, Point, axes, lies_below }
 import ./picture { Photo, Rendition, suits }
 import ./point_tree { PointTree }
-import ./waiters { Ticket }
+import ./ticket { Ticket }
 
 pub type Backlog {
   trees: Map<Photo, PointTree> = Map(),

@@ -2,8 +2,10 @@ import random
 import ./picture { Crop, cover }
 
 const most = u32.max_value()
-const first_ticket = Ticket { visitor: 0, request: 0 }
-const last_ticket = Ticket { visitor: u64.max_value(), request: u64.max_value() }
+
+// The server may choose any numbers, so a Backlog mustn't set these aside as markers of its own.
+const lowest_ticket = Ticket { visitor: 0, request: 0 }
+const highest_ticket = Ticket { visitor: u64.max_value(), request: u64.max_value() }
 
 // The numbers are few, so that many tie, and some are as large as can be.
 fn any_picture(edit rng: random.Rng) -> Rendition {
@@ -21,7 +23,7 @@ fn any_picture(edit rng: random.Rng) -> Rendition {
 test "a Backlog finds the same requests as a search of them all" (seed: u64) {
   var rng = random.new(seed), backlog = Backlog.new(), kept = Map<Ticket, Rendition>()
   tickets = List.filled_by(1000, n => Ticket { visitor: u64(n), request: 1 })
-  for ticket in tickets + [first_ticket, last_ticket] {
+  for ticket in tickets + [lowest_ticket, highest_ticket] {
     kept[ticket] = any_picture(edit rng)
     backlog.add(ticket, kept[ticket])
   }

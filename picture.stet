@@ -3,8 +3,6 @@
 // An original. Give it a new id whenever its pixels change.
 pub data Photo { id: u64, width: u32, height: u32 }
 
-Photo is Ordered
-
 // A rectangle in the original's pixels.
 pub data Crop { x: u32, y: u32, width: u32, height: u32 }
 

@@ -9,7 +9,7 @@ part proofs/slots
 
 import sorted
 import ./bounds { Axis, Bounds, BoundsTree, Point, axes, is_below, lies_below, no_bounds }
-import ./waiters { Ticket }
+import ./ticket { Ticket }
 
 // A point that's removed keeps its slot, so that the others stay in order.
 data Slot { ticket: Ticket, point: Point, is_removed: Bool = false }

@@ -12,7 +12,8 @@ import ./renditions {
   Cutout, Instruction, Outcome, Render, Reply, Sharer, decodes_in_turn, goes_on, has_moved_on,
   is_withdrawal, renders_the_new_jobs, had_its_turn, replies_to, wastes_no_room,
 }
-import ./waiters { Ticket, Waiter, waits_for }
+import ./ticket { Ticket }
+import ./waiters { Waiter, waits_for }
 
 pub type Call =
   | request(Ticket, Rendition)

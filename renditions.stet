@@ -12,7 +12,8 @@ import ./picture {
   Flaw, Region, Rendition, can_be_derived, cover, is_empty, is_possible, locates, suits,
   suits_in_turn,
 }
-import ./waiters { Ticket, Waiter, Waiters, is_queued, is_queued_for, waits_for, wants }
+import ./ticket { Ticket }
+import ./waiters { Waiter, Waiters, is_queued, is_queued_for, waits_for, wants }
 
 // The part of a finished job's picture that shows a crop.
 pub data Cutout { job: Job, region: Region }

@@ -3,7 +3,7 @@
 import ./jobs { Job, JobId }
 import ./picture { Crop, Photo, Region, Rendition }
 import ./renditions { Answer, Cutout, Instruction, Render, Reply, Sharer }
-import ./waiters { Ticket }
+import ./ticket { Ticket }
 
 pub fn visitor(number: u64, request: u64 = 1) -> Ticket { Ticket { visitor: number, request } }
 

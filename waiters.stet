@@ -6,12 +6,7 @@ import ./backlog { Backlog }
 import ./jobs { JobId, out_of_ids }
 import ./multimap { MultiMap }
 import ./picture { Photo, Rendition, can_be_derived, stand_for, suits }
-
-// Names a request. The server chooses both numbers: one for the connection, and one that tells
-// apart the requests that are waiting on it.
-pub data Ticket { visitor: u64, request: u64 }
-
-Ticket is Ordered
+import ./ticket { Ticket }
 
 // What a request is waiting for. One that has no job is queued.
 pub type Wait =

@@ -4,7 +4,7 @@ import random
 import ../jobs { Job, JobId }
 import ../picture { Crop, Flaw, Region, Rendition }
 import ../renditions { Answer, Instruction, Outcome, Render, Reply, Sharer }
-import ../waiters { Ticket }
+import ../ticket { Ticket }
 import ./galleries { Gallery }
 
 // A request that awaits nothing is queued.

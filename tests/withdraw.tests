@@ -5,7 +5,7 @@ import ../samples {
   busy, busy_reply, counts, cropped, decode, derive, deriving_a_cover, half, large, marked,
   of_photo, preview, reply, retrying, small, visitor, wait, whole,
 }
-import ../waiters { Ticket }
+import ../ticket { Ticket }
 
 fn withdrawn(ticket: Ticket) -> Instruction { reply(ticket, :withdrawn) }
 
