@@ -8,7 +8,7 @@
 part proofs/needs
 
 import ./bounds { Axis, Point, axes, lies_below }
-import ./picture { Photo, Rendition, suits }
+import ./picture { Photo, Rendition, is_empty, is_enlargement, suits }
 import ./point_tree { PointTree }
 import ./ticket { Ticket }
 
@@ -17,17 +17,12 @@ pub type Backlog {
   pictures: ProofOnly<SpecMap<Ticket, Rendition>> = proof_only(SpecMap()),
 }
   claim every ticket: Ticket {
-    if @pictures.get(ticket) is some(it) { has_a_point(it) }
+    if @pictures.get(ticket) is some(it) { not is_empty(it) and not is_enlargement(it) }
   }
   claim every photo: Photo, ticket: Ticket {
     @trees.get(photo)?.get(ticket)
       == if @pictures.get(ticket) is some(it) and it.photo == photo { needs_of(it) } else { none }
   }
-
-// The picture has pixels, and isn't an enlargement.
-pub spec fn has_a_point(picture: Rendition) -> Bool {
-  0 < picture.width <= picture.crop.width and 0 < picture.height <= picture.crop.height
-}
 
 pub spec fn Backlog.has(self, ticket: Ticket, wanted: Rendition) -> Bool {
   opaque
@@ -41,7 +36,8 @@ pub fn Backlog.new() -> Backlog {
 }
 
 pub fn Backlog.add(edit self, ticket: Ticket, wanted: Rendition) {
-  proved require has_a_point(wanted), every it: Rendition { not @has(ticket, it) }
+  proved require not is_empty(wanted) and not is_enlargement(wanted),
+    every it: Rendition { not @has(ticket, it) }
   claim every other: Ticket, it: Rendition {
     @has(other, it) == ((old self).has(other, it) or (other == ticket and it == wanted))
   }
@@ -123,7 +119,7 @@ pub fn Backlog.served_by(edit self, source: Rendition) -> List<Ticket> {
   if not source.is_source() or source.width == 0 or source.height == 0 { return [] }
 
   prove every it: Rendition {
-    if has_a_point(it) and it.photo == source.photo {
+    if not is_empty(it) and not is_enlargement(it) and it.photo == source.photo {
       suits(source, it) == lies_below(needs_of(it), needs_of(source))
     }
   } by {
@@ -137,7 +133,7 @@ pub fn Backlog.served_by(edit self, source: Rendition) -> List<Ticket> {
 // The crop's four edges, each counted outward, and then the resolution across and down. The crop's
 // size follows from its edges, but lets a search skip many crops that are too large at once.
 fn needs_of(picture: Rendition) -> Point {
-  proved require has_a_point(picture)
+  proved require not is_empty(picture) and not is_enlargement(picture)
 
   crop = picture.crop
   [

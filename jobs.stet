@@ -64,8 +64,8 @@ pub fn Jobs.source_for(self, wanted: Rendition) -> JobId? {
   }
 
   // Drawing a mark scales nothing, so the unmarked twin will do even if it's derived.
-  twin = wanted.twin()
-  var oldest = if wanted.watermark is :mark(_) and twin.is_source() { @making(twin) } else { none }
+  can_use_twin = wanted.watermark is :mark(_) and not wanted.is_enlargement()
+  var oldest = if can_use_twin { @making(wanted.twin()) } else { none }
   sources = @sources_by_photo.get(wanted.photo) else return oldest
   for source in sources {
     invariant every id, work in @running {

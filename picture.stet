@@ -43,7 +43,14 @@ pub fn Rendition.can_make(self, wanted: Rendition) -> Bool {
 pub fn Rendition.is_source(self) -> Bool {
   claim result == suits(self, self)
 
-  @watermark is :unmarked and @width <= @crop.width and @height <= @crop.height
+  @watermark is :unmarked and not @is_enlargement()
+}
+
+// Returns whether the picture is larger than its crop, either across or down.
+pub fn Rendition.is_enlargement(self) -> Bool {
+  claim result == is_enlargement(self)
+
+  @width > @crop.width or @height > @crop.height
 }
 
 // Returns the same picture without its watermark.
@@ -52,7 +59,10 @@ pub fn Rendition.twin(self) -> Rendition { Rendition { ..self, watermark: :unmar
 // Returns the smallest picture that all of these can be made from.
 pub fn cover(pictures: [Rendition]) -> Rendition {
   proved require not pictures.is_empty()
-  proved require every it in pictures { it.photo == pictures[0].photo and can_be_derived(it) }
+  proved require every it in pictures {
+    it.photo == pictures[0].photo and is_possible(it) and not is_enlargement(it)
+  }
+
   claim is_possible(result) and every it in pictures { suits(result, it) }
 
   // No edge could move in, and no row or column of pixels could go.
@@ -165,11 +175,8 @@ pub spec fn is_empty(picture: Rendition) -> Bool {
   picture.width * picture.height == 0 or picture.crop.width * picture.crop.height == 0
 }
 
-// The picture can exist, and isn't an enlargement.
-pub spec fn can_be_derived(picture: Rendition) -> Bool {
-  is_possible(picture)
-    and picture.width <= picture.crop.width
-    and picture.height <= picture.crop.height
+pub spec fn is_enlargement(picture: Rendition) -> Bool {
+  not (picture.width <= picture.crop.width and picture.height <= picture.crop.height)
 }
 
 spec fn is_inside(crop: Crop, photo: Photo) -> Bool {
@@ -247,7 +254,7 @@ pub proof fn nothing_is_lost(source: Rendition, wanted: Rendition, x: Int, y: In
 }
 
 // Whatever a picture suits, its own source suits too.
-pub proof fn suits_in_turn(source: Rendition, middle: Rendition, wanted: Rendition) {
+pub proof fn suits_is_transitive(source: Rendition, middle: Rendition, wanted: Rendition) {
   require is_possible(middle), suits(source, middle), suits(middle, wanted)
 
   claim suits(source, wanted)
@@ -255,7 +262,7 @@ pub proof fn suits_in_turn(source: Rendition, middle: Rendition, wanted: Renditi
 
 pub proof fn enlargements_have_no_source(wanted: Rendition) {
   claim every source: Rendition {
-    if is_possible(wanted) and suits(source, wanted) { can_be_derived(wanted) }
+    if is_possible(wanted) and suits(source, wanted) { not is_enlargement(wanted) }
   }
 }
 

@@ -5,7 +5,7 @@
 
 import ./jobs { Job, JobId, Work, feeds }
 import ./picture {
-  Rendition, can_be_derived, enlargements_have_no_source, is_possible, lacks_only_the_mark, locates,
+  Rendition, enlargements_have_no_source, is_enlargement, is_possible, lacks_only_the_mark, locates,
   suits,
 }
 import ./renditions {
@@ -338,7 +338,7 @@ spec fn knows_the_retries(sharer: Sharer, log: [Step]) -> Bool {
 }
 
 spec fn is_retry(waiter: Waiter) -> Bool {
-  waiter.awaits is :own_decode and can_be_derived(waiter.wanted)
+  waiter.awaits is :own_decode and is_possible(waiter.wanted) and not is_enlargement(waiter.wanted)
 }
 
 spec fn knows_the_order(sharer: Sharer, log: [Step]) -> Bool {
@@ -437,7 +437,7 @@ proof fn has_first_choices(sharer: Sharer, log: [Step]) {
   prove every _, waiter in sharer.waiters.all {
     every job: Job {
       if waiter.awaits is :own_decode and is_first_choice(log, waiter.wanted, job) {
-        can_be_derived(waiter.wanted)
+        is_possible(waiter.wanted) and not is_enlargement(waiter.wanted)
       }
     }
   } by {
@@ -555,7 +555,7 @@ fn dispatch(edit sharer: Sharer, call: Call, past: ProofOnly<List<Step>>) -> Ste
     if waiter.awaits is :job(id) {
       is_possible(waiter.wanted)
         and (sharer.jobs.running.get(id)?.rendition == waiter.wanted
-          or can_be_derived(waiter.wanted))
+          or not is_enlargement(waiter.wanted))
     }
   } by {
     enlargements_have_no_source(waiter.wanted)
@@ -614,7 +614,8 @@ spec fn came_about(
 
   if call is :finish(id, outcome) and was.awaits == :job(id) {
     before.jobs.running.get(id)?.rendition != was.wanted
-      and can_be_derived(was.wanted)
+      and is_possible(was.wanted)
+      and not is_enlargement(was.wanted)
       and has_moved_on(ticket, was, outcome, after.waiters.all, after.jobs.running)
   } else {
     goes_on(ticket, was, after)

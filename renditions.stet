@@ -9,8 +9,8 @@ part proofs/turns
 import sorted
 import ./jobs { Job, JobId, Jobs, Work, feeds, out_of_ids }
 import ./picture {
-  Flaw, Region, Rendition, can_be_derived, cover, is_empty, is_possible, locates, suits,
-  suits_in_turn,
+  Flaw, Region, Rendition, cover, is_empty, is_enlargement, is_possible, locates, suits,
+  suits_is_transitive,
 }
 import ./ticket { Ticket }
 import ./waiters { Waiter, Waiters, is_queued, is_queued_for, waits_for, wants }
@@ -82,7 +82,9 @@ spec fn is_rightly_queued(waiter: Waiter, running: Map<JobId, Work>) -> Bool {
   wanted = waiter.wanted
   match waiter.awaits {
     :job(_) => true
-    :any_decode => can_be_derived(wanted) and every _, work in running { not serves(work, wanted) }
+    :any_decode => is_possible(wanted)
+      and not is_enlargement(wanted)
+      and every _, work in running { not serves(work, wanted) }
     :own_decode => is_possible(wanted) and every _, work in running { work.rendition != wanted }
   }
 }
@@ -184,7 +186,7 @@ export fn Sharer.request(edit self, ticket: Ticket, wanted: Rendition) -> List<I
     match @waiters.all[ticket].awaits {
       :job(_) => not follows and (has_a_job or not is_busy)
       :any_decode => not follows and is_busy
-      :own_decode => follows or (is_busy and not can_be_derived(wanted))
+      :own_decode => follows or (is_busy and is_enlargement(wanted))
     }
   }
 
@@ -208,14 +210,14 @@ export fn Sharer.request(edit self, ticket: Ticket, wanted: Rendition) -> List<I
   // What's decoded is the unmarked twin, which others can share, unless that would be no source.
   spec twin = Rendition { ..wanted, watermark: :unmarked }
   claim if succeeds and result is [:render(render)] {
-    render.job.rendition == if suits(twin, wanted) { twin } else { wanted }
+    render.job.rendition == if is_enlargement(wanted) { wanted } else { twin }
   }
 
   if @waiters.all.has(ticket) { fail :ticket_in_use }
   if wanted.flaw() is some(flaw) { return [:reply(Reply { ticket, answer: :refused(flaw) })] }
 
   // A request for a queued retry's picture is a retry too, so that the two will share a job.
-  if @waiters.need_own_decode(wanted) {
+  if @waiters.any_await_own_decode(wanted) {
     @waiters.add(ticket, wanted, :own_decode)
     return []
   }
@@ -229,10 +231,12 @@ export fn Sharer.request(edit self, ticket: Ticket, wanted: Rendition) -> List<I
   if not @has_room() or @queued_requests() > 0 {
     prove every _, work in was_running { not serves(work, wanted) }
     prove every _, other in @waiters.all {
-      if other.wanted == wanted { other.awaits is :any_decode and can_be_derived(wanted) }
+      if other.wanted == wanted {
+        other.awaits is :any_decode and is_possible(wanted) and not is_enlargement(wanted)
+      }
     }
 
-    @waiters.add(ticket, wanted, if wanted.twin().is_source() { :any_decode } else { :own_decode })
+    @waiters.add(ticket, wanted, if wanted.is_enlargement() { :own_decode } else { :any_decode })
     return []
   }
 
@@ -347,7 +351,7 @@ fn Sharer.drop_request(edit self, ticket: Ticket) -> JobId? {
   claim @jobs.next_id == old @jobs.next_id and @limit == old @limit
 
   :job(job) = @waiters.remove(ticket).awaits else return none
-  if @waiters.need(job) { return none }
+  if @waiters.any_await_job(job) { return none }
   @jobs.remove(job)
   job
 }
@@ -876,7 +880,7 @@ fn Sharer.decode_for(self, ticket: Ticket) -> Rendition {
   prove every _, work in @jobs.running {
     if suits(work.rendition, shared) { suits(work.rendition, waiter.wanted) }
   } by {
-    suits_in_turn(work.rendition, shared, waiter.wanted)
+    suits_is_transitive(work.rendition, shared, waiter.wanted)
   }
 
   prove every _, work in @jobs.running { not feeds(work, shared) }
@@ -908,8 +912,7 @@ fn Sharer.decode_for(self, ticket: Ticket) -> Rendition {
 // Returns what to make from the original for `wanted`. Nothing can be chained onto a marked
 // picture, so its unmarked twin is made first, and the marked one is chained onto that.
 fn first_step(wanted: Rendition) -> Rendition {
-  twin = wanted.twin()
-  if twin.is_source() { twin } else { wanted }
+  if wanted.is_enlargement() { wanted } else { wanted.twin() }
 }
 
 // A picture whose source has failed goes back to the original. Chaining it again could keep it

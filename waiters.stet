@@ -5,7 +5,7 @@ import sorted { SortedMap }
 import ./backlog { Backlog }
 import ./jobs { JobId, out_of_ids }
 import ./multimap { MultiMap }
-import ./picture { Photo, Rendition, can_be_derived, stand_for, suits }
+import ./picture { Photo, Rendition, is_enlargement, is_possible, stand_for, suits }
 import ./ticket { Ticket }
 
 // What a request is waiting for. One that has no job is queued.
@@ -80,7 +80,7 @@ pub spec fn waits_for(all: Map<Ticket, Waiter>, ticket: Ticket, job: JobId) -> B
 
 pub fn Waiters.new() -> Waiters { Waiters {} }
 
-pub fn Waiters.need(self, job: JobId) -> Bool {
+pub fn Waiters.any_await_job(self, job: JobId) -> Bool {
   claim result == any ticket: Ticket { waits_for(@all, ticket, job) }
 
   @by_job.has_key(job)
@@ -123,7 +123,7 @@ pub fn Waiters.first_in_queue(self) -> Ticket? {
 }
 
 // Returns whether this picture is queued as an enlargement or a retry.
-pub fn Waiters.need_own_decode(self, picture: Rendition) -> Bool {
+pub fn Waiters.any_await_own_decode(self, picture: Rendition) -> Bool {
   claim result == any ticket: Ticket { wants(@all, ticket, picture, :own_decode) }
 
   @for_own_decode.has_key(picture)
@@ -170,7 +170,8 @@ pub fn Waiters.queued_for(edit self, made: Rendition) -> List<Ticket> {
 
 // Adds a request that has just arrived.
 pub fn Waiters.add(edit self, ticket: Ticket, wanted: Rendition, awaits: Wait) {
-  proved require not @all.has(ticket), if awaits is :any_decode { can_be_derived(wanted) }
+  proved require not @all.has(ticket),
+    if awaits is :any_decode { is_possible(wanted) and not is_enlargement(wanted) }
   claim @all.get(ticket) == Waiter { wanted, arrival: old @next_arrival, awaits }
   claim every other: Ticket { other == ticket or @all.get(other) == (old @all).get(other) }
 
@@ -195,7 +196,10 @@ pub fn Waiters.move(edit self, ticket: Ticket, awaits: Wait) {
 
 fn Waiters.insert(edit self, ticket: Ticket, waiter: Waiter) {
   proved require not @all.has(ticket)
-  proved require if waiter.awaits is :any_decode { can_be_derived(waiter.wanted) }
+  proved require if waiter.awaits is :any_decode {
+    is_possible(waiter.wanted) and not is_enlargement(waiter.wanted)
+  }
+
   proved require waiter.arrival < @next_arrival,
     every _, it in @all { it.arrival != waiter.arrival }
   claim @all.get(ticket) == waiter and @next_arrival == old @next_arrival

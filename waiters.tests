@@ -8,10 +8,12 @@ test "a request that's queued late goes by when it first arrived" {
 
   waiters.add(bo, large, :any_decode)
   waiters.move(ann, :own_decode)
-  expect waiters.first_in_queue() == ann and waiters.queue_size() == 2 and not waiters.need(1)
+  expect waiters.first_in_queue() == ann
+    and waiters.queue_size() == 2
+    and not waiters.any_await_job(1)
 
   _ = waiters.remove(ann)
-  expect waiters.first_in_queue() == bo and not waiters.need_own_decode(small)
+  expect waiters.first_in_queue() == bo and not waiters.any_await_own_decode(small)
 
   waiters.move(bo, :job(2))
   expect waiters.queue_size() == 0 and waiters.pictures_to_cover(heron) == []

@@ -14,7 +14,8 @@ proof fn resolutions_keep_their_order(a: u32, b: u32, c: u32, d: u32) {
 }
 
 proof fn suits_just_what_lies_below(source: Rendition, wanted: Rendition) {
-  require has_a_point(source), has_a_point(wanted)
+  require not is_empty(source) and not is_enlargement(source),
+    not is_empty(wanted) and not is_enlargement(wanted)
   require source.photo == wanted.photo, source.watermark is :unmarked
 
   claim suits(source, wanted) == lies_below(needs_of(wanted), needs_of(source))
@@ -33,7 +34,7 @@ proof fn highest_are_enough(
   tickets: [Ticket],
   wanted: Rendition,
 ) {
-  require has_a_point(wanted)
+  require not is_empty(wanted) and not is_enlargement(wanted)
   require every ticket in tickets {
     backlog.pictures.get(ticket) is some(it)
       and it.photo == wanted.photo
@@ -53,9 +54,14 @@ proof fn highest_are_enough(
       suits(source, wanted)
     }
   } by {
-    prove backlog.pictures.get(tickets[0]) is some(it) and suits(source, it) and has_a_point(it)
+    prove backlog.pictures.get(tickets[0]) is some(it)
+      and suits(source, it)
+      and not is_empty(it)
+      and not is_enlargement(it)
     prove every it: Rendition {
-      if has_a_point(it) and suits(source, it) { lies_below(needs_of(it), needs_of(source)) }
+      if not is_empty(it) and not is_enlargement(it) and suits(source, it) {
+        lies_below(needs_of(it), needs_of(source))
+      }
     } by {
       suits_just_what_lies_below(source, it)
     }

@@ -46,7 +46,7 @@ proof fn stays_well_placed(
 }
 
 proof fn twin_serves_too(work: Work, wanted: Rendition) {
-  require can_be_derived(wanted)
+  require is_possible(wanted) and not is_enlargement(wanted)
 
   claim if serves(work, Rendition { ..wanted, watermark: :unmarked }) { serves(work, wanted) }
 }
