@@ -8,7 +8,7 @@
 part proofs/needs
 
 import ./bounds { Axis, Point, axes, lies_below }
-import ./picture { Photo, Rendition, is_empty, is_enlargement, suits }
+import ./picture { Photo, Rendition, is_empty, is_enlargement, stand_for, suits }
 import ./point_tree { PointTree }
 import ./ticket { Ticket }
 
@@ -27,6 +27,14 @@ pub type Backlog {
 pub spec fn Backlog.has(self, ticket: Ticket, wanted: Rendition) -> Bool {
   opaque
   @pictures.get(ticket) == wanted
+}
+
+pub spec fn Backlog.pictures_of(self, tickets: [Ticket]) -> [Rendition] {
+  claim every it in result {
+    any ticket in tickets { @has(ticket, it) }
+  }
+
+  tickets.filter_map(ticket => @pictures.get(ticket))
 }
 
 pub fn Backlog.new() -> Backlog {
@@ -70,7 +78,7 @@ pub fn Backlog.outermost(self, photo: Photo) -> List<Ticket> {
   }
 
   claim every ticket: Ticket, wanted: Rendition {
-    if @has(ticket, wanted) and wanted.photo == photo { @are_enough_for(result, wanted) }
+    if @has(ticket, wanted) and wanted.photo == photo { stand_for(@pictures_of(result), wanted) }
   }
 
   var tickets = List<Ticket>()
@@ -87,21 +95,13 @@ pub fn Backlog.outermost(self, photo: Photo) -> List<Ticket> {
   }
 
   prove every ticket: Ticket, wanted: Rendition {
-    if @has(ticket, wanted) and wanted.photo == photo { @are_enough_for(tickets, wanted) }
+    if @has(ticket, wanted) and wanted.photo == photo { stand_for(@pictures_of(tickets), wanted) }
   } by {
     prove tree.get(ticket) == needs_of(wanted)
-    highest_are_enough(self, tree, tickets, wanted)
+    highest_stand_for_all(self, tree, tickets, wanted)
   }
 
   tickets
-}
-
-// There's at least one request, and any source that suits them all suits `wanted` too.
-pub spec fn Backlog.are_enough_for(self, tickets: [Ticket], wanted: Rendition) -> Bool {
-  tickets.size > 0 and every source: Rendition {
-    suits(source, wanted)
-      or any ticket in tickets { @pictures.get(ticket) is some(it) and not suits(source, it) }
-  }
 }
 
 // Returns the requests whose pictures can be made from `source`.

@@ -144,15 +144,7 @@ pub fn Waiters.pictures_to_cover(self, photo: Photo) -> List<Rendition> {
 
   tickets = @for_any_decode.outermost(photo)
   pictures = tickets.map(ticket => @all[ticket].wanted)
-
-  prove every _, waiter in @all {
-    if waiter.awaits is :any_decode and waiter.wanted.photo == photo {
-      stand_for(pictures, waiter.wanted)
-    }
-  } by {
-    pictures_are_enough(@for_any_decode, tickets, pictures, waiter.wanted)
-  }
-
+  prove every it in @for_any_decode.pictures_of(tickets) { pictures.has(it) }
   pictures
 }
 
@@ -233,20 +225,4 @@ pub fn Waiters.remove(edit self, ticket: Ticket) -> Waiter {
   }
 
   waiter
-}
-
-proof fn pictures_are_enough(
-  backlog: Backlog,
-  tickets: [Ticket],
-  pictures: [Rendition],
-  wanted: Rendition,
-) {
-  require backlog.are_enough_for(tickets, wanted), pictures.size == tickets.size
-  require every i, ticket in tickets {
-    every it: Rendition {
-      if backlog.has(ticket, it) { pictures[i] == it }
-    }
-  }
-
-  claim stand_for(pictures, wanted)
 }

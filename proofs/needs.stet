@@ -28,7 +28,7 @@ spec fn reach(tree: PointTree, tickets: [Ticket], axis: Axis, height: u64) -> Bo
   height == 0 or any top in tickets { tree.get(top) is some(peak) and height <= peak[axis] }
 }
 
-proof fn highest_are_enough(
+proof fn highest_stand_for_all(
   backlog: Backlog,
   tree: PointTree,
   tickets: [Ticket],
@@ -43,7 +43,7 @@ proof fn highest_are_enough(
 
   require every axis in 0..axes { reach(tree, tickets, axis, needs_of(wanted)[axis]) }
 
-  claim backlog.are_enough_for(tickets, wanted)
+  claim stand_for(backlog.pictures_of(tickets), wanted)
 
   // A crop's width is never 0, so that axis has a highest ticket.
   prove needs_of(wanted)[6] > 0
