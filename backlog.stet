@@ -2,13 +2,13 @@
 // those that decide their photo's cover.
 //
 // A turn may serve just one of a photo's requests, so going through them all for each turn would
-// take quadratic time. Instead, a picture's needs are a point in its photo's tree, and a source can
+// take quadratic time. Instead, each picture is a point in its photo's tree, and a source can
 // make just the pictures whose points are below its own.
 
-part proofs/needs
+part proofs/outermost
 
-import ./bounds { Axis, Point, axes, lies_below }
 import ./picture { Photo, Rendition, is_empty, is_enlargement, stand_for, suits }
+import ./point { Axis, axes, lies_below, point_of, suits_just_what_lies_below }
 import ./point_tree { PointTree }
 import ./ticket { Ticket }
 
@@ -21,7 +21,7 @@ pub type Backlog {
   }
   claim every photo: Photo, ticket: Ticket {
     @trees.get(photo)?.get(ticket)
-      == if @pictures.get(ticket) is some(it) and it.photo == photo { needs_of(it) } else { none }
+      == if @pictures.get(ticket) is some(it) and it.photo == photo { point_of(it) } else { none }
   }
 
 pub spec fn Backlog.has(self, ticket: Ticket, wanted: Rendition) -> Bool {
@@ -51,9 +51,9 @@ pub fn Backlog.add(edit self, ticket: Ticket, wanted: Rendition) {
   }
 
   if edit @trees.get(wanted.photo) is some(tree) {
-    tree.add(ticket, needs_of(wanted))
+    tree.add(ticket, point_of(wanted))
   } else {
-    @trees[wanted.photo] = PointTree.new(ticket, needs_of(wanted))
+    @trees[wanted.photo] = PointTree.new(ticket, point_of(wanted))
   }
 
   @pictures = proof_only(@pictures.with_entry(ticket, wanted))
@@ -97,7 +97,7 @@ pub fn Backlog.outermost(self, photo: Photo) -> List<Ticket> {
   prove every ticket: Ticket, wanted: Rendition {
     if @has(ticket, wanted) and wanted.photo == photo { stand_for(@pictures_of(tickets), wanted) }
   } by {
-    prove tree.get(ticket) == needs_of(wanted)
+    prove tree.get(ticket) == point_of(wanted)
     highest_stand_for_all(self, tree, tickets, wanted)
   }
 
@@ -120,39 +120,12 @@ pub fn Backlog.served_by(edit self, source: Rendition) -> List<Ticket> {
 
   prove every it: Rendition {
     if not is_empty(it) and not is_enlargement(it) and it.photo == source.photo {
-      suits(source, it) == lies_below(needs_of(it), needs_of(source))
+      suits(source, it) == lies_below(point_of(it), point_of(source))
     }
   } by {
     suits_just_what_lies_below(source, it)
   }
 
   edit tree = @trees.get(source.photo) else return []
-  tree.below(needs_of(source))
-}
-
-// The crop's four edges, each counted outward, and then the resolution across and down. The crop's
-// size follows from its edges, but lets a search skip many crops that are too large at once.
-fn needs_of(picture: Rendition) -> Point {
-  proved require not is_empty(picture) and not is_enlargement(picture)
-
-  crop = picture.crop
-  [
-    u64(u32.max_value() - crop.x),
-    u64(u32.max_value() - crop.y),
-    u64(crop.x) + crop.width,
-    u64(crop.y) + crop.height,
-    resolution(picture.width, crop.width),
-    resolution(picture.height, crop.height),
-    u64(crop.width),
-    u64(crop.height),
-  ]
-}
-
-// Returns a number that's in the same order as the fraction `pixels / span`. Two such fractions
-// that differ do so by more than 2^-64, so none is rounded onto another.
-fn resolution(pixels: u32, span: u32) -> u64 {
-  proved require 0 < pixels <= span
-  claim result * span < pixels * (1 << 64) <= (result + 1) * span
-
-  u64(((i128(pixels) << 64) - 1) / span)
+  tree.below(point_of(source))
 }

@@ -1,14 +1,15 @@
 // Keeps a point for each ticket. Finds those that are below a corner, or highest on an axis,
 // without visiting them all.
 //
-// It's a k-d tree in a list. The points are in buckets, whose boxes are the leaves of a BoundsTree.
+// It's a k-d tree in a list. The points are in buckets, whose boxes are the leaves of a BoxTree.
 // The answers rely only on the boxes. The order of the points is for speed, so it's left alone
 // until a search needs it.
 
 part proofs/slots
 
 import sorted
-import ./bounds { Axis, Bounds, BoundsTree, Point, axes, is_below, lies_below, no_bounds }
+import ./box_tree { BoundingBox, BoxTree, empty_box }
+import ./point { Axis, Point, axes, is_below, lies_below }
 import ./ticket { Ticket }
 
 // A point that's removed keeps its slot, so that the others stay in order.
@@ -19,7 +20,7 @@ const bucket_size = 8
 pub type PointTree {
   slots: List<Slot>,
   positions: Map<Ticket, Size>,
-  boxes: BoundsTree,
+  boxes: BoxTree,
   arranged: Size = 0,  // How many slots there were when they were last put in order.
 }
   claim are_the_positions(@positions, @slots)
@@ -32,26 +33,26 @@ spec fn are_the_positions(positions: Map<Ticket, Size>, slots: [Slot]) -> Bool {
   } and every at, slot in slots { slot.is_removed or positions.get(slot.ticket) == at }
 }
 
-spec fn are_the_boxes(boxes: BoundsTree, slots: [Slot]) -> Bool {
+spec fn are_the_boxes(boxes: BoxTree, slots: [Slot]) -> Bool {
   slots.size <= boxes.leaves * bucket_size
     and every bucket in 0..boxes.leaves { has_its_box(boxes, slots, bucket) }
 }
 
-spec fn has_its_box(boxes: BoundsTree, slots: [Slot], bucket: Int) -> Bool {
-  bounds = boxes.leaf(bucket) else return true
-  encloses(bounds, slots, bucket * bucket_size, (bucket + 1) * bucket_size)
+spec fn has_its_box(boxes: BoxTree, slots: [Slot], bucket: Int) -> Bool {
+  box = boxes.leaf(bucket) else return true
+  encloses(box, slots, bucket * bucket_size, (bucket + 1) * bucket_size)
 }
 
 // The box has all the points from `start` to `end`, and is no higher than they are.
-spec fn encloses(bounds: Bounds, slots: [Slot], start: Int, end: Int) -> Bool {
+spec fn encloses(box: BoundingBox, slots: [Slot], start: Int, end: Int) -> Bool {
   every at, slot in slots {
     if start <= at < end and not slot.is_removed {
-      lies_below(bounds.low, slot.point) and lies_below(slot.point, bounds.high)
+      lies_below(box.low, slot.point) and lies_below(slot.point, box.high)
     }
   }
     and every axis in 0..axes {
-      bounds.high[axis] == 0 or any at, slot in slots {
-        start <= at < end and not slot.is_removed and slot.point[axis] == bounds.high[axis]
+      box.high[axis] == 0 or any at, slot in slots {
+        start <= at < end and not slot.is_removed and slot.point[axis] == box.high[axis]
       }
     }
 }
@@ -210,7 +211,7 @@ pub fn PointTree.highest(self, axis: Axis) -> Ticket? {
     }
   }
 
-  prove if @boxes.leaf(bucket) is some(bounds) { bounds.high[axis] <= height }
+  prove if @boxes.leaf(bucket) is some(box) { box.high[axis] <= height }
   prove every i, slot in @slots {
     has_its_box(@boxes, @slots, i / bucket_size) and (slot.is_removed or slot.point[axis] <= height)
   }
@@ -307,11 +308,11 @@ fn split(edit slots: [Slot], half: Int, axis: Axis) {
 fn axis_to_split(slots: [Slot], level: Int) -> Axis? {
   proved require level >= 0
 
-  bounds = bounds_of(slots, 0, slots.size)
+  box = box_around(slots, 0, slots.size)
   var choices = List<Axis>()
   for axis in 0..axes {
-    if bounds.low[axis] >= bounds.high[axis] { continue }
-    for end in [bounds.low[axis], bounds.high[axis]] {
+    if box.low[axis] >= box.high[axis] { continue }
+    for end in [box.low[axis], box.high[axis]] {
       if slots.count(slot => slot.point[axis] == end) > slots.size / 2 { return axis }
     }
 
@@ -321,17 +322,17 @@ fn axis_to_split(slots: [Slot], level: Int) -> Axis? {
   if choices.is_empty() { none } else { choices[level % choices.size] }
 }
 
-fn boxes_for(slots: [Slot]) -> BoundsTree {
+fn boxes_for(slots: [Slot]) -> BoxTree {
   proved require slots.size <= 1 << 48
   claim are_the_boxes(result, slots)
 
-  var boxes = BoundsTree.new(slots.size.ceil_div(bucket_size))
+  var boxes = BoxTree.new(slots.size.ceil_div(bucket_size))
   update_boxes(edit boxes, slots, 0, slots.size)
   boxes
 }
 
 // Works out the boxes again after the slots from `start` to `end` have changed.
-fn update_boxes(edit boxes: BoundsTree, slots: [Slot], start: Int, end: Int) {
+fn update_boxes(edit boxes: BoxTree, slots: [Slot], start: Int, end: Int) {
   proved require 0 <= start <= end <= slots.size <= boxes.leaves * bucket_size
   proved require are_the_other_boxes(boxes, slots, start, end)
   claim are_the_boxes(boxes, slots)
@@ -342,26 +343,26 @@ fn update_boxes(edit boxes: BoundsTree, slots: [Slot], start: Int, end: Int) {
     }
 
     first = bucket * bucket_size
-    boxes.set(bucket, bounds_of(slots, first, min(first + bucket_size, slots.size)))
+    boxes.set(bucket, box_around(slots, first, min(first + bucket_size, slots.size)))
   }
 }
 
-fn bounds_of(slots: [Slot], start: Int, end: Int) -> Bounds {
+fn box_around(slots: [Slot], start: Int, end: Int) -> BoundingBox {
   proved require 0 <= start <= end <= slots.size
   claim encloses(result, slots, start, end)
 
-  var bounds = no_bounds
+  var box = empty_box
   for at in start..end {
     slot = slots[at]
     if not slot.is_removed {
-      bounds = bounds.joined(Bounds { low: slot.point, high: slot.point })
+      box = box.joined(BoundingBox { low: slot.point, high: slot.point })
     }
   }
 
-  bounds
+  box
 }
 
-spec fn are_the_other_boxes(boxes: BoundsTree, slots: [Slot], start: Int, end: Int) -> Bool {
+spec fn are_the_other_boxes(boxes: BoxTree, slots: [Slot], start: Int, end: Int) -> Bool {
   every bucket in 0..boxes.leaves {
     (start / bucket_size <= bucket and bucket * bucket_size < end)
       or has_its_box(boxes, slots, bucket)

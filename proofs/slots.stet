@@ -2,7 +2,7 @@
 
 part of point_tree
 
-proof fn other_boxes_stay(boxes: BoundsTree, before: [Slot], after: [Slot], start: Int, end: Int) {
+proof fn other_boxes_stay(boxes: BoxTree, before: [Slot], after: [Slot], start: Int, end: Int) {
   require are_the_boxes(boxes, before), start >= 0
   require every at in 0..max(before.size, after.size) {
     start <= at < end or before.get(at) == after.get(at)

@@ -1,16 +1,14 @@
 // Keeps a row of boxes under a binary tree, in which each node is the smallest box around its
 // children. A search can then skip all that's under a node.
 
-pub const axes = 8
+import ./point { Axis, Point, axes, is_below, lies_below }
 
-pub type Axis = Int where 0 <= it < axes
-pub type Point = [u64; axes]
+pub data BoundingBox { low: Point, high: Point }
 
-pub data Bounds { low: Point, high: Point }
+// It's inside out, so joining it to another box gives that one.
+pub const empty_box = BoundingBox { low: [u64.max_value(); axes], high: [0; axes] }
 
-pub const no_bounds = Bounds { low: [u64.max_value(); axes], high: [0; axes] }
-
-pub fn Bounds.joined(self, other: Bounds) -> Bounds {
+pub fn BoundingBox.joined(self, other: BoundingBox) -> BoundingBox {
   claim is_join(result, self, other)
 
   var both = self
@@ -22,53 +20,39 @@ pub fn Bounds.joined(self, other: Bounds) -> Bounds {
   both
 }
 
-pub spec fn is_join(both: Bounds, a: Bounds, b: Bounds) -> Bool {
+pub spec fn is_join(both: BoundingBox, a: BoundingBox, b: BoundingBox) -> Bool {
   every axis in 0..axes {
     both.low[axis] == min(a.low[axis], b.low[axis])
       and both.high[axis] == max(a.high[axis], b.high[axis])
   }
 }
 
-pub fn is_below(point: Point, corner: Point) -> Bool {
-  claim result == lies_below(point, corner)
-
-  for axis in 0..axes {
-    if point[axis] > corner[axis] { return false }
-  }
-
-  true
-}
-
-pub spec fn lies_below(point: Point, corner: Point) -> Bool {
-  every axis in 0..axes { point[axis] <= corner[axis] }
-}
-
 // The root is node 1, node n has the children 2n and 2n + 1, and the leaves come last. Every search
 // visits the root, so it isn't kept, and a tree of one leaf takes no memory.
-pub type BoundsTree {
+pub type BoxTree {
   pub readonly leaves: Size,
   depth: Int,
-  nodes: List<Bounds>,  // These start at node 2.
+  nodes: List<BoundingBox>,  // These start at node 2.
 }
   claim 0 <= @depth <= 48 and @leaves == 1 << @depth and @nodes.size == 2 * @leaves - 2
   claim every node in 2..@leaves { is_up_to_date(@nodes, node) }
 
-spec fn is_up_to_date(nodes: [Bounds], node: Int) -> Bool {
+spec fn is_up_to_date(nodes: [BoundingBox], node: Int) -> Bool {
   2 <= node <= nodes.size / 2 and is_join(nodes[node - 2], nodes[2 * node - 2], nodes[2 * node - 1])
 }
 
 // Returns a leaf's box, or none if it's the root.
-pub spec fn BoundsTree.leaf(self, number: Int) -> Bounds? {
+pub spec fn BoxTree.leaf(self, number: Int) -> BoundingBox? {
   if 0 <= number < @leaves { @nodes.get(@leaves + number - 2) } else { none }
 }
 
 // Returns a tree with at least this many leaves, which are all empty.
-pub fn BoundsTree.new(least: Int) -> BoundsTree {
+pub fn BoxTree.new(least: Int) -> BoxTree {
   proved require least <= 1 << 46
   claim terminates
   claim result.leaves >= max(least, 1)
   claim every number: Int {
-    result.leaf(number) is none or result.leaf(number) == no_bounds
+    result.leaf(number) is none or result.leaf(number) == empty_box
   }
 
   var leaves: Size = 1, depth = 0
@@ -79,20 +63,20 @@ pub fn BoundsTree.new(least: Int) -> BoundsTree {
     depth += 1
   }
 
-  BoundsTree { leaves, depth, nodes: List.filled(2 * leaves - 2, no_bounds) }
+  BoxTree { leaves, depth, nodes: List.filled(2 * leaves - 2, empty_box) }
 }
 
-pub fn BoundsTree.set(edit self, number: Int, bounds: Bounds) {
+pub fn BoxTree.set(edit self, number: Int, box: BoundingBox) {
   proved require 0 <= number < @leaves
   claim terminates
   claim @leaves == old @leaves
-  claim @leaf(number) is none or @leaf(number) == bounds
+  claim @leaf(number) is none or @leaf(number) == box
   claim every other: Int { other == number or @leaf(other) == (old self).leaf(other) }
 
   var node = @leaves + number
   if node == 1 { return }
 
-  @nodes[node - 2] = bounds
+  @nodes[node - 2] = box
   while node >= 4 {
     invariant every it in 2..@leaves { it == node / 2 or is_up_to_date(@nodes, it) }
 
@@ -104,7 +88,7 @@ pub fn BoundsTree.set(edit self, number: Int, bounds: Bounds) {
 }
 
 // Returns the leaves that could hold a point that's below `corner`.
-pub fn BoundsTree.reaching_below(self, corner: Point) -> List<Int> {
+pub fn BoxTree.reaching_below(self, corner: Point) -> List<Int> {
   claim every number in result { 0 <= number < @leaves }
   claim every number in 0..@leaves {
     result.has(number) or (@leaf(number) is some(it) and not lies_below(it.low, corner))
@@ -142,12 +126,12 @@ pub fn BoundsTree.reaching_below(self, corner: Point) -> List<Int> {
   numbers
 }
 
-spec fn misses(nodes: [Bounds], node: Int, corner: Point) -> Bool {
+spec fn misses(nodes: [BoundingBox], node: Int, corner: Point) -> Bool {
   nodes.get(node - 2) is some(it) and not lies_below(it.low, corner)
 }
 
 // Returns the leaf that reaches highest on this axis.
-pub fn BoundsTree.highest(self, axis: Axis) -> Int {
+pub fn BoxTree.highest(self, axis: Axis) -> Int {
   claim 0 <= result < @leaves
   claim every number in 0..@leaves {
     number == result
