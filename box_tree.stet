@@ -27,28 +27,48 @@ pub spec fn is_join(both: BoundingBox, a: BoundingBox, b: BoundingBox) -> Bool {
   }
 }
 
-// The root is node 1, node n has the children 2n and 2n + 1, and the leaves come last. Every search
-// visits the root, so it isn't kept, and a tree of one leaf takes no memory.
+// Stet's lists have at most 2^48 items. The trees have no limit of their own, but use that one to
+// show that their numbers can't overflow.
+const list_size_bits = 48
+pub const max_list_size = 1 << list_size_bits
+
+// The root is node 1, node n has the children 2n and 2n + 1, and the leaves come last.
 pub type BoxTree {
   pub readonly leaves: Size,
   depth: Int,
-  nodes: List<BoundingBox>,  // These start at node 2.
+  nodes: List<BoundingBox>,  // This has all but the root.
 }
-  claim 0 <= @depth <= 48 and @leaves == 1 << @depth and @nodes.size == 2 * @leaves - 2
+  claim 0 <= @depth <= list_size_bits and @leaves == 1 << @depth and @nodes.size == 2 * @leaves - 2
   claim every node in 2..@leaves { is_up_to_date(@nodes, node) }
 
+// Every search visits the root, so its box isn't kept, and a tree of one leaf takes no memory.
+const first_kept_node = 2
+
+fn index_of(node: Int) -> Int {
+  proved require node >= first_kept_node
+
+  node - first_kept_node
+}
+
+spec fn box_of(nodes: [BoundingBox], node: Int) -> BoundingBox? {
+  nodes.get(node - first_kept_node)
+}
+
 spec fn is_up_to_date(nodes: [BoundingBox], node: Int) -> Bool {
-  2 <= node <= nodes.size / 2 and is_join(nodes[node - 2], nodes[2 * node - 2], nodes[2 * node - 1])
+  box_of(nodes, node) is some(both)
+    and box_of(nodes, 2 * node) is some(left)
+    and box_of(nodes, 2 * node + 1) is some(right)
+    and is_join(both, left, right)
 }
 
 // Returns a leaf's box, or none if it's the root.
 pub spec fn BoxTree.leaf(self, number: Int) -> BoundingBox? {
-  if 0 <= number < @leaves { @nodes.get(@leaves + number - 2) } else { none }
+  if 0 <= number < @leaves { box_of(@nodes, @leaves + number) } else { none }
 }
 
 // Returns a tree with at least this many leaves, which are all empty.
 pub fn BoxTree.new(least: Int) -> BoxTree {
-  proved require least <= 1 << 46
+  proved require 2 * least <= max_list_size
   claim terminates
   claim result.leaves >= max(least, 1)
   claim every number: Int {
@@ -57,7 +77,7 @@ pub fn BoxTree.new(least: Int) -> BoxTree {
 
   var leaves: Size = 1, depth = 0
   while leaves < least {
-    decreases 46 - depth
+    decreases least - leaves
 
     leaves *= 2
     depth += 1
@@ -74,16 +94,16 @@ pub fn BoxTree.set(edit self, number: Int, box: BoundingBox) {
   claim every other: Int { other == number or @leaf(other) == (old self).leaf(other) }
 
   var node = @leaves + number
-  if node == 1 { return }
+  if node < first_kept_node { return }
 
-  @nodes[node - 2] = box
-  while node >= 4 {
+  @nodes[index_of(node)] = box
+  while node >= 2 * first_kept_node {
     invariant every it in 2..@leaves { it == node / 2 or is_up_to_date(@nodes, it) }
 
     node /= 2
-    both = @nodes[2 * node - 2].joined(@nodes[2 * node - 1])
-    if @nodes[node - 2] == both { return }
-    @nodes[node - 2] = both
+    both = @nodes[index_of(2 * node)].joined(@nodes[index_of(2 * node + 1)])
+    if @nodes[index_of(node)] == both { return }
+    @nodes[index_of(node)] = both
   }
 }
 
@@ -112,8 +132,8 @@ pub fn BoxTree.reaching_below(self, corner: Point) -> List<Int> {
       }
 
       (left, right) = (2 * number, 2 * number + 1)
-      if is_below(@nodes[first + left - 2].low, corner) { children.push(left) }
-      if is_below(@nodes[first + right - 2].low, corner) { children.push(right) }
+      if is_below(@nodes[index_of(first + left)].low, corner) { children.push(left) }
+      if is_below(@nodes[index_of(first + right)].low, corner) { children.push(right) }
     }
 
     prove every it in 0..first {
@@ -127,7 +147,7 @@ pub fn BoxTree.reaching_below(self, corner: Point) -> List<Int> {
 }
 
 spec fn misses(nodes: [BoundingBox], node: Int, corner: Point) -> Bool {
-  nodes.get(node - 2) is some(it) and not lies_below(it.low, corner)
+  box_of(nodes, node) is some(it) and not lies_below(it.low, corner)
 }
 
 // Returns the leaf that reaches highest on this axis.
@@ -144,14 +164,20 @@ pub fn BoxTree.highest(self, axis: Axis) -> Int {
   spec var first = 1
   for level in 0..@depth {
     invariant first == 1 << level and first <= node < 2 * first
-    invariant every it in first..2 * first {
-      it == node or @nodes[it - 2].high[axis] <= @nodes[node - 2].high[axis]
-    }
+    invariant every it in first..2 * first { it == node or is_no_higher(@nodes, it, node, axis) }
 
-    (left, right) = (@nodes[2 * node - 2].high[axis], @nodes[2 * node - 1].high[axis])
+    (left, right) =
+      (@nodes[index_of(2 * node)].high[axis], @nodes[index_of(2 * node + 1)].high[axis])
     node = if left < right { 2 * node + 1 } else { 2 * node }
     spec first *= 2
+    prove every it in first..2 * first { level == 0 or is_no_higher(@nodes, it, it / 2, axis) }
   }
 
   node - @leaves
+}
+
+spec fn is_no_higher(nodes: [BoundingBox], node: Int, other: Int, axis: Axis) -> Bool {
+  box_of(nodes, node) is some(it)
+    and box_of(nodes, other) is some(top)
+    and it.high[axis] <= top.high[axis]
 }

@@ -8,7 +8,7 @@
 part proofs/slots
 
 import sorted
-import ./box_tree { BoundingBox, BoxTree, empty_box }
+import ./box_tree { BoundingBox, BoxTree, empty_box, max_list_size }
 import ./point { Axis, Point, axes, is_below, lies_below }
 import ./ticket { Ticket }
 
@@ -228,7 +228,7 @@ fn PointTree.arrange(edit self) {
   last = max(@arranged - 1, 0)
   var span = bucket_size
   while last - last % span + span < @slots.size {
-    decreases (1 << 50) - span
+    decreases @slots.size - span
 
     span *= 2
   }
@@ -255,7 +255,8 @@ fn PointTree.arrange(edit self) {
 
 // Splits a subtree's points between its two halves, and so on down to its buckets.
 fn split_all(edit slots: [Slot], span: Int) {
-  proved require span <= 1 << 50
+  // A span is a number of slots, rounded up to a power of two.
+  proved require span <= 2 * max_list_size
   claim terminates
   claim is_permutation(slots, old slots) and slots.size == (old slots).size
 
@@ -323,7 +324,7 @@ fn axis_to_split(slots: [Slot], level: Int) -> Axis? {
 }
 
 fn boxes_for(slots: [Slot]) -> BoxTree {
-  proved require slots.size <= 1 << 48
+  proved require slots.size <= max_list_size
   claim are_the_boxes(result, slots)
 
   var boxes = BoxTree.new(slots.size.ceil_div(bucket_size))
