@@ -104,8 +104,9 @@ pub fn Backlog.outermost(self, photo: Photo) -> List<Ticket> {
   tickets
 }
 
-// Returns the requests whose pictures can be made from `source`.
-pub fn Backlog.served_by(edit self, source: Rendition) -> List<Ticket> {
+// Returns the requests whose pictures can be made from `source`, and leaves them in the backlog. It
+// edits only because a search puts the photo's tree in order.
+pub fn Backlog.search(edit self, source: Rendition) -> List<Ticket> {
   claim terminates
   claim every ticket: Ticket, it: Rendition { @has(ticket, it) == (old self).has(ticket, it) }
   claim every ticket in result {
@@ -127,5 +128,5 @@ pub fn Backlog.served_by(edit self, source: Rendition) -> List<Ticket> {
   }
 
   edit tree = @trees.get(source.photo) else return []
-  tree.below(point_of(source))
+  tree.search_below(point_of(source))
 }

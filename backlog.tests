@@ -35,7 +35,7 @@ test "a Backlog finds the same requests as a search of them all" (seed: u64) {
 
   for _ in 0..10 {
     source = any_picture(edit rng)
-    expect backlog.served_by(source).sorted()
+    expect backlog.search(source).sorted()
       == kept.filter((_, it) => source.can_make(it)).keys().sorted()
     outermost = backlog.outermost(source.photo).map(it => kept[it])
     expect outermost.all(it => it.photo == source.photo)
@@ -68,7 +68,7 @@ test "the outermost requests have the same cover as all of them, as they leave" 
 
     ticket = outermost[rng.below(outermost.size)]
     source = kept[ticket]
-    expect backlog.served_by(source).sorted()
+    expect backlog.search(source).sorted()
       == kept.filter((_, it) => source.can_make(it)).keys().sorted()
     backlog.remove(ticket, source)
     kept.swap_remove(ticket)

@@ -137,8 +137,9 @@ fn PointTree.compact(edit self) {
   @arranged = 0
 }
 
-// Returns the tickets whose points are at or below `corner` on every axis.
-pub fn PointTree.below(edit self, corner: Point) -> List<Ticket> {
+// Returns the tickets whose points are at or below `corner` on every axis. It edits only to put
+// in order the points that have been added since the last search, which is cheaper in one batch.
+pub fn PointTree.search_below(edit self, corner: Point) -> List<Ticket> {
   claim terminates
   claim every it: Ticket { @get(it) == (old self).get(it) }
   claim every it: Ticket {
@@ -304,8 +305,10 @@ fn split(edit slots: [Slot], half: Int, axis: Axis) {
   }
 }
 
-// The levels take turns among the axes along which the points differ. But if most points share an
-// axis's lowest or highest number, they're parted from the rest first.
+// The levels cycle through the axes along which the points differ. But if most points share an
+// axis's lowest or highest number, they're parted from the rest first. A search can skip a box
+// only if all of its points are too high on the same axis. Splitting on other axes first would mix
+// the two groups in every box, and this axis would then let a search skip none of them.
 fn axis_to_split(slots: [Slot], level: Int) -> Axis? {
   proved require level >= 0
 

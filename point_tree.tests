@@ -32,7 +32,7 @@ test "a PointTree finds the same tickets as a search of them all" (seed: u64) {
 
       corner = any_point(edit rng, lowest: rng.below(5))
       expected = kept.filter((_, it) => Int(axes).all_below(n => it[n] <= corner[n]))
-      expect tree.below(corner).sorted() == expected.keys().sorted()
+      expect tree.search_below(corner).sorted() == expected.keys().sorted()
     }
   }
 }

@@ -823,7 +823,7 @@ fn Sharer.give_turn(edit self, first: Ticket) -> Job {
   }
 
   job = @jobs.start(@decode_for(first), reads_original: true)
-  tickets = @waiters.queued_for(job.rendition)
+  tickets = @waiters.search_queue(job.rendition)
   for at, ticket in tickets {
     invariant every other: Ticket {
       @waiters.all.get(other) == was_waiting.get(other)

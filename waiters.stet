@@ -149,13 +149,14 @@ pub fn Waiters.pictures_to_cover(self, photo: Photo) -> List<Rendition> {
 }
 
 // Returns the queued requests that a decode of `made` can serve, in the order that they arrived.
-pub fn Waiters.queued_for(edit self, made: Rendition) -> List<Ticket> {
+// It changes no request, and edits only because a search puts the photo's tree in order.
+pub fn Waiters.search_queue(edit self, made: Rendition) -> List<Ticket> {
   claim every ticket in result { @all.has(ticket) and is_queued_for(@all[ticket], made) }
   claim every ticket, waiter in @all {
     if is_queued_for(waiter, made) { result.has(ticket) }
   }
 
-  var tickets = @for_own_decode.members(made) + @for_any_decode.served_by(made)
+  var tickets = @for_own_decode.members(made) + @for_any_decode.search(made)
   tickets.sort_by_int(ticket => @all[ticket].arrival)
   tickets
 }

@@ -24,9 +24,9 @@ test "a decode serves what it can make, but a retry only with its very picture" 
   waiters.add(ann, large, :any_decode)
   waiters.add(bo, marked(small), :any_decode)
   waiters.add(cy, medium, :own_decode)
-  expect waiters.queued_for(large) == [ann, bo]
-  expect waiters.queued_for(medium) == [bo, cy]
-  expect waiters.queued_for(marked(large)) == []
+  expect waiters.search_queue(large) == [ann, bo]
+  expect waiters.search_queue(medium) == [bo, cy]
+  expect waiters.search_queue(marked(large)) == []
   expect cover(waiters.pictures_to_cover(heron)) == large
 
   _ = waiters.remove(ann)
