@@ -1,10 +1,13 @@
 // Merges overlapping requests for resized photographs into shared jobs. The server reports what
 // happens, and carries out the instructions that each call returns, in order.
+//
+// This file has the calls that C can make, and what each guarantees. The steps that they take are
+// in sharer/, along with the terms that their claims use.
 
 // A panic would take the whole C server down with it.
 must only panic explicitly
 
-part sharer/terms
+part sharer/arrivals, sharer/departures, sharer/endings, sharer/turns, sharer/terms
 part proofs/turns
 
 import sorted
@@ -90,8 +93,6 @@ export fn Sharer.waiting_requests(self) -> Int { @waiters.all.size }
 
 // Returns how many requests are waiting for room to decode.
 export fn Sharer.queued_requests(self) -> Int { @waiters.queue_size() }
-
-fn Sharer.has_room(self) -> Bool { @limit == 0 or @jobs.decodes < @limit }
 
 // Reports a request. One for a picture that can't exist gets its reply at once.
 export fn Sharer.request(edit self, ticket: Ticket, wanted: Rendition) -> List<Instruction>
@@ -237,75 +238,6 @@ export fn Sharer.disconnect(edit self, visitor: u64) -> List<Instruction> {
   cancels + decodes
 }
 
-fn Sharer.drop_visitor(edit self, visitor: u64) -> List<Instruction> {
-  spec was_waiting = old @waiters.all
-  spec was_running = old @jobs.running
-
-  claim never panics
-  claim terminates
-
-  claim every ticket: Ticket {
-    @waiters.all.get(ticket)
-      == if ticket.visitor == visitor { none } else { was_waiting.get(ticket) }
-  }
-
-  claim cancels_the_difference(result, was_running, @jobs.running)
-  claim @jobs.next_id == old @jobs.next_id and @limit == old @limit
-
-  var instructions = List<Instruction>()
-  tickets = @waiters.of_visitor(visitor)
-  for at, ticket in tickets {
-    // Each job that has been dropped so far has had one cancel.
-    invariant cancels_the_difference(instructions, was_running, @jobs.running)
-    invariant @jobs.next_id == old @jobs.next_id and @jobs.decodes <= old @jobs.decodes
-    invariant every i in 0..at { not @waiters.all.has(tickets[i]) }
-    invariant every other: Ticket {
-      if other.visitor != visitor or @waiters.all.has(other) {
-        @waiters.all.get(other) == was_waiting.get(other)
-      }
-    }
-
-    invariant every i in at..tickets.size { @waiters.all.has(tickets[i]) }
-
-    if @drop_request(ticket) is some(job) { instructions.push(:cancel(job)) }
-  }
-
-  instructions
-}
-
-// Forgets a request, and its job too if no other request waits for that. Returns the job to cancel.
-fn Sharer.drop_request(edit self, ticket: Ticket) -> JobId? {
-  proved require @waiters.all.has(ticket)
-  claim never panics
-  claim every other: Ticket {
-    @waiters.all.get(other) == if other == ticket { none } else { (old @waiters.all).get(other) }
-  }
-
-  claim every id: JobId { (result == id) == waits_alone(ticket, id, old @waiters.all) }
-  claim every id: JobId {
-    @jobs.running.get(id) == if result == id { none } else { (old @jobs.running).get(id) }
-  }
-
-  claim @jobs.next_id == old @jobs.next_id and @limit == old @limit
-
-  :job(job) = @waiters.remove(ticket).awaits else return none
-  if @waiters.any_await_job(job) { return none }
-  @jobs.remove(job)
-  job
-}
-
-spec fn cancels_the_difference(
-  instructions: [Instruction],
-  before: Map<JobId, Work>,
-  after: Map<JobId, Work>,
-) -> Bool {
-  every instruction in instructions { instruction is :cancel(id) and before.has(id) }
-    and every i in 0..instructions.size, j in 0..i { instructions[i] != instructions[j] }
-    and every id: JobId {
-      after.get(id) == if instructions.has(:cancel(id)) { none } else { before.get(id) }
-    }
-}
-
 // Withdraws one request, and leaves its visitor connected. Its job is canceled unless another
 // request waits for that. A withdrawal can cross with a reply, so a free ticket is ignored.
 export fn Sharer.withdraw(edit self, ticket: Ticket) -> List<Instruction> {
@@ -407,351 +339,4 @@ export fn Sharer.finish(edit self, job: JobId, outcome: Outcome) -> List<Instruc
   instructions = @end_job(job, outcome)
   decodes = @give_turns()
   instructions + decodes
-}
-
-fn Sharer.end_job(edit self, job: JobId, outcome: Outcome) -> List<Instruction> {
-  spec was_waiting = old @waiters.all
-  spec was_running = old @jobs.running
-
-  claim never panics except [out_of_ids, sorted.SortedMap.count_one_more]
-  claim terminates
-  claim if not was_running.has(job) { result.is_empty() and identical(self, old self) }
-
-  claim every ticket: Ticket {
-    replies_to(ticket, result) == if is_due(ticket, job, old self) { 1 } else { 0 }
-  }
-
-  claim every ticket: Ticket {
-    if is_due(ticket, job, old self) {
-      not @waiters.all.has(ticket)
-    } else if waits_for(was_waiting, ticket, job) {
-      has_moved_on(ticket, was_waiting[ticket], outcome, @waiters.all, @jobs.running)
-    } else {
-      @waiters.all.get(ticket) == was_waiting.get(ticket)
-    }
-  }
-
-  claim every instruction in result { follows_from(instruction, job, was_running[job], outcome) }
-
-  claim not @jobs.running.has(job) and @jobs.next_id >= old @jobs.next_id
-  claim every id, work in was_running { id == job or @jobs.running.get(id) == work }
-  claim renders_the_new_jobs(result, old @jobs.next_id, @jobs.running)
-  claim every id, _ in @jobs.running { was_running.has(id) or id >= old @jobs.next_id }
-  claim @limit == old @limit
-  claim every id, work in @jobs.running {
-    @limit == 0 or id < old @jobs.next_id or not work.reads_original
-  }
-
-  proof identical_requests_share_a_job(self)
-  ended = Job { id: job, rendition: @jobs.running.get(job)?.rendition else return [] }
-  @jobs.remove(job)
-
-  answer: Answer = if outcome is :rendered { :picture(job) } else { :render_failed }
-  var instructions = List<Instruction>()
-  tickets = @waiters.of_job(job)
-  for at, ticket in tickets {
-    invariant job < old @jobs.next_id <= @jobs.next_id and not @jobs.running.has(job)
-    invariant every id, work in was_running { id == job or @jobs.running.get(id) == work }
-    invariant every id, _ in @jobs.running { was_running.has(id) or id >= old @jobs.next_id }
-    invariant @limit == 0 or @jobs.decodes <= @limit
-    invariant every id, work in @jobs.running {
-      id < old @jobs.next_id
-        or (work.reads_original == (outcome is :failed)
-          and (@limit == 0 or outcome is :rendered)
-          and feeds(was_running[job], work.rendition))
-    }
-
-    invariant every other, waiter in @waiters.all {
-      if waits_for(was_waiting, other, job) and waiter.awaits != :job(job) {
-        is_queued(waiter) == (outcome is :failed and @limit > 0)
-      }
-    }
-
-    invariant renders_the_new_jobs(instructions, old @jobs.next_id, @jobs.running)
-    invariant every instruction in instructions {
-      follows_from(instruction, job, was_running[job], outcome)
-    }
-
-    invariant every other: Ticket {
-      replies_to(other, instructions)
-        == if is_due(other, job, old self) and not @waiters.all.has(other) { 1 } else { 0 }
-    }
-
-    invariant every other: Ticket {
-      if waits_for(was_waiting, other, job) and not waits_for(@waiters.all, other, job) {
-        if is_due(other, job, old self) {
-          not @waiters.all.has(other)
-        } else {
-          has_moved_on(other, was_waiting[other], outcome, @waiters.all, @jobs.running)
-        }
-      } else {
-        @waiters.all.get(other) == was_waiting.get(other)
-      }
-    }
-
-    invariant every i in at..tickets.size { waits_for(@waiters.all, tickets[i], job) }
-    invariant every other, waiter in @waiters.all {
-      if waiter.awaits == :job(job) {
-        any i in at..tickets.size { tickets[i] == other }
-      }
-    }
-
-    invariant every _, waiter in @waiters.all {
-      if waiter.awaits == :job(job) {
-        serves(was_running[job], waiter.wanted)
-      } else {
-        is_served(waiter, @jobs.running)
-      }
-    }
-
-    invariant every id, _ in @jobs.running { is_needed(id, @waiters.all) }
-
-    spec before = @jobs.running
-    wanted = @waiters.all[ticket].wanted
-    prove serves(was_running[job], wanted)
-    prove every id, _ in @jobs.running { is_needed(id, @waiters.all) }
-    if wanted == ended.rendition {
-      _ = @waiters.remove(ticket)
-      instructions.push(:reply(Reply { ticket, answer }))
-      continue
-    }
-
-    // With no limit there's no queue, and a retry starts at once, among the replies.
-    if outcome is :failed and @limit > 0 {
-      @waiters.move(ticket, :own_decode)
-      continue
-    }
-
-    next = @jobs.making(wanted) else {
-      source = source_after(ended, outcome, wanted)
-      started = @jobs.start(wanted, reads_original: source is :original)
-      instructions.push(:render(Render { job: started, source }))
-      started.id
-    }
-
-    prove @jobs.running.get(next)?.rendition == wanted
-    prove every id, work in before { @jobs.running.get(id) == work }
-    prove every id, _ in @jobs.running { id == next or is_needed(id, @waiters.all) }
-    prove every _, waiter in @waiters.all {
-      waiter.awaits == :job(job) or is_served(waiter, @jobs.running)
-    }
-
-    prove serves(@jobs.running[next], wanted)
-    spec rest = @waiters.all
-    @waiters.move(ticket, :job(next))
-    prove waits_for(@waiters.all, ticket, next)
-    prove every other, waiter in rest { other == ticket or @waiters.all.get(other) == waiter }
-  }
-
-  // A new job makes a picture that was chained onto this one, so no other request prefers it.
-  prove every id, work in @jobs.running {
-    was_running.get(id) == work or any other: Ticket {
-      waits_for(was_waiting, other, job) and was_waiting[other].wanted == work.rendition
-    }
-  }
-
-  // Whatever a new job could serve, this one could have, so it isn't in the queue.
-  prove every id, work in @jobs.running {
-    every _, waiter in was_waiting {
-      if id >= old @jobs.next_id and waiter.awaits is :any_decode {
-        not serves(work, waiter.wanted)
-      }
-    }
-  }
-
-  prove every id, work in @jobs.running {
-    every _, waiter in was_waiting {
-      if id >= old @jobs.next_id and waiter.awaits is :own_decode {
-        work.rendition != waiter.wanted
-      }
-    }
-  }
-
-  prove every other, waiter in @waiters.all {
-    if is_queued(waiter) and waits_for(was_waiting, other, job) {
-      is_rightly_queued(waiter, @jobs.running)
-    }
-  }
-
-  prove every _, waiter in was_waiting {
-    if waiter.awaits != :job(job) { has_first_choice(waiter, @jobs.running) }
-  }
-
-  instructions
-}
-
-// Starts decodes for the queued requests that arrived first, while there's room.
-fn Sharer.give_turns(edit self) -> List<Instruction> {
-  claim never panics except [out_of_ids, sorted.SortedMap.count_one_more]
-  claim terminates
-  claim wastes_no_room(self) and gave_turns(result, old self, self)
-  claim if wastes_no_room(old self) { result.is_empty() and identical(self, old self) }
-
-  var instructions = List<Instruction>()
-  while @has_room() and @waiters.first_in_queue() is some(first) {
-    decreases @waiters.queue_size()
-    invariant gave_turns(instructions, old self, self)
-    invariant if wastes_no_room(old self) { instructions.is_empty() and identical(self, old self) }
-
-    spec before = @waiters.all
-    spec was_running = @jobs.running
-    job = @give_turn(first)
-    prove every id, work in @jobs.running {
-      if old @jobs.next_id <= id and id != job.id and work.reads_original {
-        was_running.get(id) == work and any ticket: Ticket { had_its_turn(ticket, id, before) }
-      }
-    }
-
-    prove every ticket: Ticket, id: JobId {
-      if had_its_turn(ticket, id, before) { had_its_turn(ticket, id, @waiters.all) }
-    }
-
-    instructions.push(:render(Render { job, source: :original }))
-  }
-
-  instructions
-}
-
-spec fn gave_turns(instructions: [Instruction], before: Sharer, after: Sharer) -> Bool {
-  first_id = before.jobs.next_id
-  after.limit == before.limit
-    and after.jobs.next_id >= first_id
-    and every id: JobId {
-      id >= first_id or after.jobs.running.get(id) == before.jobs.running.get(id)
-    }
-    and every ticket: Ticket {
-      after.waiters.all.has(ticket) == before.waiters.all.has(ticket)
-    }
-    and every ticket, waiter in before.waiters.all { goes_on(ticket, waiter, after) }
-    and every instruction in instructions { is_decode(instruction) }
-    and renders_the_new_jobs(instructions, first_id, after.jobs.running)
-    and decodes_in_turn(first_id, after)
-}
-
-// Starts a decode for the first in the queue. Every queued request that it can serve waits for it.
-fn Sharer.give_turn(edit self, first: Ticket) -> Job {
-  spec was_waiting = old @waiters.all
-  spec was_queued = (old @waiters).queue_size()
-
-  proved require not is_full(self), @waiters.all.has(first), is_queued(@waiters.all[first])
-  proved require every _, it in @waiters.all {
-    if is_queued(it) { @waiters.all[first].arrival <= it.arrival }
-  }
-
-  claim never panics except [out_of_ids, sorted.SortedMap.count_one_more]
-  claim result.id == old @jobs.next_id and @jobs.next_id == result.id + 1 and @limit == old @limit
-  claim adds_a_decode(result, old @jobs.running, @jobs.running)
-  claim every ticket: Ticket {
-    @waiters.all.get(ticket) == after_start(was_waiting.get(ticket), result)
-  }
-
-  claim had_its_turn(first, result.id, @waiters.all)
-  claim @waiters.queue_size() < was_queued
-
-  prove every _, it in was_waiting {
-    if it.awaits is :job(id) { id < @jobs.next_id }
-  }
-
-  job = @jobs.start(@decode_for(first), reads_original: true)
-  tickets = @waiters.search_queue(job.rendition)
-  for at, ticket in tickets {
-    invariant every other: Ticket {
-      @waiters.all.get(other) == was_waiting.get(other)
-        or @waiters.all.get(other) == after_start(was_waiting.get(other), job)
-    }
-
-    invariant every i in 0..at { waits_for(@waiters.all, tickets[i], job.id) }
-    invariant @waiters.queue_size()
-      <= was_queued - if waits_for(@waiters.all, first, job.id) { 1 } else { 0 }
-
-    @waiters.move(ticket, :job(job.id))
-  }
-
-  prove every ticket: Ticket {
-    @waiters.all.get(ticket) == after_start(was_waiting.get(ticket), job)
-  }
-
-  prove waits_for(@waiters.all, first, job.id)
-  proof a_turn_keeps_the_rules(old self, job, @jobs.running, @waiters.all)
-  job
-}
-
-spec fn adds_a_decode(job: Job, before: Map<JobId, Work>, after: Map<JobId, Work>) -> Bool {
-  after.get(job.id) == Work { rendition: job.rendition, reads_original: true }
-    and every id: JobId { id == job.id or after.get(id) == before.get(id) }
-}
-
-spec fn after_start(before: Waiter?, decode: Job) -> Waiter? {
-  waiter = try before
-  if is_queued_for(waiter, decode.rendition) {
-    Waiter { ..waiter, awaits: :job(decode.id) }
-  } else {
-    waiter
-  }
-}
-
-// Returns what to make from the original when a queued request gets its turn.
-fn Sharer.decode_for(self, ticket: Ticket) -> Rendition {
-  proved require @waiters.all.has(ticket), is_queued(@waiters.all[ticket])
-  claim is_queued_for(@waiters.all[ticket], result)
-
-  // **Rule 5.** No job is making that picture, and all who want it will share this one.
-  claim every _, work in @jobs.running { work.rendition != result }
-  claim every _, other in @waiters.all {
-    if other.wanted == result { is_queued_for(other, result) }
-  }
-
-  waiter = @waiters.all[ticket]
-  if waiter.awaits is :own_decode { return waiter.wanted }
-
-  // Only a derived job could be making the cover, since a decode of it would serve this request.
-  shared = cover(@waiters.pictures_to_cover(waiter.wanted.photo))
-  prove suits(shared, waiter.wanted)
-  prove every _, work in @jobs.running {
-    if suits(work.rendition, shared) { suits(work.rendition, waiter.wanted) }
-  } by {
-    suits_is_transitive(work.rendition, shared, waiter.wanted)
-  }
-
-  prove every _, work in @jobs.running { not feeds(work, shared) }
-  prove every _, work in @jobs.running {
-    if serves(work, shared) { work.rendition == shared }
-  } by {
-    unfold serves(work, shared)
-  }
-
-  prove every _, work in @jobs.running {
-    not feeds(work, waiter.wanted) and work.rendition != waiter.wanted
-  }
-
-  spec twin = Rendition { ..waiter.wanted, watermark: :unmarked }
-  prove every _, work in @jobs.running { not serves(work, twin) } by {
-    twin_serves_too(work, waiter.wanted)
-  }
-
-  prove every _, other in @waiters.all { is_queued(other) or other.wanted != twin }
-  prove every _, other in @waiters.all {
-    if other.awaits is :job(id) and other.wanted == shared {
-      @jobs.running.get(id)?.rendition == shared
-    }
-  }
-
-  if @jobs.making(shared) is none { shared } else { waiter.wanted.twin() }
-}
-
-// Returns what to make from the original for `wanted`. Nothing can be chained onto a marked
-// picture, so its unmarked twin is made first, and the marked one is chained onto that.
-fn first_step(wanted: Rendition) -> Rendition {
-  if wanted.is_enlargement() { wanted } else { wanted.twin() }
-}
-
-// A picture whose source has failed goes back to the original. Chaining it again could keep it
-// waiting behind one failure after another.
-fn source_after(ended: Job, outcome: Outcome, wanted: Rendition) -> Source {
-  proved require is_possible(wanted), suits(ended.rendition, wanted)
-
-  match outcome {
-    :rendered => :picture(Cutout { job: ended, region: ended.rendition.region_of(wanted.crop) })
-    :failed => :original
-  }
 }

@@ -2,6 +2,36 @@
 
 part of renditions
 
+spec fn gave_turns(instructions: [Instruction], before: Sharer, after: Sharer) -> Bool {
+  first_id = before.jobs.next_id
+  after.limit == before.limit
+    and after.jobs.next_id >= first_id
+    and every id: JobId {
+      id >= first_id or after.jobs.running.get(id) == before.jobs.running.get(id)
+    }
+    and every ticket: Ticket {
+      after.waiters.all.has(ticket) == before.waiters.all.has(ticket)
+    }
+    and every ticket, waiter in before.waiters.all { goes_on(ticket, waiter, after) }
+    and every instruction in instructions { is_decode(instruction) }
+    and renders_the_new_jobs(instructions, first_id, after.jobs.running)
+    and decodes_in_turn(first_id, after)
+}
+
+spec fn adds_a_decode(job: Job, before: Map<JobId, Work>, after: Map<JobId, Work>) -> Bool {
+  after.get(job.id) == Work { rendition: job.rendition, reads_original: true }
+    and every id: JobId { id == job.id or after.get(id) == before.get(id) }
+}
+
+spec fn after_start(before: Waiter?, decode: Job) -> Waiter? {
+  waiter = try before
+  if is_queued_for(waiter, decode.rendition) {
+    Waiter { ..waiter, awaits: :job(decode.id) }
+  } else {
+    waiter
+  }
+}
+
 proof fn a_turn_keeps_the_rules(
   before: Sharer,
   job: Job,
