@@ -8,7 +8,7 @@
 must only panic explicitly
 
 part sharer/arrivals, sharer/departures, sharer/endings, sharer/turns, sharer/terms
-part proofs/turns
+part proofs/arrivals, proofs/turns
 
 import sorted
 import ./jobs { Job, JobId, Jobs, Work, feeds, out_of_ids }
@@ -17,7 +17,7 @@ import ./picture {
   suits_is_transitive,
 }
 import ./ticket { Ticket }
-import ./waiters { Waiter, Waiters, is_queued, is_queued_for, waits_for, wants }
+import ./waiters { Wait, Waiter, Waiters, is_queued, is_queued_for, waits_for, wants }
 
 // The part of a finished job's picture that shows a crop.
 pub data Cutout { job: Job, region: Region }
@@ -98,6 +98,10 @@ export fn Sharer.queued_requests(self) -> Int { @waiters.queue_size() }
 export fn Sharer.request(edit self, ticket: Ticket, wanted: Rendition) -> List<Instruction>
     fails Misuse {
   spec was_running = old @jobs.running
+  spec has_a_job = any _, work in was_running { serves(work, wanted) }
+  spec follows = any other: Ticket { wants(old @waiters.all, other, wanted, :own_decode) }
+  spec is_busy = is_full(old self) or not nobody_is_queued(old @waiters.all)
+  spec twin = Rendition { ..wanted, watermark: :unmarked }
 
   claim never panics except [out_of_ids, sorted.SortedMap.count_one_more]
   claim terminates
@@ -122,9 +126,6 @@ export fn Sharer.request(edit self, ticket: Ticket, wanted: Rendition) -> List<I
   }
 
   // **Rules 7 and 8.** It's queued if it follows a retry, or needs a decode and can't have one yet.
-  spec has_a_job = any _, work in was_running { serves(work, wanted) }
-  spec follows = any other: Ticket { wants(old @waiters.all, other, wanted, :own_decode) }
-  spec is_busy = is_full(old self) or not nobody_is_queued(old @waiters.all)
   claim if succeeds and is_possible(wanted) {
     match @waiters.all[ticket].awaits {
       :job(_) => not follows and (has_a_job or not is_busy)
@@ -151,7 +152,6 @@ export fn Sharer.request(edit self, ticket: Ticket, wanted: Rendition) -> List<I
   }
 
   // What's decoded is the unmarked twin, which others can share, unless that would be no source.
-  spec twin = Rendition { ..wanted, watermark: :unmarked }
   claim if succeeds and result is [:render(render)] {
     render.job.rendition == if is_enlargement(wanted) { wanted } else { twin }
   }
@@ -159,35 +159,12 @@ export fn Sharer.request(edit self, ticket: Ticket, wanted: Rendition) -> List<I
   if @waiters.all.has(ticket) { fail :ticket_in_use }
   if wanted.flaw() is some(flaw) { return [:reply(Reply { ticket, answer: :refused(flaw) })] }
 
-  // A request for a queued retry's picture is a retry too, so that the two will share a job.
-  if @waiters.any_await_own_decode(wanted) {
-    @waiters.add(ticket, wanted, :own_decode)
+  if @choose_wait(wanted) is some(awaits) {
+    @waiters.add(ticket, wanted, awaits)
     return []
   }
 
-  if (@jobs.making(wanted) else @jobs.source_for(wanted)) is some(job) {
-    @waiters.add(ticket, wanted, :job(job))
-    return []
-  }
-
-  // A new decode needs room, and never goes ahead of the queue.
-  if not @has_room() or @queued_requests() > 0 {
-    prove every _, work in was_running { not serves(work, wanted) }
-    prove every _, other in @waiters.all {
-      if other.wanted == wanted {
-        other.awaits is :any_decode and is_possible(wanted) and not is_enlargement(wanted)
-      }
-    }
-
-    @waiters.add(ticket, wanted, if wanted.is_enlargement() { :own_decode } else { :any_decode })
-    return []
-  }
-
-  // Whatever served the first step would have served this request, so nobody is waiting for it.
-  prove every _, work in was_running { not serves(work, wanted) }
-  prove every _, work in was_running { not serves(work, first_step(wanted)) }
-  prove every _, waiter in @waiters.all { waiter.wanted != first_step(wanted) }
-
+  proof first_step_is_new(self, wanted)
   job = @jobs.start(first_step(wanted), reads_original: true)
   @waiters.add(ticket, wanted, :job(job.id))
   [:render(Render { job, source: :original })]
