@@ -75,6 +75,86 @@ proof fn stays_well_placed(
   claim is_well_placed(now, after)
 }
 
+proof fn turns_stay_in_order(
+  first_id: JobId,
+  before: Sharer,
+  first: Ticket,
+  job: Job,
+  after: Sharer,
+) {
+  require decodes_in_turn(first_id, before), had_its_turn(first, job.id, after.waiters.all)
+  require adds_a_decode(job, before.jobs.running, after.jobs.running)
+  require every ticket: Ticket {
+    after.waiters.all.get(ticket) == after_start(before.waiters.all.get(ticket), job)
+  }
+
+  claim decodes_in_turn(first_id, after)
+
+  prove every id, work in after.jobs.running {
+    if first_id <= id and id != job.id and work.reads_original {
+      before.jobs.running.get(id) == work
+        and any ticket: Ticket { had_its_turn(ticket, id, before.waiters.all) }
+    }
+  }
+
+  prove every ticket: Ticket, id: JobId {
+    if had_its_turn(ticket, id, before.waiters.all) { had_its_turn(ticket, id, after.waiters.all) }
+  }
+}
+
+// **Rule 5.** No job is making the picture, and all who want it would share its decode.
+spec fn may_decode(sharer: Sharer, picture: Rendition) -> Bool {
+  every _, work in sharer.jobs.running { work.rendition != picture }
+    and every _, other in sharer.waiters.all {
+      if other.wanted == picture { is_queued_for(other, picture) }
+    }
+}
+
+// A source for the cover would have served the request, which then wouldn't be queued.
+proof fn a_cover_may_be_decoded(sharer: Sharer, ticket: Ticket, shared: Rendition) {
+  spec running = sharer.jobs.running
+
+  require sharer.waiters.all.get(ticket) is some(waiter)
+    and waiter.awaits is :any_decode
+    and suits(shared, waiter.wanted)
+  require is_possible(shared)
+
+  claim may_decode(sharer, shared) or any _, work in running { work.rendition == shared }
+
+  wanted = sharer.waiters.all[ticket].wanted
+  prove every _, work in running {
+    if suits(work.rendition, shared) { suits(work.rendition, wanted) }
+  } by {
+    suits_is_transitive(work.rendition, shared, wanted)
+  }
+
+  prove every _, work in running { not feeds(work, shared) }
+  prove every _, work in running {
+    if serves(work, shared) { work.rendition == shared }
+  } by {
+    unfold serves(work, shared)
+  }
+
+  prove every _, other in sharer.waiters.all {
+    if other.awaits is :job(id) and other.wanted == shared { running.get(id)?.rendition == shared }
+  }
+}
+
+// Likewise, a job that could serve the twin would have served the request.
+proof fn a_twin_may_be_decoded(sharer: Sharer, ticket: Ticket) {
+  require sharer.waiters.all.get(ticket)?.awaits == :any_decode
+
+  claim may_decode(sharer, Rendition { ..sharer.waiters.all[ticket].wanted, watermark: :unmarked })
+
+  wanted = sharer.waiters.all[ticket].wanted
+  twin = Rendition { ..wanted, watermark: :unmarked }
+  prove every _, work in sharer.jobs.running { not serves(work, twin) } by {
+    twin_serves_too(work, wanted)
+  }
+
+  prove every _, other in sharer.waiters.all { is_queued(other) or other.wanted != twin }
+}
+
 proof fn twin_serves_too(work: Work, wanted: Rendition) {
   require is_possible(wanted) and not is_enlargement(wanted)
 

@@ -17,19 +17,9 @@ fn Sharer.give_turns(edit self) -> List<Instruction> {
     invariant gave_turns(instructions, old self, self)
     invariant if wastes_no_room(old self) { instructions.is_empty() and identical(self, old self) }
 
-    spec before = @waiters.all
-    spec was_running = @jobs.running
+    spec before = self
     job = @give_turn(first)
-    prove every id, work in @jobs.running {
-      if old @jobs.next_id <= id and id != job.id and work.reads_original {
-        was_running.get(id) == work and any ticket: Ticket { had_its_turn(ticket, id, before) }
-      }
-    }
-
-    prove every ticket: Ticket, id: JobId {
-      if had_its_turn(ticket, id, before) { had_its_turn(ticket, id, @waiters.all) }
-    }
-
+    proof turns_stay_in_order(old @jobs.next_id, before, first, job, self)
     instructions.push(:render(Render { job, source: :original }))
   }
 
@@ -87,48 +77,14 @@ fn Sharer.give_turn(edit self, first: Ticket) -> Job {
 // Returns what to make from the original when a queued request gets its turn.
 fn Sharer.decode_for(self, ticket: Ticket) -> Rendition {
   proved require @waiters.all.has(ticket), is_queued(@waiters.all[ticket])
-  claim is_queued_for(@waiters.all[ticket], result)
-
-  // **Rule 5.** No job is making that picture, and all who want it will share this one.
-  claim every _, work in @jobs.running { work.rendition != result }
-  claim every _, other in @waiters.all {
-    if other.wanted == result { is_queued_for(other, result) }
-  }
+  claim is_queued_for(@waiters.all[ticket], result) and may_decode(self, result)
 
   waiter = @waiters.all[ticket]
   if waiter.awaits is :own_decode { return waiter.wanted }
 
   // Only a derived job could be making the cover, since a decode of it would serve this request.
   shared = cover(@waiters.pictures_to_cover(waiter.wanted.photo))
-  prove suits(shared, waiter.wanted)
-  prove every _, work in @jobs.running {
-    if suits(work.rendition, shared) { suits(work.rendition, waiter.wanted) }
-  } by {
-    suits_is_transitive(work.rendition, shared, waiter.wanted)
-  }
-
-  prove every _, work in @jobs.running { not feeds(work, shared) }
-  prove every _, work in @jobs.running {
-    if serves(work, shared) { work.rendition == shared }
-  } by {
-    unfold serves(work, shared)
-  }
-
-  prove every _, work in @jobs.running {
-    not feeds(work, waiter.wanted) and work.rendition != waiter.wanted
-  }
-
-  spec twin = Rendition { ..waiter.wanted, watermark: :unmarked }
-  prove every _, work in @jobs.running { not serves(work, twin) } by {
-    twin_serves_too(work, waiter.wanted)
-  }
-
-  prove every _, other in @waiters.all { is_queued(other) or other.wanted != twin }
-  prove every _, other in @waiters.all {
-    if other.awaits is :job(id) and other.wanted == shared {
-      @jobs.running.get(id)?.rendition == shared
-    }
-  }
-
+  proof a_cover_may_be_decoded(self, ticket, shared)
+  proof a_twin_may_be_decoded(self, ticket)
   if @jobs.making(shared) is none { shared } else { waiter.wanted.twin() }
 }
