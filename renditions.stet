@@ -8,7 +8,7 @@
 must only panic explicitly
 
 part sharer/arrivals, sharer/departures, sharer/endings, sharer/turns, sharer/terms
-part proofs/arrivals, proofs/turns
+part proofs/arrivals, proofs/endings, proofs/turns
 
 import sorted
 import ./jobs { Job, JobId, Jobs, Work, feeds, out_of_ids }

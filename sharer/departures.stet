@@ -52,6 +52,7 @@ fn Sharer.drop_request(edit self, ticket: Ticket) -> JobId? {
   }
 
   claim @jobs.next_id == old @jobs.next_id and @limit == old @limit
+  claim @jobs.decodes <= old @jobs.decodes
 
   :job(job) = @waiters.remove(ticket).awaits else return none
   if @waiters.any_await_job(job) { return none }
