@@ -3,6 +3,8 @@
 // The rules are stated as the server sees them: in terms of the calls that it made and the
 // instructions that it got back, and never of what's inside a Sharer.
 
+part proofs/runs, proofs/steps
+
 import ./jobs { Job, JobId, Work, feeds }
 import ./picture {
   Rendition, enlargements_have_no_source, is_enlargement, is_possible, lacks_only_the_mark, locates,
@@ -67,13 +69,40 @@ pub fn run(limit: u32, calls: [Call]) -> List<Step> {
     // The limit on scaling follows from the rules above, with no need to look inside the Sharer.
     invariant jobs_are_sharp(log)
 
-    step = make(edit sharer, call, proof_only(log))
+    spec before = sharer
+    step = dispatch(edit sharer, call, proof_only(log))
+    proof a_call_keeps_the_rules(before, log, step, sharer)
     proof jobs_stay_sharp(log, step)
     log.push(step)
   }
 
   log
 }
+
+// Makes one call. Its claims are only for the proof of those above.
+fn dispatch(edit sharer: Sharer, call: Call, past: ProofOnly<List<Step>>) -> Step {
+  proved require agrees(sharer, past), knows_the_retries(sharer, past), wastes_no_room(sharer)
+  claim result.call == call and sharer.limit == old sharer.limit and wastes_no_room(sharer)
+  claim changes_the_requests(old sharer, result, sharer)
+  claim changes_the_jobs(old sharer, result, sharer)
+  claim changes_the_waits(old sharer, call, sharer)
+  claim sharer.limit == 0 or decodes_in_turn(old sharer.jobs.next_id, sharer)
+  claim replies_rightly(past, result)
+  claim withdraws_rightly(past, result)
+  claim directs_rightly(past, result)
+
+  proof is_ready_for_a_call(sharer, past)
+  instructions = match call {
+    :request(ticket, wanted) => sharer.request(ticket, wanted) catch :ticket_in_use { [] }
+    :disconnect(visitor) => sharer.disconnect(visitor)
+    :withdraw(ticket) => sharer.withdraw(ticket)
+    :finish(job, outcome) => sharer.finish(job, outcome)
+  }
+
+  Step { call, instructions }
+}
+
+// The rest defines the terms that `run` claims.
 
 // Returns the picture that the ticket is still waiting for, if it is.
 spec fn owed(log: [Step], ticket: Ticket) -> Rendition? {
@@ -314,401 +343,4 @@ spec fn arrival(log: [Step], ticket: Ticket) -> Int {
   if log.is_empty() { return 0 }
   past = log[..log.size - 1]
   if owed(past, ticket) is none { past.size } else { arrival(past, ticket) }
-}
-
-// The rest is the proof. It shows that a Sharer always knows just what the log says.
-
-spec fn agrees(sharer: Sharer, log: [Step]) -> Bool {
-  every ticket: Ticket { owed(log, ticket) == sharer.waiters.all.get(ticket)?.wanted }
-    and every job: Job {
-      is_running(log, job) == (sharer.jobs.running.get(job.id)?.rendition == job.rendition)
-    }
-    and every job: Job {
-      is_decoding(log, job)
-        == (sharer.jobs.running.get(job.id)
-          == Work { rendition: job.rendition, reads_original: true })
-    }
-    and every id: JobId {
-      times_started(log, id) <= if id < sharer.jobs.next_id { 1 } else { 0 }
-    }
-}
-
-spec fn knows_the_retries(sharer: Sharer, log: [Step]) -> Bool {
-  every _, waiter in sharer.waiters.all { is_queued_retry(log, waiter.wanted) == is_retry(waiter) }
-}
-
-spec fn is_retry(waiter: Waiter) -> Bool {
-  waiter.awaits is :own_decode and is_possible(waiter.wanted) and not is_enlargement(waiter.wanted)
-}
-
-spec fn knows_the_order(sharer: Sharer, log: [Step]) -> Bool {
-  every a, first in sharer.waiters.all {
-    every b, second in sharer.waiters.all {
-      if arrival(log, a) < arrival(log, b) { first.arrival < second.arrival }
-    }
-  }
-}
-
-// A request that has already outlasted a job now has one for its very picture, or is queued for it.
-spec fn second_jobs_are_last(sharer: Sharer, log: [Step]) -> Bool {
-  every ticket: Ticket {
-    jobs_outlasted(log, ticket) <= if is_on_last_job(sharer, ticket) { 1 } else { 0 }
-  }
-}
-
-spec fn is_on_last_job(sharer: Sharer, ticket: Ticket) -> Bool {
-  waiter = sharer.waiters.all.get(ticket) else return false
-  match waiter.awaits {
-    :job(id) => sharer.jobs.running.get(id)?.rendition == waiter.wanted
-    :any_decode => false
-    :own_decode => true
-  }
-}
-
-// A job that reads the original leaves room for one more scaling.
-spec fn jobs_are_sharp(log: [Step]) -> Bool {
-  every job: Job {
-    if is_running(log, job) { is_scaled_at_most(log, job.id, 2) }
-  }
-    and every job: Job {
-      if is_decoding(log, job) { is_scaled_at_most(log, job.id, 1) }
-    }
-}
-
-proof fn jobs_stay_sharp(past: [Step], step: Step) {
-  require jobs_are_sharp(past), directs_rightly(past, step), replies_rightly(past, step)
-
-  claim jobs_are_sharp(past + [step])
-  claim sends_sharp_pictures(past, step)
-}
-
-spec fn knows_who_awaits(sharer: Sharer, log: [Step]) -> Bool {
-  every ticket: Ticket, job: Job {
-    awaits(log, ticket, job)
-      == (waits_for(sharer.waiters.all, ticket, job.id)
-        and sharer.jobs.running.get(job.id)?.rendition == job.rendition)
-  }
-}
-
-proof fn awaits_its_job(sharer: Sharer, log: [Step]) {
-  require agrees(sharer, log), knows_the_retries(sharer, log)
-
-  claim knows_who_awaits(sharer, log)
-
-  has_first_choices(sharer, log)
-}
-
-// Only a retry is kept from its first choice.
-proof fn has_first_choices(sharer: Sharer, log: [Step]) {
-  require agrees(sharer, log)
-
-  claim every _, waiter in sharer.waiters.all {
-    every job: Job {
-      is_retry(waiter)
-        or is_first_choice(log, waiter.wanted, job)
-          == (waiter.awaits == :job(job.id) and is_running(log, job))
-    }
-  }
-
-  prove every id, work in sharer.jobs.running {
-    is_running(log, Job { id, rendition: work.rendition })
-  }
-
-  prove every job: Job, wanted: Rendition {
-    if is_running(log, job) {
-      is_source_of(log, job, wanted) == feeds(sharer.jobs.running[job.id], wanted)
-    }
-  }
-
-  prove every _, waiter in sharer.waiters.all {
-    every job: Job {
-      if waiter.awaits is :job(id) {
-        is_first_choice(log, waiter.wanted, job) == (id == job.id and is_running(log, job))
-      }
-    }
-  }
-
-  prove every _, waiter in sharer.waiters.all {
-    every job: Job {
-      if waiter.awaits is :any_decode { not is_first_choice(log, waiter.wanted, job) }
-    }
-  }
-
-  prove every _, waiter in sharer.waiters.all {
-    every job: Job {
-      if waiter.awaits is :own_decode and is_first_choice(log, waiter.wanted, job) {
-        is_possible(waiter.wanted) and not is_enlargement(waiter.wanted)
-      }
-    }
-  } by {
-    enlargements_have_no_source(waiter.wanted)
-  }
-}
-
-proof fn pairs_requests_and_jobs(sharer: Sharer, log: [Step]) {
-  require agrees(sharer, log), knows_the_retries(sharer, log), second_jobs_are_last(sharer, log)
-
-  claim nobody_is_stranded(log, sharer.limit)
-  claim nothing_is_wasted(log)
-
-  awaits_its_job(sharer, log)
-  prove every ticket, waiter in sharer.waiters.all {
-    if waiter.awaits is :job(id) {
-      awaits(log, ticket, Job { id, rendition: sharer.jobs.running[id].rendition })
-    }
-  }
-}
-
-proof fn counts_the_decodes(sharer: Sharer, log: [Step]) {
-  require agrees(sharer, log), knows_who_awaits(sharer, log), wastes_no_room(sharer)
-
-  claim keeps_the_limit(log, sharer.limit)
-
-  decodes = sharer.jobs.running.entry_list()
-    .filter(it => it.value.reads_original)
-    .map(it => Job { id: it.key, rendition: it.value.rendition })
-  prove decodes.size == sharer.jobs.decodes
-  prove decodes.all_distinct(job => job.id)
-  prove are_the_decodes(decodes, log)
-  names_each_job(sharer, log)
-  prove is_right_number(decodes.size, log, sharer.limit)
-}
-
-proof fn names_each_job(sharer: Sharer, log: [Step]) {
-  require knows_who_awaits(sharer, log)
-
-  claim every ticket, waiter in sharer.waiters.all {
-    if waiter.awaits is :job(id) {
-      awaits(log, ticket, Job { id, rendition: sharer.jobs.running[id].rendition })
-    }
-  }
-}
-
-proof fn turns_are_fair(before: Sharer, past: [Step], step: Step, after: Sharer) {
-  spec log = past + [step]
-
-  require agrees(after, log), knows_who_awaits(after, log), knows_the_order(after, log)
-  require changes_the_jobs(before, step, after)
-
-  claim if decodes_in_turn(before.jobs.next_id, after) { keeps_the_order(past, step) }
-
-  names_each_job(after, log)
-  prove every ticket: Ticket, job: Job {
-    if is_running(log, job) and had_its_turn(ticket, job.id, after.waiters.all) {
-      is_next(log, ticket, job)
-    }
-  }
-
-  prove every instruction in step.instructions {
-    if instruction is :render(render) { is_running(log, render.job) }
-  }
-}
-
-fn make(edit sharer: Sharer, call: Call, past: ProofOnly<List<Step>>) -> Step {
-  proved require agrees(sharer, past), second_jobs_are_last(sharer, past)
-  proved require knows_the_retries(sharer, past),
-    knows_the_order(sharer, past),
-    wastes_no_room(sharer)
-  claim result.call == call and sharer.limit == old sharer.limit and wastes_no_room(sharer)
-  claim knows_the_retries(sharer, past + [result])
-  claim knows_the_order(sharer, past + [result])
-  claim agrees(sharer, past + [result])
-  claim second_jobs_are_last(sharer, past + [result])
-  claim replies_rightly(past, result)
-  claim withdraws_rightly(past, result)
-  claim nobody_is_stranded(past + [result], sharer.limit)
-  claim directs_rightly(past, result)
-  claim nothing_is_wasted(past + [result])
-  claim keeps_the_limit(past + [result], sharer.limit)
-  claim sharer.limit == 0 or keeps_the_order(past, result)
-
-  proof awaits_its_job(sharer, past)
-  spec before = sharer
-  step = dispatch(edit sharer, call, past)
-  spec log = past + [step]
-  proof still_agrees(before, past, step, sharer)
-  proof still_knows_the_order(before, past, step, sharer)
-  proof still_knows_the_retries(before, past, step, sharer)
-  proof second_jobs_stay_last(before, past, step, sharer)
-  proof pairs_requests_and_jobs(sharer, log)
-  proof counts_the_decodes(sharer, log)
-  proof turns_are_fair(before, past, step, sharer)
-  step
-}
-
-fn dispatch(edit sharer: Sharer, call: Call, past: ProofOnly<List<Step>>) -> Step {
-  proved require agrees(sharer, past), knows_who_awaits(sharer, past), wastes_no_room(sharer)
-  claim result.call == call and sharer.limit == old sharer.limit and wastes_no_room(sharer)
-  claim changes_the_requests(old sharer, result, sharer)
-  claim changes_the_jobs(old sharer, result, sharer)
-  claim changes_the_waits(old sharer, call, sharer)
-  claim sharer.limit == 0 or decodes_in_turn(old sharer.jobs.next_id, sharer)
-  claim replies_rightly(past, result)
-  claim withdraws_rightly(past, result)
-  claim directs_rightly(past, result)
-
-  prove every id, work in sharer.jobs.running {
-    is_running(past, Job { id, rendition: work.rendition })
-  }
-
-  prove every _, waiter in sharer.waiters.all {
-    if waiter.awaits is :job(id) {
-      is_possible(waiter.wanted)
-        and (sharer.jobs.running.get(id)?.rendition == waiter.wanted
-          or not is_enlargement(waiter.wanted))
-    }
-  } by {
-    enlargements_have_no_source(waiter.wanted)
-  }
-
-  instructions = match call {
-    :request(ticket, wanted) => sharer.request(ticket, wanted) catch :ticket_in_use { [] }
-    :disconnect(visitor) => sharer.disconnect(visitor)
-    :withdraw(ticket) => sharer.withdraw(ticket)
-    :finish(job, outcome) => sharer.finish(job, outcome)
-  }
-
-  Step { call, instructions }
-}
-
-// These three say what any call does to a Sharer, so that the lemmas needn't ask which it was.
-
-spec fn changes_the_requests(before: Sharer, step: Step, after: Sharer) -> Bool {
-  every ticket: Ticket {
-    after.waiters.all.get(ticket)?.wanted
-      == if replies_to(ticket, step.instructions) > 0 {
-        none
-      } else {
-        owed_on(step.call, ticket, before.waiters.all.get(ticket)?.wanted)
-      }
-  }
-}
-
-spec fn changes_the_jobs(before: Sharer, step: Step, after: Sharer) -> Bool {
-  first_id = before.jobs.next_id
-  after.jobs.next_id >= first_id
-    and renders_the_new_jobs(step.instructions, first_id, after.jobs.running)
-    and every id: JobId {
-      id >= first_id
-        or after.jobs.running.get(id)
-          == if ends(step, id) { none } else { before.jobs.running.get(id) }
-    }
-}
-
-spec fn changes_the_waits(before: Sharer, call: Call, after: Sharer) -> Bool {
-  every ticket, waiter in after.waiters.all { came_about(ticket, waiter, before, call, after) }
-}
-
-spec fn came_about(
-  ticket: Ticket,
-  waiter: Waiter,
-  before: Sharer,
-  call: Call,
-  after: Sharer,
-) -> Bool {
-  was = before.waiters.all.get(ticket)
-    else return call == :request(ticket, waiter.wanted)
-      and waiter.arrival == before.waiters.next_arrival
-      and is_retry(waiter)
-        == any _, other in before.waiters.all { other.wanted == waiter.wanted and is_retry(other) }
-
-  if call is :finish(id, outcome) and was.awaits == :job(id) {
-    before.jobs.running.get(id)?.rendition != was.wanted
-      and is_possible(was.wanted)
-      and not is_enlargement(was.wanted)
-      and has_moved_on(ticket, was, outcome, after.waiters.all, after.jobs.running)
-  } else {
-    goes_on(ticket, was, after)
-  }
-}
-
-proof fn still_agrees(before: Sharer, past: [Step], step: Step, after: Sharer) {
-  require agrees(before, past)
-  require changes_the_requests(before, step, after), changes_the_jobs(before, step, after)
-
-  claim agrees(after, past + [step])
-}
-
-proof fn still_knows_the_order(before: Sharer, past: [Step], step: Step, after: Sharer) {
-  require agrees(before, past), knows_the_order(before, past)
-  require changes_the_waits(before, step.call, after)
-
-  claim knows_the_order(after, past + [step])
-
-  prove every ticket, waiter in after.waiters.all {
-    if before.waiters.all.get(ticket) is some(was) {
-      waiter.arrival == was.arrival
-        and arrival(past + [step], ticket) == arrival(past, ticket)
-        and arrival(past, ticket) < past.size
-    } else {
-      waiter.arrival == before.waiters.next_arrival and arrival(past + [step], ticket) == past.size
-    }
-  }
-}
-
-proof fn still_knows_the_retries(before: Sharer, past: [Step], step: Step, after: Sharer) {
-  require agrees(before, past), agrees(after, past + [step]), knows_the_retries(before, past)
-  require changes_the_waits(before, step.call, after)
-
-  claim knows_the_retries(after, past + [step])
-
-  prove every ticket, waiter in after.waiters.all {
-    is_queued_retry(past + [step], waiter.wanted) == is_retry(waiter)
-  } by {
-    knows_one_retry(ticket, waiter, before, past, step, after)
-  }
-}
-
-proof fn knows_one_retry(
-  ticket: Ticket,
-  waiter: Waiter,
-  before: Sharer,
-  past: [Step],
-  step: Step,
-  after: Sharer,
-) {
-  require agrees(before, past), agrees(after, past + [step]), knows_the_retries(before, past)
-  require after.waiters.all.get(ticket) == waiter,
-    came_about(ticket, waiter, before, step.call, after)
-
-  claim is_queued_retry(past + [step], waiter.wanted) == is_retry(waiter)
-
-  (log, wanted) = (past + [step], waiter.wanted)
-  has_first_choices(before, past)
-  prove owed(log, ticket) == wanted
-  prove is_queued_retry(past, wanted)
-    == any _, other in before.waiters.all { other.wanted == wanted and is_retry(other) }
-  if before.waiters.all.get(ticket)?.awaits is some(:job(id)) {
-    prove is_first_choice(past, wanted, Job { id, rendition: before.jobs.running[id].rendition })
-  }
-
-  if waiter.awaits is :job(id) {
-    prove is_running(log, Job { id, rendition: after.jobs.running[id].rendition })
-  }
-}
-
-proof fn second_jobs_stay_last(before: Sharer, past: [Step], step: Step, after: Sharer) {
-  require agrees(before, past), knows_who_awaits(before, past), second_jobs_are_last(before, past)
-  require agrees(after, past + [step]), knows_who_awaits(after, past + [step])
-  require changes_the_jobs(before, step, after), changes_the_waits(before, step.call, after)
-
-  claim second_jobs_are_last(after, past + [step])
-
-  prove every ticket, _ in after.waiters.all {
-    if is_on_last_job(before, ticket) { is_on_last_job(after, ticket) }
-  }
-
-  prove every ticket: Ticket, job: Job {
-    if after.waiters.all.has(ticket) and awaits(past, ticket, job) {
-      awaits(past + [step], ticket, job) or is_on_last_job(after, ticket)
-    }
-  }
-
-  prove every ticket: Ticket, job: Job {
-    if after.waiters.all.has(ticket)
-        and awaits(past, ticket, job)
-        and is_on_last_job(before, ticket) {
-      awaits(past + [step], ticket, job)
-    }
-  }
 }
