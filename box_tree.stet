@@ -170,7 +170,6 @@ pub fn BoxTree.highest(self, axis: Axis) -> Int {
       (@nodes[index_of(2 * node)].high[axis], @nodes[index_of(2 * node + 1)].high[axis])
     node = if left < right { 2 * node + 1 } else { 2 * node }
     spec first *= 2
-    prove every it in first..2 * first { level == 0 or is_no_higher(@nodes, it, it / 2, axis) }
   }
 
   node - @leaves

@@ -78,6 +78,7 @@ pub fn cover(pictures: [Rendition]) -> Rendition {
   photo = pictures[0].photo
   var crop = pictures[0].crop
   for at, picture in pictures {
+    // The crop only ever grows as far as some picture needs.
     invariant is_inside(crop, photo) and is_tight(crop, pictures)
     invariant every i in 0..at { crop.contains(pictures[i].crop) }
 

@@ -158,10 +158,8 @@ pub fn PointTree.search_below(edit self, corner: Point) -> List<Ticket> {
       }
     }
 
-    spec before = tickets
     for at in bucket * bucket_size..min((bucket + 1) * bucket_size, @slots.size) {
       invariant every it in tickets { @get(it) is some(point) and lies_below(point, corner) }
-      invariant every it in before { tickets.has(it) }
       invariant every i, slot in @slots {
         if bucket * bucket_size <= i < at
             and not slot.is_removed

@@ -64,6 +64,8 @@ pub fn run(limit: u32, calls: [Call]) -> List<Step> {
   for call in calls {
     // This is what joins the claims about single calls into claims about a whole run.
     invariant agrees(sharer, log) and second_jobs_are_last(sharer, log)
+
+    // The log also says which queued requests are retries, and which arrived first.
     invariant knows_the_retries(sharer, log) and knows_the_order(sharer, log)
 
     // The limit on scaling follows from the rules above, with no need to look inside the Sharer.

@@ -46,6 +46,8 @@ proof fn highest_stand_for_all(
 
     // On each axis, one of the tickets is between the wanted picture and the source.
     prove lies_below(point_of(wanted), point_of(source))
+
+    // So the source suits it.
     suits_just_what_lies_below(source, wanted)
   }
 }

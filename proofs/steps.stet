@@ -43,7 +43,6 @@ proof fn a_call_keeps_the_rules(before: Sharer, past: [Step], step: Step, after:
   still_agrees(before, past, step, after)
   still_knows_the_order(before, past, step, after)
   still_knows_the_retries(before, past, step, after)
-  awaits_its_job(after, log)
   second_jobs_stay_last(before, past, step, after)
   pairs_requests_and_jobs(after, log)
   counts_the_decodes(after, log)

@@ -122,6 +122,8 @@ proof fn a_cover_may_be_decoded(sharer: Sharer, ticket: Ticket, shared: Renditio
   claim may_decode(sharer, shared) or any _, work in running { work.rendition == shared }
 
   wanted = sharer.waiters.all[ticket].wanted
+
+  // Whatever the cover could be made from, the request's picture could be too.
   prove every _, work in running {
     if suits(work.rendition, shared) { suits(work.rendition, wanted) }
   } by {
@@ -129,15 +131,6 @@ proof fn a_cover_may_be_decoded(sharer: Sharer, ticket: Ticket, shared: Renditio
   }
 
   prove every _, work in running { not feeds(work, shared) }
-  prove every _, work in running {
-    if serves(work, shared) { work.rendition == shared }
-  } by {
-    unfold serves(work, shared)
-  }
-
-  prove every _, other in sharer.waiters.all {
-    if other.awaits is :job(id) and other.wanted == shared { running.get(id)?.rendition == shared }
-  }
 }
 
 // Likewise, a job that could serve the twin would have served the request.

@@ -22,7 +22,6 @@ fn Sharer.drop_visitor(edit self, visitor: u64) -> List<Instruction> {
   for at, ticket in tickets {
     // Each job that has been dropped so far has had one cancel.
     invariant cancels_the_difference(instructions, was_running, @jobs.running)
-    invariant @jobs.next_id == old @jobs.next_id and @jobs.decodes <= old @jobs.decodes
     invariant every i in 0..at { not @waiters.all.has(tickets[i]) }
     invariant every other: Ticket {
       if other.visitor != visitor or @waiters.all.has(other) {
