@@ -1,8 +1,11 @@
 # Image Rendition Work Sharer
 
-A library for a C image server. It joins identical requests for resized photographs, makes smaller pictures from a larger one that's already underway, and cancels work that nobody needs any more. It can also limit how many originals are decoded at once, and share a decode among the requests that queue. The server keeps all pixels, threads and sockets: it reports what happens, and the library says what to do.
+When visitors open a new gallery, an image server can end up decoding the same huge originals dozens of times, once for each size, crop and watermark. This library lets a server that's written in C share that work. It joins identical requests, makes smaller pictures from a larger one that's already underway, and cancels work that nobody needs any more. It can also limit how many originals are decoded at once.
+
+The server keeps all the pixels, threads and sockets. It tells a *sharer* about each request, each visitor who leaves and each job that ends, and the sharer tells it what to render, what to cancel and whom to answer.
 
 ## Build it and run the demo
+You need `stet` and a C compiler. Run these commands in this folder. The first one proves and tests the library before it builds it, which takes a few minutes.
 
     stet release renditions.stet --lib c -o dist/c
     cc -O2 -iquote dist/c hosts/c/demo.c hosts/c/server.c dist/c/librenditions.a -pthread -o dist/demo
@@ -24,9 +27,10 @@ Five visitors open a gallery, and two leave early. Then, on a server with a limi
     Jobs: 16 from originals, 0 derived, 4 canceled
     Bo gets 12 photos
 
-[hosts/c/server.c](hosts/c/server.c) is a small caller to start from. Its workers take a derived job ahead of any decode that hasn't begun, and each kind in the order that it was given, so a marked gallery is sent as it's made. With a limit, they never have more originals open than that, even while canceled decodes are stopping. The scripts in test/ and slow/ run the C tests.
+The demo runs on the *toy server*, [hosts/c/server.c](hosts/c/server.c), which you can use as a start for your own. Its workers make pictures from finished ones before they open another original, and otherwise take the jobs in order, so a marked gallery is sent as it's made.
 
 ## Calling it
+This program asks for one picture, reports that it has been rendered, and is told whom to send it to.
 
 ```c
 #include <stdio.h>
@@ -57,6 +61,17 @@ int main(void) {
 }
 ```
 
+Build the library as above, save the program as dist/example.c, and run it:
+
+    cc -O2 -iquote dist/c dist/example.c dist/c/librenditions.a -pthread -o dist/example
+    dist/example
+
+It prints:
+
+    Send job 1 to visitor 7
+
+A *ticket* names a request, by two numbers that the server chooses: one for the visitor's connection, and one for the request on it. The server makes four kinds of call:
+
 | When | Call `renditions_Sharer_…` |
 |-|-|
 | A request arrives | `request(&sharer, &ticket, &wanted)`. It fails only if that ticket is still waiting. |
@@ -77,7 +92,10 @@ Each returns a list of instructions:
 - **Make one call at a time,** and carry out its instructions before the next. With threads, hold a lock around both. A render can be queued, as long as a `cancel` can find it.
 - **Find a reply's connection before the next call.** To send it later, queue it on that connection, and never under its ticket. By then the ticket may be a new visitor's, who would get the wrong picture, perhaps an unmarked one.
 - **Give a photo a new id** when its pixels change, and a watermark a new number.
-- **Limit how many requests can wait, and how large a picture may be.** The library limits neither.
+- **Limit how many requests can wait, and how large a picture may be.** The library limits neither, and its [speed and memory](#speed-and-memory) depend on how many requests wait.
+
+## How work is shared
+A job that reads an original is a *decode*, and one that reads another job's picture is *derived*. That other job is its *source*, and a request that waits for a source is *chained* onto it. An *enlargement* is a picture that's larger than its crop, either across or down.
 
 A running job can serve a request in three ways:
 - It makes the very picture.
@@ -86,12 +104,10 @@ A running job can serve a request in three ways:
 
 A request joins the job for its very picture, or else waits for the oldest one that can serve it, or else starts a job, if there's room. A derived job is never a source for another size or crop, so **a picture is scaled at most twice** on its way from the original. [NOTES.md](NOTES.md) has the finer points.
 
-A call takes about a microsecond for each request that it touches, with 500,000 waiting. A new request is also compared with each running source that reads the same original, so with no limit on decodes, 10,000 tiles of one photo at once take 0.15 s in all, and 160,000 take a minute. A limit of many thousands is much like none. So limit how many requests can wait.
-
-That bounds the sharer's memory too, which is in proportion to the most requests that have waited at once, whatever has come and gone. It's usually under 1 KB for each, and 500,000 queued photos take 250 MB.
+When a source fails, the requests that were chained onto it become *retries*, so nobody fails because of another picture. Each retry is made straight from the original, in one job, mark included. So 40 chained sizes become 40 decodes, even if the original is corrupt.
 
 ## Limiting the decodes
-A *decode* is a job that reads an original. To run at most four at once, create the sharer like this:
+To run at most four decodes at once, create the sharer like this:
 
 ```c
 renditions_Sharer_with_limit(4, &sharer);  // 0 means no limit, as with renditions_Sharer_new.
@@ -106,15 +122,11 @@ Room comes when a decode ends or is canceled, so **`disconnect` and `withdraw` c
 
 Every queued request that the new decode can serve then waits for it, and it's a source like any other. So with a limit of four, 40 photos in four sizes, smallest first, take 44 decodes in place of 160, and 48 tiles take 5.
 
-When a source fails, the requests that were chained onto it become *retries*. Each is made straight from the original, in one job, mark included, so 40 chained sizes become 40 decodes. They queue by when they first arrived. Only a job for its very picture serves a retry. A new request for the same picture as a queued retry is one too.
+With a limit, retries queue by when they first arrived. Only a job for its very picture serves a retry. A new request for the same picture as a queued retry is one too.
 
-- **A canceled decode gives up its room before the server has stopped it.** Its replacement may start in the same call, so more originals than the limit can be open for a while. If the limit protects memory, have no more threads decoding than that, or hold the new render until the canceled one has stopped, as the small caller does.
+- **A canceled decode gives up its room before the server has stopped it.** Its replacement may start in the same call, so more originals than the limit can be open for a while. If the limit protects memory, have no more threads decoding than that, or hold the new render until the canceled one has stopped, as the toy server does.
 - **A cover can be as large as the original,** even if only two small tiles were asked for. If it's too large for the server, report it as failed, and its requests become retries.
-
-With a limit of four, 500,000 queued requests are worked off in a few seconds, whether they're tiles of one photo, retries, all for different photos, or tiles, sizes or crops behind retries of the same photo. So are tiles whose cover a derived job is making. Each photo's queued requests are in a tree ([point_tree.stet](point_tree.stet)), and a turn skips the parts that it can't serve. It costs more when many requests only just miss its picture, or miss it in different ways. With 250,000 of them behind as many retries:
-- If the retries are long strips that fall between the tiles' columns or rows, they take about 10 s in all, or 20 s if those tiles come at several resolutions.
-- If tiles and sizes surround the retries, and others among them need more resolution, they take about 10 s.
-- Crops of many different sizes took under 5 s when they were drawn at random, but ones that are chosen to only just miss could take much longer.
+- **One visitor can hold up the others,** since turns go only by arrival. If that matters, limit how many requests each visitor may have waiting.
 
 ## Withdrawing a request
 When a picture scrolls out of sight, withdraw its request. The visitor stays connected, and its other requests go on. It works with or without a limit.
@@ -128,12 +140,29 @@ The instructions come in this order:
 2. A cancel for the decode or derived job that it was waiting for, **unless another request still waits for that job**, even one of the same visitor's. A queued request just leaves the queue, and a later cover takes no account of it.
 3. Any decodes that there's now room for, in turn.
 
-- **A withdrawal can cross with a reply.** If the ticket isn't waiting, the call returns nothing, and that's no error. But if the ticket has been used again, it's the new request that's withdrawn.
+- **A withdrawal can cross with a reply.** If the ticket isn't waiting, the call returns nothing, and that's no error. But if the ticket has been used again, it's the new request that's withdrawn. To avoid that, never reuse a request's number on a connection.
 - **To withdraw several at once, start with the newest.** Otherwise each canceled decode may give its room to a request that's about to be withdrawn too.
 
-Withdrawing 500,000 queued requests one by one takes a few seconds, even if they're all one visitor's. A withdrawal that cancels a decode also gives the next request its turn, so the slower cases above are as slow to withdraw oldest first.
+## Speed and memory
+A call takes about a microsecond for each request that it touches, with 500,000 waiting. With a limit of four, that many queued requests are worked off in a few seconds, whether they're tiles of one photo, retries, all for different photos, or tiles, sizes or crops behind retries of the same photo. So are tiles whose cover a derived job is making. Withdrawing them one by one also takes a few seconds, even if they're all one visitor's.
+
+**Many crops of one photo are slow if there's no limit on decodes,** since a new request is compared with each running source that reads the same original. Asking for 10,000 tiles at once takes 0.15 s in all, and 160,000 take a minute. A limit of many thousands is much like none.
+
+**A turn is slow if many queued requests only just miss its picture,** or miss it in different ways. Each photo's queued requests are in a tree ([point_tree.stet](point_tree.stet)), and such a turn can skip less of it. These times are for a limit of four, and 250,000 requests behind as many retries. Withdrawing them oldest first is as slow, since each canceled decode gives the next request its turn.
+- If the retries are long strips that fall between the tiles' columns or rows, they take about 10 s in all, or 20 s if those tiles come at several resolutions.
+- If tiles and sizes surround the retries, and others among them need more resolution, they take about 10 s.
+- Crops of many different sizes took under 5 s when they were drawn at random, but ones that are chosen to only just miss could take much longer.
+
+The sharer's memory is in proportion to the most requests that have waited at once, whatever has come and gone. It doesn't give all of that back when they've been answered. These figures are for one picture of each of 500,000 photos:
+
+| Crowd | While they all wait | Once they're all rendered |
+|-|-|-|
+| One visitor, and a limit of four | 244 MB | 143 MB |
+| A visitor for each photo, and no limit | 553 MB | 289 MB |
 
 ## What's proved
+The Stet compiler proves the rules below for every input, and won't make a release unless they hold.
+
 These hold for the instructions that the server gets, whatever calls it makes, with any limit or none (`run` in [proved.stet](proved.stet)):
 - A request gets at most one reply, and none after its visitor disconnects. Until then it always waits for a running job, or is queued if there's a limit. It waits for at most two jobs in all. So unless its visitor leaves, it has its reply by the time the second job ends.
 - Withdrawing a waiting request gives it the answer `withdrawn` at once, and that's its only reply. No other request gets that answer. The reply comes first, then at most one cancel, and then only decodes.
@@ -163,9 +192,13 @@ The proofs take the claims of Stet's own libraries as given, and stop at the ins
 Passing a `kind` or an outcome that doesn't exist aborts the process, as does running out of memory. So does a sandbox that refuses `getentropy`, which the library first calls when about nine requests are waiting.
 
 ## What's only tested
-- The C interface and the toy server. Visitors, who ask, withdraw and leave, and workers run on several threads, with limits of 0, 1 and 2, once with every job succeeding and once with a quarter of them failing. Each reply's pixels are checked against the original, and each error against the job that failed. A canceled job stops before its next row.
-- The order of the toy server's jobs, and its limit on open originals. Workers are held inside their jobs and let go at random, and each job that one begins is compared with a model.
-- The memory. Crowds come one after another, with every mix of a shared visitor, photo and picture, and each leaves a few requests behind. The sharer may hold 2 KB for each request that has waited at once. `slow/memory.sh` has the longest runs.
-- Which picture a turn decodes, beyond that it serves the first in the queue, and that those decodes come in order, and last in a `finish` or a `disconnect`.
-- The counts from `running_jobs`, `waiting_requests` and `queued_requests`. Random traffic is compared with a slow model, which checks those and every instruction, with and without a limit and withdrawals, on photos from a few pixels to 2^32 - 1 a side.
-- The speed, and only loosely: the library's large crowds have to finish within two minutes, and each of the toy server's within 15 s. Crowds behind retries, or whose cover is being derived, get 30 s each, and smaller drawn ones get ten times as long as a crowd that shares nothing.
+- The C interface and the toy server are tested on several threads, where visitors ask, withdraw and leave while workers render. That's done with limits of 0, 1 and 2, once with every job succeeding and once with a quarter of them failing. Each reply's pixels are checked against the original, and each error against the job that failed. A canceled job stops before its next row.
+- The order of the toy server's jobs and its limit on open originals are compared with a model, while workers are held inside their jobs and let go at random.
+- The memory is measured after crowds have come one after another, with every mix of a shared visitor, photo and picture. Each leaves a few requests behind. The sharer may hold 2 KB for each request that has waited at once.
+- Random traffic is compared with a slow model, with and without a limit and withdrawals, on photos from a few pixels to 2^32 - 1 a side. The model checks every instruction, and so covers three things that the proofs leave out:
+  - It checks which picture a turn decodes. The proofs only show that it serves the first in the queue.
+  - It checks that those decodes come in order, and last in a `finish` or a `disconnect`.
+  - It checks the counts from `running_jobs`, `waiting_requests` and `queued_requests`.
+- The speed is tested only loosely. Each of the library's large crowds gets 30 s of processor time, and each of the toy server's gets 15 s. Smaller crowds that are drawn at random get ten times as long as one that shares nothing.
+
+To check a change, run `stet prove --thorough` and then `stet test --thorough --scripts`, which includes the C tests. `sh slow/memory.sh` runs the longest memory tests. [AGENTS.md](AGENTS.md) says where things are.
