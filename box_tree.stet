@@ -38,8 +38,10 @@ pub type BoxTree {
   depth: Int,
   nodes: List<BoundingBox>,  // This has all but the root.
 }
-  claim 0 <= @depth <= list_size_bits and @leaves == 1 << @depth and @nodes.size == 2 * @leaves - 2
-  claim every node in 2..@leaves { is_up_to_date(@nodes, node) }
+  claim 0 <= @depth <= list_size_bits
+    and @leaves == 1 << @depth
+    and @nodes.size == 2 * @leaves - first_kept_node
+  claim every node in first_kept_node..@leaves { is_up_to_date(@nodes, node) }
 
 // Every search visits the root, so its box isn't kept, and a tree of one leaf takes no memory.
 const first_kept_node = 2
@@ -83,7 +85,7 @@ pub fn BoxTree.new(least: Int) -> BoxTree {
     depth += 1
   }
 
-  BoxTree { leaves, depth, nodes: List.filled(2 * leaves - 2, empty_box) }
+  BoxTree { leaves, depth, nodes: List.filled(2 * leaves - first_kept_node, empty_box) }
 }
 
 pub fn BoxTree.set(edit self, number: Int, box: BoundingBox) {
@@ -98,7 +100,7 @@ pub fn BoxTree.set(edit self, number: Int, box: BoundingBox) {
 
   @nodes[index_of(node)] = box
   while node >= 2 * first_kept_node {
-    invariant every it in 2..@leaves { it == node / 2 or is_up_to_date(@nodes, it) }
+    invariant every it in first_kept_node..@leaves { it == node / 2 or is_up_to_date(@nodes, it) }
 
     node /= 2
     both = @nodes[index_of(2 * node)].joined(@nodes[index_of(2 * node + 1)])
