@@ -261,6 +261,14 @@ pub proof fn suits_is_transitive(source: Rendition, middle: Rendition, wanted: R
   claim suits(source, wanted)
 }
 
+pub proof fn more_stand_for_as_much(fewer: [Rendition], more: [Rendition]) {
+  require every it in fewer { more.has(it) }
+
+  claim every wanted: Rendition {
+    if stand_for(fewer, wanted) { stand_for(more, wanted) }
+  }
+}
+
 pub proof fn enlargements_have_no_source(wanted: Rendition) {
   claim every source: Rendition {
     if is_possible(wanted) and suits(source, wanted) { not is_enlargement(wanted) }

@@ -167,6 +167,7 @@ export fn Sharer.request(edit self, ticket: Ticket, wanted: Rendition) -> List<I
   proof first_step_is_new(self, wanted)
   job = @jobs.start(first_step(wanted), reads_original: true)
   @waiters.add(ticket, wanted, :job(job.id))
+  proof a_first_step_keeps_the_rules(old self, ticket, job, @jobs.running, @waiters.all)
   [:render(Render { job, source: :original })]
 }
 

@@ -5,7 +5,9 @@ import sorted { SortedMap }
 import ./backlog { Backlog }
 import ./jobs { JobId, out_of_ids }
 import ./multimap { MultiMap }
-import ./picture { Photo, Rendition, is_enlargement, is_possible, stand_for, suits }
+import ./picture {
+  Photo, Rendition, is_enlargement, is_possible, more_stand_for_as_much, stand_for, suits,
+}
 import ./ticket { Ticket }
 
 // What a request is waiting for. One that has no job is queued.
@@ -144,7 +146,7 @@ pub fn Waiters.pictures_to_cover(self, photo: Photo) -> List<Rendition> {
 
   tickets = @for_any_decode.outermost(photo)
   pictures = tickets.map(ticket => @all[ticket].wanted)
-  prove every it in @for_any_decode.pictures_of(tickets) { pictures.has(it) }
+  proof more_stand_for_as_much(@for_any_decode.pictures_of(tickets), pictures)
   pictures
 }
 

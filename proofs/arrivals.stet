@@ -19,3 +19,24 @@ proof fn first_step_is_new(sharer: Sharer, wanted: Rendition) {
   claim every _, waiter in sharer.waiters.all { waiter.wanted != first_step(wanted) }
   claim serves(Work { rendition: first_step(wanted), reads_original: true }, wanted)
 }
+
+proof fn a_first_step_keeps_the_rules(
+  before: Sharer,
+  ticket: Ticket,
+  job: Job,
+  running: Map<JobId, Work>,
+  all: Map<Ticket, Waiter>,
+) {
+  require job.id == before.jobs.next_id, adds_a_decode(job, before.jobs.running, running)
+  require not before.waiters.all.has(ticket)
+  require waits_for(all, ticket, job.id), is_served(all[ticket], running)
+  require every other: Ticket {
+    other == ticket or all.get(other) == before.waiters.all.get(other)
+  }
+
+  require every _, work in before.jobs.running { not serves(work, all[ticket].wanted) }
+  require every _, it in before.waiters.all { not is_queued(it) and it.wanted != job.rendition }
+
+  claim every _, it in all { is_well_placed(it, running) }
+  claim every id, _ in before.jobs.running { is_needed(id, all) }
+}
