@@ -122,11 +122,10 @@ proof fn a_cover_may_be_decoded(sharer: Sharer, ticket: Ticket, shared: Renditio
   claim may_decode(sharer, shared) or any _, work in running { work.rendition == shared }
 
   wanted = sharer.waiters.all[ticket].wanted
-
-  // Whatever the cover could be made from, the request's picture could be too.
   prove every _, work in running {
     if suits(work.rendition, shared) { suits(work.rendition, wanted) }
   } by {
+    // Whatever the cover could be made from, the request's picture could be too.
     suits_is_transitive(work.rendition, shared, wanted)
   }
 
